@@ -40,3 +40,42 @@ test "a store can go before one that its thread hasn't seen, and every view keep
   expect memory.readable_values(reader, payload) == [42]
   expect memory.newest_values() == [42, 1]
 }
+
+test "nothing can come between an update and the store that it read" {
+  var memory = Memory([0], 2)
+  expect memory.update(writer, payload, 0, 1, :relaxed) == 0
+  expect memory.update(reader, payload, 0, 1, :relaxed) is none
+  expect memory.store(reader, payload, 0, 9, :relaxed) is none
+  expect memory.update(reader, payload, 1, 2, :relaxed) == 1
+  expect memory.newest_values() == [2]
+}
+
+test "a relaxed update passes on the release that it read" {
+  var memory = Memory([0, 0], 3)
+  _ = memory.store(writer, payload, 0, 42, :relaxed)
+  _ = memory.store(writer, flag, 0, 1, :release)
+  _ = memory.update(2, flag, 1, 2, :relaxed)
+  _ = memory.load(reader, flag, 2, :acquire)
+  expect memory.readable_values(2, payload) == [0, 42]
+  expect memory.readable_values(reader, payload) == [42]
+}
+
+test "a release fence and an acquire fence order relaxed accesses" {
+  var memory = Memory([0, 0], 2)
+  _ = memory.store(writer, payload, 0, 42, :relaxed)
+  memory.fence(writer, :release)
+  _ = memory.store(writer, flag, 0, 1, :relaxed)
+  _ = memory.load(reader, flag, 1, :relaxed)
+  expect memory.readable_values(reader, payload) == [0, 42]
+  memory.fence(reader, :acquire)
+  expect memory.readable_values(reader, payload) == [42]
+}
+
+test "only full fences pass on a view with no store between them" {
+  mark = each(Mark.all)
+  var memory = Memory([0], 2)
+  _ = memory.store(writer, payload, 0, 42, :relaxed)
+  memory.fence(writer, mark)
+  memory.fence(reader, mark)
+  expect memory.readable_values(reader, payload).has(0) == (mark != :full)
+}
