@@ -1,0 +1,205 @@
+// Turns source text into a Program. README.md describes the language.
+import scan { Scanner }
+import ./expression { Expression, Scope, name_bytes }
+import ./memory { Mark }
+import ./program { Access, Action, Instruction, Operation, Program, Thread }
+
+type Verb = load | store | add | swap | cas | fence
+
+table accepts(verb: Verb, mark: Mark) -> Bool {
+  :load                 | :relaxed or :acquire                      => true
+  :store                | :relaxed or :release                      => true
+  :add or :swap or :cas | :relaxed or :acquire or :release or :acq_rel => true
+  :fence                | :acquire or :release or :acq_rel or :full => true
+  _                     | _                                         => false
+}
+
+const keywords: List<Text> = ["shared", "thread", "and", "or", "not"]
+
+const register_advice = "use a register that's set above, as by `r = load(x)`"
+
+type Parser {
+  input: Scanner,
+  lines: scan.LineIndex,
+  program: Program = Program {},
+  locations: Set<Text> = Set(),
+  thread_names: Set<Text> = Set(),
+
+  // These describe the thread that's being parsed.
+  thread: Thread = Thread { name: "", code: [] },
+  registers: Scope = Scope { variables: Map(), advice: register_advice },
+}
+
+pub fn parse(source: Str) -> Program {
+  var parser = Parser {
+    input: scan.new(source, scan.Comments { line: "//" }),
+    lines: scan.LineIndex(source),
+  }
+
+  parser.whole_program() catch TooDeep(_) { fail parser.input.error("this is nested too deeply") }
+  parser.program
+}
+
+fn Parser.whole_program(edit self) {
+  while @eat("shared") {
+    @location_declaration()
+    while @input.eat_token(",") { @location_declaration() }
+  }
+
+  while @eat("thread") { @thread_declaration() }
+  if @program.threads.is_empty() { fail @input.error("expected `shared` or `thread`") }
+  if @input.skip_to_token() is not none { fail @input.error("expected `thread`") }
+}
+
+fn Parser.location_declaration(edit self) {
+  start = @token_start()
+  name = @name()
+  if not @locations.add(name) { fail @input.error_at(start, "`{name}` is declared twice") }
+  value = if @input.eat_token("=") { expression.parse_number(edit @input) } else { 0 }
+  @program.locations.push(name)
+  @program.initial_values.push(value)
+}
+
+fn Parser.thread_declaration(edit self) {
+  start = @token_start()
+  name = @name()
+  if not @thread_names.add(name) { fail @input.error_at(start, "`{name}` is declared twice") }
+  @thread = Thread { name, code: [] }
+  @registers.variables.clear()
+  @block()
+  @program.threads.push(@thread)
+}
+
+fn Parser.block(edit self) {
+  @input.expect_token("\{")
+  while not @input.eat_token("}") {
+    if @input.is_at_end() { fail @input.error("expected `}`") }
+    if not @input.eat_token(";") { @statement() }
+  }
+}
+
+fn Parser.statement(edit self) {
+  start = @token_start()
+  @emit(start, if @eat_verb() is some(verb) { @call(verb) } else { @assignment() })
+}
+
+fn Parser.assignment(edit self) -> Action {
+  start = @token_start()
+  name = @name()
+  if @locations.has(name) {
+    fail @input.error_at(start, "`{name}` is shared, so write `store({name}, value)`")
+  }
+
+  if not @input.eat_token("=") {
+    fail @input.error_at(start, "expected load, store, add, swap, cas, fence or `{name} = value`")
+  }
+
+  // The right side is parsed first, so that it can't use a register that's new here.
+  verb_start = @token_start()
+  verb = @eat_verb() else {
+    value = @value()
+    return :set(@register(name), value)
+  }
+
+  if verb is not :store and @call(verb) is :access(access) {
+    return :access(Access { ..access, register: @register(name) })
+  }
+
+  fail @input.error_at(verb_start, "a {verb.name} has no result")
+}
+
+// Parses the arguments of a verb.
+fn Parser.call(edit self, verb: Verb) -> Action {
+  @input.expect_token("(")
+  if verb == :fence {
+    mark = @mark(verb)
+    @input.expect_token(")")
+    return :fence(mark)
+  }
+
+  location = @location()
+  operation: Operation = match verb {
+    :load => :load
+    :store => :store(@operand())
+    :add => :add(@operand())
+    :swap => :swap(@operand())
+    :cas => :cas(@operand(), @operand())
+    :fence => panic("a fence was handled above")
+  }
+
+  mark: Mark = if @input.eat_token(",") { @mark(verb) } else { :relaxed }
+  @input.expect_token(")")
+  :access(Access { operation, location, mark, register: none })
+}
+
+fn Parser.mark(edit self, verb: Verb) -> Mark {
+  start = @token_start()
+  if Mark.from_name(@input.eat_word(name_bytes)) is some(mark) and accepts(verb, mark) {
+    return mark
+  }
+
+  choices = Mark.all.filter(mark => accepts(verb, mark)).map(mark => mark.name).join(", ")
+  fail @input.error_at(start, "expected a mark that suits {verb.name}: {choices}")
+}
+
+fn Parser.location(edit self) -> Size {
+  start = @token_start()
+  name = @name()
+  @locations.position(name)
+    else fail @input.error_at(start, "`{name}` isn't declared: add `shared {name}` at the top")
+}
+
+// Returns the index of the thread's register, which is created when it's first set.
+fn Parser.register(edit self, name: Str) -> Size {
+  if @registers.variables.get(name) is some(index) { return index }
+  index = @program.registers.size
+  @registers.variables[name] = index
+  @program.registers.push("{@thread.name}.{name}")
+  index
+}
+
+fn Parser.operand(edit self) -> Expression {
+  @input.expect_token(",")
+  @value()
+}
+
+fn Parser.value(edit self) -> Expression { expression.parse(edit @input, @registers) }
+
+fn Parser.name(edit self) -> Text {
+  start = @token_start()
+  name = @input.eat_word(name_bytes)
+  if name.is_empty() or name[0].is_digit() or name.has('.') {
+    fail @input.error_at(start, "expected a name")
+  }
+
+  if keywords.has(name) or Verb.from_name(name) is not none {
+    fail @input.error_at(start, "expected a name, but `{name}` is a reserved word")
+  }
+
+  name
+}
+
+fn Parser.eat(edit self, keyword: Str) -> Bool { @input.eat_keyword(keyword, name_bytes) }
+
+fn Parser.eat_verb(edit self) -> Verb? {
+  for verb in Verb.all {
+    if @eat(verb.name) { return verb }
+  }
+
+  none
+}
+
+fn Parser.token_start(edit self) -> Size {
+  _ = @input.skip_to_token()
+  @input.offset()
+}
+
+fn Parser.emit(edit self, start: Size, take action: Action) {
+  @thread.code.push(Instruction { line: @lines.line_at(start), text: @text_since(start), action })
+}
+
+// Returns the source on one line, without its comments.
+fn Parser.text_since(self, start: Size) -> Text {
+  lines = @input.text_since(start).lines()
+  lines.flat_map(line => line.cut_text("//").0.words().list()).join(" ")
+}

@@ -1,0 +1,56 @@
+test "names are resolved, and each thread has its own registers" {
+  source = `
+    shared x, y = -3
+    thread a { r = 5; store(y, r, release) }
+    thread b {
+      fence(full)
+      r = cas(x, 0,  // a comment
+              1)
+    }
+    `
+  parsed = parse(source)
+  expect parsed.locations == ["x", "y"] and parsed.initial_values == [0, -3]
+  expect parsed.registers == ["a.r", "b.r"]
+
+  store = Access { operation: :store(:variable(0)), location: 1, mark: :release, register: none }
+  expect parsed.threads[0].code.map(each => each.action) == [:set(0, :number(5)), :access(store)]
+
+  cas = Access { operation: :cas(:number(0), :number(1)), location: 0, mark: :relaxed, register: 1 }
+  expect parsed.threads[1].code == [
+    Instruction { line: 4, text: "fence(full)", action: :fence(:full) },
+    Instruction { line: 5, text: "r = cas(x, 0, 1)", action: :access(cas) },
+  ]
+}
+
+fn mistake(source: Str) -> Text {
+  _ = parse(source) catch e { return "{e.column}: {e.message}" }
+  "none"
+}
+
+test mistake {
+  ""                        => "1: expected `shared` or `thread`"
+  "shared x, x"             => "11: `x` is declared twice"
+  "shared load"             => "8: expected a name, but `load` is a reserved word"
+  `thread a {} thread a {}` => "20: `a` is declared twice"
+  `thread a {} shared x`    => "13: expected `thread`"
+  `thread a {`              => "11: expected `}`"
+}
+
+fn mistake_in_thread(body: Str) -> Text { mistake("shared x thread a \{\n{body} }") }
+
+test mistake_in_thread {
+  "x = 1"                => "1: `x` is shared, so write `store(x, value)`"
+  "r = x"                => "5: `x` has no value here: {register_advice}"
+  "r = add(x, r)"        => "12: `r` has no value here: {register_advice}"
+  "r = load(y)"          => "10: `y` isn't declared: add `shared y` at the top"
+  "r = store(x, 1)"      => "5: a store has no result"
+  "r = fence(full)"      => "5: a fence has no result"
+  "r = load(x, release)" => "13: expected a mark that suits load: relaxed, acquire"
+  "store(x, 1, acquire)" => "13: expected a mark that suits store: relaxed, release"
+  "fence()"              => "7: expected a mark that suits fence: acquire, release, acq_rel, full"
+  "smp_mb()"             => "1: expected load, store, add, swap, cas, fence or `smp_mb = value`"
+}
+
+test "deep nesting is a parse error" {
+  expect mistake_in_thread("r = " + "(".repeat(1000)).ends_with("this is nested too deeply")
+}
