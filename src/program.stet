@@ -1,5 +1,5 @@
 // A program as it's run, with its names resolved to indexes.
-import ./expression { Expression }
+import ./expression { Expression, Operator }
 import ./memory { Mark }
 
 pub data Program {
@@ -28,3 +28,20 @@ pub type Operation =
   | add(Expression)
   | swap(Expression)
   | cas(expected: Expression, replacement: Expression)
+
+// Whether the operation writes, given the value that it finds. A `cas` that fails is only a load.
+pub fn Operation.writes(self, found: Int, registers: [Int]) -> Bool {
+  match self {
+    :load => false
+    :cas(expected, _) => found == expected.evaluate(registers)
+    :store(_) | :add(_) | :swap(_) => true
+  }
+}
+
+pub fn Operation.new_value(self, found: Int, registers: [Int]) -> Int {
+  match self {
+    :load => panic("a load writes nothing")
+    :add(amount) => Operator.plus.apply(found, amount.evaluate(registers))
+    :store(value) | :swap(value) | :cas(_, value) => value.evaluate(registers)
+  }
+}

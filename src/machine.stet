@@ -1,0 +1,109 @@
+// Runs a program one instruction at a time. The caller chooses each move.
+import ./memory { Memory }
+import ./program { Access, Instruction, Program }
+
+pub data State {
+  counters: List<Size>,  // The index of each thread's next instruction.
+  registers: List<Int>,
+  memory: Memory,
+}
+
+// Runs a thread's next instruction. If that's an access, `ahead` chooses the store that it reads or
+// follows, counting from the newest one that the thread has seen.
+pub data Move { thread: Size, ahead: Size = 0 }
+
+// The positions in a location's history that a step read and wrote.
+pub data Effect {
+  read: Size? = none,
+  written: Size? = none,
+  is_stale: Bool = false,  // It read or followed a store that wasn't the newest.
+}
+
+// The final value of each register, and then of each location.
+pub data Outcome { values: List<Int> }
+
+// The program's own arithmetic failed.
+pub data Fault { line: Int, message: Text }
+
+pub fn State.new(program: Program) -> State {
+  State {
+    counters: List.filled(program.threads.size, 0),
+    registers: List.filled(program.registers.size, 0),
+    memory: Memory(program.initial_values, program.threads.size),
+  }
+}
+
+pub fn State.next_instruction(self, program: Program, thread: Size) -> read Instruction? {
+  program.threads[thread].code.get(@counters[thread])
+}
+
+// Returns none until every thread has ended.
+pub fn State.outcome(self, program: Program) -> Outcome? {
+  for thread in 0..@counters.size {
+    if @next_instruction(program, thread) is not none { return none }
+  }
+
+  Outcome { values: @registers + @memory.newest_values() }
+}
+
+// The moves that have to be tried from this state. `step` may still refuse some of them.
+pub fn State.moves(self, program: Program) -> List<Move> {
+  var moves = List<Move>()
+  for thread in 0..@counters.size {
+    instruction = @next_instruction(program, thread) else continue
+    match instruction.action {
+      :access(access) => for ahead in 0..@memory.readable(thread, access.location).size {
+        moves.push(Move { thread, ahead })
+      }
+      :fence(:full) => moves.push(Move { thread })
+
+      // No other thread can affect or observe these, so running them first loses no outcome.
+      :fence(_) | :set(_, _) => return [Move { thread }]
+    }
+  }
+
+  moves
+}
+
+// Returns none if the move would come between an update and the store that it read.
+pub fn State.step(edit self, program: Program, move: Move) -> Effect? {
+  instruction = program.threads[move.thread].code[@counters[move.thread]]
+  var effect = Effect {}
+  {
+    match instruction.action {
+      :set(register, value) => @registers[register] = value.evaluate(@registers)
+      :access(access) => effect = try @access(access, move)
+      :fence(mark) => @memory.fence(move.thread, mark)
+    }
+  } catch e {
+    fail Fault { line: instruction.line, message: e.message }
+  }
+
+  @counters[move.thread] += 1
+  effect
+}
+
+fn State.access(edit self, access: Access, move: Move) -> Effect? {
+  Access { operation, location, mark, register } = access
+  Move { thread, ahead } = move
+  is_stale = ahead < @memory.readable(thread, location).size - 1
+  found = @memory.readable(thread, location)[ahead].value
+  var effect = Effect { is_stale }
+  if not operation.writes(found, @registers) {
+    effect.read = @memory.load(thread, location, ahead, mark)
+  } else {
+    // This is asked first, so that a value which can't be written can't overflow either.
+    if not @memory.has_room_after(location, @memory.seen(thread, location) + ahead) { return none }
+    value = operation.new_value(found, @registers)
+    if operation is :store(_) {
+      effect.written = try @memory.store(thread, location, ahead, value, mark)
+    } else {
+      position = try @memory.update(thread, location, ahead, value, mark)
+      effect.read = position
+      effect.written = position + 1
+    }
+  }
+
+  if register is some(index) { @registers[index] = found }
+  effect
+}
