@@ -1,4 +1,5 @@
 // Runs a program one instruction at a time. The caller chooses each move.
+import bytes { Bytes }
 import ./memory { Memory }
 import ./program { Access, Instruction, Program }
 
@@ -7,6 +8,8 @@ pub data State {
   registers: List<Int>,
   memory: Memory,
 }
+
+pub State is Bytes
 
 // Runs a thread's next instruction. If that's an access, `ahead` chooses the store that it reads or
 // follows, counting from the newest one that the thread has seen.

@@ -2,6 +2,7 @@
 //
 // An access names a store by `ahead`, which counts forward from the newest one that its thread has
 // seen. So there's no way to ask for an older one.
+import bytes { Bytes }
 import ./view { View }
 
 pub table Mark | acquires: Bool | releases: Bool {
@@ -29,6 +30,8 @@ pub type Memory {
   pub readonly threads: List<ThreadViews>,
   pub readonly last_full_fence: View,  // Each full fence hands its thread's view to the next one.
 }
+
+pub Memory is Bytes
 
 pub fn Memory.new(initial_values: [Int], thread_count: Size) -> Memory {
   Memory {

@@ -1,8 +1,11 @@
 // A view says, for each location, the position of the newest store that has been seen in that
 // location's history. Position 0 is the initial store, which everyone has seen.
+import bytes { Bytes }
 
 // Trailing zeros are left out, so an empty view has seen only the initial stores.
 pub type View { positions: List<Size> = [] }
+
+pub View is Bytes
 
 pub fn View.new() -> View {
   claim every location: Size { result.at(location) == 0 }
