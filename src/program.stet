@@ -9,6 +9,9 @@ pub data Program {
   threads: List<Thread> = [],
 }
 
+// The names of an outcome's values, in order.
+pub fn Program.variable_names(self) -> List<Text> { @registers + @locations }
+
 pub data Thread { name: Text, code: List<Instruction> }
 
 pub data Instruction { line: Int, text: Text, action: Action }
