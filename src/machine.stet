@@ -68,6 +68,18 @@ pub fn State.moves(self, program: Program) -> List<Move> {
   moves
 }
 
+// The positions of the stores that a thread's access could read now.
+pub fn State.readable_by(self, access: Access, thread: Size) -> List<Size> {
+  var positions = List<Size>()
+  history = @memory.histories[access.location]
+  for position in @memory.seen(thread, access.location)..history.size {
+    writes = access.operation.writes(history[position].value, @registers)
+    if not writes or @memory.has_room_after(access.location, position) { positions.push(position) }
+  }
+
+  positions
+}
+
 // Returns none if the move would come between an update and the store that it read.
 pub fn State.step(edit self, program: Program, move: Move) -> Effect? {
   instruction = program.threads[move.thread].code[@counters[move.thread]]

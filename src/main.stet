@@ -14,9 +14,12 @@ type Budget = Size where it >= 1, "has to be at least 1"
 data Options {
   file: cli.FileOrDash,        // the program, or - for standard input
   budget: Budget = 2_000_000,  // try at most N steps
+  quiet: Bool,                 // leave out the executions
 }
 
-Options is cli.Cli { file as "FILE", budget as "-b --budget N" }
+Options is cli.Cli {
+  file as "FILE", budget as "-b --budget N", quiet as "-q --quiet"
+}
 
 table Status    | exit_code: u8 {
   done          | 0
@@ -32,7 +35,13 @@ fn run(options: Options) -> Status {
   source = input.utf8() else fail NotText {}
   program = parser.parse(source.trim_prefix("\u{feff}"))
   exploration = search.explore(program, options.budget)
-  io.with_stdout(print => print(report.outcomes(program, exploration))) catch e {
+  io.with_stdout(print => {
+    print(report.outcomes(program, exploration))
+    if options.quiet { return }
+    for index, outcome in exploration.sorted_outcomes() {
+      print(report.execution(program, exploration, index + 1, outcome))
+    }
+  }) catch e {
     return complain(:output_lost, "the output is incomplete: {e}")
   }
 

@@ -29,10 +29,31 @@ test "the outcomes are listed in order" with scenarios {
 
     """
   with_tool(() => {
-    expect run_command("mp") == CommandResult { stdout: expected }
-    expect run_command("-", input: message_passing) == CommandResult { stdout: expected }
-    expect run_command("-", input: "\u{feff}" + message_passing.replace("\n", "\r\n"))
+    expect run_command("mp -q") == CommandResult { stdout: expected }
+    expect run_command("- -q", input: message_passing) == CommandResult { stdout: expected }
+    expect run_command("- --quiet", input: "\u{feff}" + message_passing.replace("\n", "\r\n"))
       == CommandResult { stdout: expected }
+  })
+}
+
+test "each outcome has an execution that names the store behind every load" with scenarios {
+  expected = """
+
+    Outcome 3: reader.f=1 reader.d=0 data=1 flag=1
+      step  line  thread  statement       effect
+         1     3  writer  store(data, 1)  writes data=1
+         2     4  writer  store(flag, 1)  writes flag=1
+         3     7  reader  f = load(flag)  reads flag=1 (step 2)
+                                          could have read 0 (initial)
+         4     8  reader  d = load(data)  reads data=0 (initial), STALE
+                                          could have read 1 (step 1)
+
+    Outcome 4:
+    """
+  with_tool(() => {
+    output = run_command("mp").stdout
+    expect output.contains(expected)
+    expect output.count("\nOutcome ") == 4 and output.count("STALE") == 1
   })
 }
 

@@ -1,6 +1,7 @@
 // Writes what an exploration found, as plain text.
 import unicode
 import ./machine { Outcome }
+import ./narration
 import ./program { Program }
 import ./search { Exploration }
 
@@ -19,6 +20,36 @@ pub fn outcomes(program: Program, exploration: Exploration) -> Text {
   var rows: List<List<Text>> = [["outcome"] + program.variable_names()]
   for index, outcome in found { rows.push(["{index + 1}"] + cells(outcome)) }
   text + "\n" + indented_table(rows, number_columns: rows[0].size)
+}
+
+// Shows an execution that reaches the outcome.
+pub fn execution(
+  program: Program,
+  exploration: Exploration,
+  number: Int,
+  outcome: Outcome,
+) -> Text {
+  story = narration.narrate(program, exploration.execution(outcome)) catch machine.Fault(_) {
+    panic("the search made these moves without a fault")
+  }
+
+  if story.outcome != outcome { panic("an execution has to lead to its outcome") }
+
+  var rows: List<List<Text>> = [["step", "line", "thread", "statement", "effect"]]
+  for index, step in story.steps {
+    effect = step.remarks.first() else ""
+    rows.push(["{index + 1}", "{step.line}", step.thread, step.statement, effect])
+    for remark in step.remarks[min(1, step.remarks.size)..] { rows.push(["", "", "", "", remark]) }
+  }
+
+  "\nOutcome {number}: {assignments(program, outcome)}\n"
+    + indented_table(rows, number_columns: 2)
+    + story.histories.map(history => "  {history}\n").join("")
+}
+
+fn assignments(program: Program, outcome: Outcome) -> Text {
+  names = program.variable_names()
+  List.filled_by(names.size, index => "{names[index]}={outcome.values[index]}").join(" ")
 }
 
 fn cells(outcome: Outcome) -> List<Text> { outcome.values.map(value => "{value}") }
