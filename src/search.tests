@@ -1,3 +1,6 @@
+import random
+import ./axioms { Event, Kind }
+import ./narration
 import ./parser
 
 fn outcomes_of(source: Str) -> List<List<Int>> {
@@ -57,5 +60,111 @@ test "exploration finishes exactly when the budget covers it" {
     exploration = explore(parsed, budget)
     expect exploration.is_finished == (budget >= needed)
     expect exploration.spent == min(budget, needed)
+  }
+}
+
+// Random programs seldom have the shapes where ordering matters, so most start from these classics.
+// Each word is a thread, in which a capital writes a location and a small letter reads it.
+const shapes: List<Text> = [
+  "XY yx", "Xy Yx", "xY yX", "XY YX", "XY Yx", "XY yX", "XX xx", "X xY yx", "X xy Yx", "XY Y yx",
+  "XY yZ zx", "Xy Yz Zx", "X Y xy yx", "XY yz Zx", "XYY yx", "XY yyx", "XY yY yx",
+]
+
+fn pick<T: Copy>(edit rng: random.Rng, items: [T]) -> T { items[rng.below(items.size)] }
+
+fn random_shape(edit rng: random.Rng) -> Text {
+  if rng.below(4) != 0 { return pick(edit rng, shapes) }
+  var shape = ""
+  for _ in 0..5 {
+    shape.add(pick(edit rng, ["x", "X", "y", "Y", " x", " X", " y", " Y"]))
+  }
+
+  shape
+}
+
+// Fills a shape in with marks, fences and updates.
+fn random_events(edit rng: random.Rng) -> List<Event> {
+  var events = List<Event>()
+  shape = random_shape(edit rng)
+  for thread, word in shape.words().list() {
+    for index, letter in word.bytes {
+      if index > 0 and rng.below(2) == 0 {
+        mark = pick(edit rng, ["acquire", "release", "acq_rel", "full", "full"])
+        events.push(Event { thread, kind: :fence, location: 0, mark, value: 0, expected: 0 })
+      }
+
+      plain: Kind = if letter < 'a' { :store } else { :load }
+      kind = if rng.below(5) == 0 { pick(edit rng, [Kind.add, Kind.swap, Kind.cas]) } else { plain }
+      mark = match kind {
+        :load => pick(edit rng, ["relaxed", "acquire"])
+        :store => pick(edit rng, ["relaxed", "release"])
+        else => pick(edit rng, ["relaxed", "acquire", "release", "acq_rel"])
+      }
+
+      location = Int(letter.lower_ascii() - 'x')
+      value = 1 + events.count(event => event.kind != :fence and event.location == location)
+      events.push(Event { thread, kind, location, mark, value, expected: rng.below(2) })
+    }
+  }
+
+  events
+}
+
+fn source_of(events: [Event]) -> Text {
+  var source = "shared v0, v1, v2"
+  for id, event in events {
+    if id == 0 or events[id - 1].thread != event.thread {
+      source.add("{if id == 0 { "" } else { "}" }}\nthread t{event.thread} \{\n")
+    }
+
+    arguments = match event.kind {
+      :fence => ""
+      :load => "v{event.location}, "
+      :cas => "v{event.location}, {event.expected}, {event.value}, "
+      :store | :add | :swap => "v{event.location}, {event.value}, "
+    }
+
+    if event.reads() { source.add("r{id} = ") }
+    source.add("{event.kind.name}({arguments}{event.mark})\n")
+  }
+
+  source + "}"
+}
+
+test "the outcomes are exactly those that the axioms allow" (seed: u64) {
+  set_time_limit(120s)
+  var rng = random.new(seed)
+  for _ in 0..5 {
+    events = random_events(edit rng)
+    source = source_of(events)
+    expect (source, outcomes_of(source)) == (source, axioms.outcomes(events).keys().sorted())
+  }
+}
+
+test "every read in an execution names an earlier step that wrote its value" (seed: u64) {
+  var rng = random.new(seed)
+  parsed = parser.parse(source_of(random_events(edit rng)))
+  exploration = explore(parsed, 100_000)
+  for outcome in exploration.sorted_outcomes() {
+    story = narration.narrate(parsed, exploration.execution(outcome))
+    expect story.outcome == outcome
+
+    var stores = ["v0", "v1", "v2"].map(name => "{name}=0 (initial)"), read_count = 0
+    for index, step in story.steps {
+      for remark in step.remarks {
+        (verb, some(store)) = remark.cut(',').0.cut(' ') else panic("a remark has several words")
+        if verb == "writes" { stores.push("{store} (step {index + 1})") }
+        if verb != "reads" { continue }
+        expect stores.has(store)
+
+        // The value that's shown is the one in the register.
+        register = parsed.registers.find("{step.thread}.{step.statement.cut(' ').0}")
+          else panic("each read sets a register")
+        expect store.contains("={outcome.values[register]} ")
+        read_count += 1
+      }
+    }
+
+    expect read_count == parsed.registers.size
   }
 }
