@@ -79,3 +79,20 @@ test "only full fences pass on a view with no store between them" {
   memory.fence(reader, mark)
   expect memory.readable_values(reader, payload).has(0) == (mark != :full)
 }
+
+test "views that a fence will hand on also keep their place when a store goes in before them" {
+  var memory = Memory([0, 0], 5)
+  _ = memory.store(writer, payload, 0, 42, :relaxed)
+  memory.fence(writer, :full)
+  _ = memory.store(writer, flag, 0, 1, :relaxed)
+  _ = memory.load(reader, flag, 1, :relaxed)
+  _ = memory.store(2, payload, 0, 7, :relaxed)
+
+  memory.fence(reader, :acquire)
+  expect memory.readable_values(reader, payload) == [42]
+  memory.fence(3, :full)
+  expect memory.readable_values(3, payload) == [42]
+  _ = memory.store(writer, flag, 0, 2, :relaxed)
+  _ = memory.load(4, flag, 2, :acquire)
+  expect memory.readable_values(4, payload) == [42]
+}

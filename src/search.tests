@@ -67,7 +67,8 @@ test "exploration finishes exactly when the budget covers it" {
 // Each word is a thread, in which a capital writes a location and a small letter reads it.
 const shapes: List<Text> = [
   "XY yx", "Xy Yx", "xY yX", "XY YX", "XY Yx", "XY yX", "XX xx", "X xY yx", "X xy Yx", "XY Y yx",
-  "XY yZ zx", "Xy Yz Zx", "X Y xy yx", "XY yz Zx", "XYY yx", "XY yyx", "XY yY yx",
+  "XY yZ zx", "Xy Yz Zx", "X Y xy yx", "XY yz Zx", "XYY yx", "XY yyx", "XY yY yx", "XY yx X",
+  "Xy Yx X", "XY yx X Y",
 ]
 
 fn pick<T: Copy>(edit rng: random.Rng, items: [T]) -> T { items[rng.below(items.size)] }
@@ -134,7 +135,7 @@ fn source_of(events: [Event]) -> Text {
 test "the outcomes are exactly those that the axioms allow" (seed: u64) {
   set_time_limit(120s)
   var rng = random.new(seed)
-  for _ in 0..5 {
+  for _ in 0..20 {
     events = random_events(edit rng)
     source = source_of(events)
     expect (source, outcomes_of(source)) == (source, axioms.outcomes(events).keys().sorted())
