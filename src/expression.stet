@@ -48,6 +48,8 @@ pub fn Expression.evaluate(self, variables: [Int]) -> Int {
   }
 }
 
+pub fn Expression.negated(take self) -> Expression { :chain(:number(0), [(:equal, self)]) }
+
 pub fn Operator.apply(self, left: Int, right: Int) -> Int {
   if self is :divide | :remainder and right == 0 { fail ArithmeticError.division_by_zero }
   exact: i128 = match self {
@@ -82,7 +84,7 @@ fn parse_level(edit input: Scanner, scope: Scope, level: Int) -> Expression {
   max_depth 600  // Each pair of parentheses takes six.
 
   if level == comparison_level and input.eat_keyword("not", name_bytes) {
-    return :chain(:number(0), [(:equal, parse_level(edit input, scope, level))])
+    return parse_level(edit input, scope, level).negated()
   }
 
   if level > highest_level {

@@ -60,8 +60,9 @@ pub fn State.moves(self, program: Program) -> List<Move> {
       }
       :fence(:full) => moves.push(Move { thread })
 
-      // No other thread can affect or observe these, so running them first loses no outcome.
-      :fence(_) | :set(_, _) => return [Move { thread }]
+      // No other thread can affect or observe these, so running them first loses no outcome. If
+      // the thread never gets past them, it never ends, and there's no outcome to lose.
+      :fence(_) | :set(_, _) | :jump_unless(_, _) => return [Move { thread }]
     }
   }
 
@@ -83,18 +84,19 @@ pub fn State.readable_by(self, access: Access, thread: Size) -> List<Size> {
 // Returns none if the move would come between an update and the store that it read.
 pub fn State.step(edit self, program: Program, move: Move) -> Effect? {
   instruction = program.threads[move.thread].code[@counters[move.thread]]
-  var effect = Effect {}
+  var effect = Effect {}, next = @counters[move.thread] + 1
   {
     match instruction.action {
       :set(register, value) => @registers[register] = value.evaluate(@registers)
       :access(access) => effect = try @access(access, move)
       :fence(mark) => @memory.fence(move.thread, mark)
+      :jump_unless(condition, target) => if condition.evaluate(@registers) == 0 { next = target }
     }
   } catch e {
     fail Fault { line: instruction.line, message: e.message }
   }
 
-  @counters[move.thread] += 1
+  @counters[move.thread] = next
   effect
 }
 

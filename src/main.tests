@@ -68,6 +68,13 @@ test "running out of budget is reported" with scenarios {
   })
 }
 
+test "a program that can never end says so" with scenarios {
+  with_tool(() => {
+    output = run_command("-", input: `shared x thread a { do { r = load(x) } while r == 0 }`).stdout
+    expect output.ends_with("0 outcomes.\nNo execution ends: some thread always loops forever.\n")
+  })
+}
+
 fn refusal(message: Str) -> CommandResult {
   CommandResult { exit_code: 2, stderr: "stale: {message}\n" }
 }

@@ -3,7 +3,7 @@ import ./machine { Effect, Move, Outcome, State }
 import ./memory { Memory }
 import ./program { Access, Program }
 
-// An access or a fence. Work on registers is left out.
+// An access or a fence. Branches and work on registers are left out.
 pub data Step { thread: Text, line: Int, statement: Text, remarks: List<Text> }
 
 pub data Narration {
@@ -43,7 +43,7 @@ fn Narrator.make(edit self, move: Move) {
   match instruction.action {
     :access(access) => remarks = @describe_access(access, move.thread, before, effect)
     :fence(_) => {}
-    :set(_, _) => return
+    :set(_, _) | :jump_unless(_, _) => return
   }
 
   accessed = if instruction.action is :access(access) { some(access.location) } else { none }

@@ -14,9 +14,11 @@ table accepts(verb: Verb, mark: Mark) -> Bool {
   _                     | _                                         => false
 }
 
-const keywords: List<Text> = ["shared", "thread", "and", "or", "not"]
+const keywords: List<Text> = ["shared", "thread", "if", "else", "while", "do", "and", "or", "not"]
 
 const register_advice = "use a register that's set above, as by `r = load(x)`"
+
+const always_jump = Expression.number(0)
 
 type Parser {
   input: Scanner,
@@ -71,6 +73,8 @@ fn Parser.thread_declaration(edit self) {
 }
 
 fn Parser.block(edit self) {
+  max_depth 100
+
   @input.expect_token("\{")
   while not @input.eat_token("}") {
     if @input.is_at_end() { fail @input.error("expected `}`") }
@@ -80,7 +84,60 @@ fn Parser.block(edit self) {
 
 fn Parser.statement(edit self) {
   start = @token_start()
-  @emit(start, if @eat_verb() is some(verb) { @call(verb) } else { @assignment() })
+  top = @thread.code.size
+  if @eat("if") {
+    @conditional()
+  } else if @eat("while") {
+    exit = @condition()
+    @block()
+    @emit(start, :jump_unless(always_jump, top))
+    @land(exit)
+  } else if @eat("do") {
+    @block()
+    if not @eat("while") { fail @input.error("expected `while`") }
+    condition_start = @token_start()
+    @emit(condition_start, :jump_unless(@value().negated(), top))
+  } else {
+    @emit(start, if @eat_verb() is some(verb) { @call(verb) } else { @assignment() })
+  }
+}
+
+// Parses what follows `if`, with any `else if` and `else`.
+fn Parser.conditional(edit self) {
+  var exits = List<Size>()
+  loop {
+    skip = @condition()
+    @block()
+    has_else = @eat("else")
+    if has_else { exits.push(@emit_forward_jump(@input.offset(), always_jump)) }
+    @land(skip)
+    if not has_else { break }
+    if not @eat("if") {
+      @block()
+      break
+    }
+  }
+
+  for exit in exits { @land(exit) }
+}
+
+// Parses a condition, and returns the jump that's taken if it doesn't hold.
+fn Parser.condition(edit self) -> Size {
+  start = @token_start()
+  @emit_forward_jump(start, @value())
+}
+
+// The jump has no target until it's passed to `land`.
+fn Parser.emit_forward_jump(edit self, start: Size, take condition: Expression) -> Size {
+  @emit(start, :jump_unless(condition, 0))
+  @thread.code.size - 1
+}
+
+// Makes a forward jump go to the next instruction that's emitted.
+fn Parser.land(edit self, jump: Size) {
+  here = @thread.code.size
+  :jump_unless(_, target) = edit @thread.code[jump].action else panic("only a jump can land")
+  target = here
 }
 
 fn Parser.assignment(edit self) -> Action {

@@ -51,6 +51,11 @@ test mistake_in_thread {
   "smp_mb()"             => "1: expected load, store, add, swap, cas, fence or `smp_mb = value`"
 }
 
+test "a do needs its while" {
+  expect mistake_in_thread(`do {} r = 1`) == "7: expected `while`"
+}
+
 test "deep nesting is a parse error" {
+  expect mistake_in_thread(`if 1 {`.repeat(1000)).ends_with("this is nested too deeply")
   expect mistake_in_thread("r = " + "(".repeat(1000)).ends_with("this is nested too deeply")
 }

@@ -16,7 +16,11 @@ pub data Thread { name: Text, code: List<Instruction> }
 
 pub data Instruction { line: Int, text: Text, action: Action }
 
-pub type Action = set(register: Size, value: Expression) | access(Access) | fence(Mark)
+pub type Action =
+  | set(register: Size, value: Expression)
+  | access(Access)
+  | fence(Mark)
+  | jump_unless(condition: Expression, target: Size)
 
 pub data Access {
   operation: Operation,

@@ -16,6 +16,10 @@ pub fn outcomes(program: Program, exploration: Exploration) -> Text {
       + "There may be others, so nothing is called forbidden. Try a larger --budget.\n"
   }
 
+  if found.is_empty() and exploration.is_finished {
+    text.add("No execution ends: some thread always loops forever.\n")
+  }
+
   if found.is_empty() { return text }
   var rows: List<List<Text>> = [["outcome"] + program.variable_names()]
   for index, outcome in found { rows.push(["{index + 1}"] + cells(outcome)) }

@@ -63,6 +63,39 @@ test "exploration finishes exactly when the budget covers it" {
   }
 }
 
+test "a conditional runs just one of its branches" {
+  value = each(1, 2, 3)
+  branches =
+    `if v == 1 { r = 10 } else if v == 2 { r = 20 } else { r = 30 } if v == 2 { r = r + 1 }`
+  expect outcomes_of("thread a \{ v = {value} {branches} }") == [[value, [10, 21, 30][value - 1]]]
+}
+
+test "while tests first, and do tests last" {
+  expect outcomes_of(`thread a { i = 0 while i < 3 { i = i + 1 } while 0 { i = 9 } }`) == [[3]]
+  expect outcomes_of(`thread a { i = 0 do { i = i + 1 } while i < 3 do { i = i * 2 } while 0 }`)
+    == [[6]]
+}
+
+test "a loop that only waits is explored to the end" {
+  source = `
+    shared payload, flag
+    thread writer { store(payload, 1) store(flag, 1, release) }
+    thread reader { do { f = load(flag, acquire) } while f == 0 p = load(payload) }
+    `
+  expect outcomes_of(source) == [[1, 1, 1, 1]]
+  expect outcomes_of(source.replace(", acquire", "")) == [[1, 0, 1, 1], [1, 1, 1, 1]]
+  expect outcomes_of(`shared x thread a { while 1 {} } thread b { store(x, 1) }`) == []
+}
+
+test "a loop that writes or counts forever uses up the budget" {
+  body = each("store(x, 1)", "add(x, 1)", "i = i + 1")
+  exploration = explore(parser.parse("shared x thread a \{ i = 0 while 1 \{ {body} } }"), 2000)
+  expect not exploration.is_finished
+
+  // The budget limits memory, however long the history gets.
+  expect exploration.states.keys().sum(state => state.size) <= 2000 * bytes_per_unit
+}
+
 // Random programs seldom have the shapes where ordering matters, so most start from these classics.
 // Each word is a thread, in which a capital writes a location and a small letter reads it.
 const shapes: List<Text> = [
