@@ -7,6 +7,7 @@ import ./machine
 import ./parser
 import ./report
 import ./search
+import ./verdict
 
 type Budget = Size where it >= 1, "has to be at least 1"
 
@@ -23,6 +24,7 @@ Options is cli.Cli {
 
 table Status    | exit_code: u8 {
   done          | 0
+  contradicted  | 1
   bad_input     | 2
   out_of_budget | 3
   output_lost   | 4
@@ -35,14 +37,20 @@ fn run(options: Options) -> Status {
   source = input.utf8() else fail NotText {}
   program = parser.parse(source.trim_prefix("\u{feff}"))
   exploration = search.explore(program, options.budget)
+  verdicts = program.questions.map(question => verdict.answer(question, exploration))
   io.with_stdout(print => {
     print(report.outcomes(program, exploration))
+    print(report.answers(program, exploration, verdicts))
     if options.quiet { return }
     for index, outcome in exploration.sorted_outcomes() {
       print(report.execution(program, exploration, index + 1, outcome))
     }
   }) catch e {
     return complain(:output_lost, "the output is incomplete: {e}")
+  }
+
+  for index, question in program.questions {
+    if verdict.contradicts(verdicts[index], question.expectation) { return :contradicted }
   }
 
   if exploration.is_finished { :done } else { :out_of_budget }

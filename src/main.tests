@@ -75,6 +75,39 @@ test "a program that can never end says so" with scenarios {
   })
 }
 
+fn ask(questions: Str, options: Str = "") -> CommandResult {
+  run_command("- -q {options}", input: "{message_passing}\n{questions}")
+}
+
+test "questions are answered, and a wrong expectation exits with 1" with scenarios {
+  expected = """
+
+      line  question                         answer
+        10  reader.f == 1 and reader.d == 0  allowed (outcome 3), but EXPECTED forbidden
+        11  data == 0                        forbidden, as expected
+        12  flag == 2                        forbidden
+
+    """
+  with_tool(() => {
+    result = ask("""
+      expect forbidden reader.f == 1 and reader.d == 0  // This is the bug.
+      expect forbidden data == 0
+      ask flag == 2
+      """)
+    expect result.exit_code == 1 and result.stdout.ends_with(expected)
+    expect ask("expect allowed data == 0").exit_code == 1
+    expect ask("expect allowed data == 1 expect forbidden data == 0").exit_code == 0
+    expect ask("ask 1 / reader.f") == refusal("-:10: in one execution, a value is divided by zero")
+  })
+}
+
+test "an expectation isn't met or contradicted just because the budget ran out" with scenarios {
+  with_tool(() => {
+    result = ask("expect forbidden data == 0 expect allowed data == 0", "--budget 12")
+    expect result.exit_code == 3 and result.stdout.count("data == 0  unknown\n") == 2
+  })
+}
+
 fn refusal(message: Str) -> CommandResult {
   CommandResult { exit_code: 2, stderr: "stale: {message}\n" }
 }

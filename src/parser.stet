@@ -2,7 +2,7 @@
 import scan { Scanner }
 import ./expression { Expression, Scope, name_bytes }
 import ./memory { Mark }
-import ./program { Access, Action, Instruction, Operation, Program, Thread }
+import ./program { Access, Action, Expectation, Instruction, Operation, Program, Question, Thread }
 
 type Verb = load | store | add | swap | cas | fence
 
@@ -50,7 +50,34 @@ fn Parser.whole_program(edit self) {
 
   while @eat("thread") { @thread_declaration() }
   if @program.threads.is_empty() { fail @input.error("expected `shared` or `thread`") }
-  if @input.skip_to_token() is not none { fail @input.error("expected `thread`") }
+
+  var scope = Scope {
+    variables: Map(),
+    advice: "name a location, or a register as `thread.register`",
+  }
+
+  for index, name in @program.variable_names() { scope.variables[name] = index }
+  while @input.skip_to_token() is not none { @question(scope) }
+}
+
+fn Parser.question(edit self, scope: Scope) {
+  var expectation: Expectation? = none
+  if @eat("expect") {
+    word_start = @token_start()
+    expectation = Expectation.from_name(@input.eat_word(name_bytes))
+    if expectation is none {
+      fail @input.error_at(word_start, "expected `allowed` or `forbidden`")
+    }
+  } else if not @eat("ask") {
+    fail @input.error(
+      "expected `ask` or `expect`. Locations come first, then threads, then questions"
+    )
+  }
+
+  start = @token_start()
+  condition = expression.parse(edit @input, scope)
+  line = @lines.line_at(start)
+  @program.questions.push(Question { line, text: @text_since(start), condition, expectation })
 }
 
 fn Parser.location_declaration(edit self) {

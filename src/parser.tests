@@ -28,12 +28,14 @@ fn mistake(source: Str) -> Text {
 }
 
 test mistake {
-  ""                        => "1: expected `shared` or `thread`"
-  "shared x, x"             => "11: `x` is declared twice"
-  "shared load"             => "8: expected a name, but `load` is a reserved word"
-  `thread a {} thread a {}` => "20: `a` is declared twice"
-  `thread a {} shared x`    => "13: expected `thread`"
-  `thread a {`              => "11: expected `}`"
+  ""                         => "1: expected `shared` or `thread`"
+  "shared x, x"              => "11: `x` is declared twice"
+  "shared load"              => "8: expected a name, but `load` is a reserved word"
+  `thread a {} thread a {}`  => "20: `a` is declared twice"
+  `thread a {} shared x`     => "13: expected `ask` or `expect`. Locations come first, then threads, then questions"
+  `thread a {} expect 1`     => "20: expected `allowed` or `forbidden`"
+  `thread a { r = 1 } ask r` => "24: `r` has no value here: name a location, or a register as `thread.register`"
+  `thread a {`               => "11: expected `}`"
 }
 
 fn mistake_in_thread(body: Str) -> Text { mistake("shared x thread a \{\n{body} }") }

@@ -7,10 +7,16 @@ pub data Program {
   initial_values: List<Int> = [],
   registers: List<Text> = [],  // Those of all the threads, each named as in `reader.flag`.
   threads: List<Thread> = [],
+  questions: List<Question> = [],
 }
 
 // The names of an outcome's values, in order.
 pub fn Program.variable_names(self) -> List<Text> { @registers + @locations }
+
+// Asks whether any outcome meets a condition, whose variables are the outcome's values.
+pub data Question { line: Int, text: Text, condition: Expression, expectation: Expectation? }
+
+pub type Expectation = allowed | forbidden
 
 pub data Thread { name: Text, code: List<Instruction> }
 

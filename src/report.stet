@@ -4,6 +4,7 @@ import ./machine { Outcome }
 import ./narration
 import ./program { Program }
 import ./search { Exploration }
+import ./verdict { Verdict }
 
 pub fn outcomes(program: Program, exploration: Exploration) -> Text {
   found = exploration.sorted_outcomes()
@@ -24,6 +25,35 @@ pub fn outcomes(program: Program, exploration: Exploration) -> Text {
   var rows: List<List<Text>> = [["outcome"] + program.variable_names()]
   for index, outcome in found { rows.push(["{index + 1}"] + cells(outcome)) }
   text + "\n" + indented_table(rows, number_columns: rows[0].size)
+}
+
+// There's a verdict for each of the program's questions.
+pub fn answers(program: Program, exploration: Exploration, verdicts: [Verdict]) -> Text {
+  if verdicts.is_empty() { return "" }
+  found = Set.of(exploration.sorted_outcomes())
+  var rows: List<List<Text>> = [["line", "question", "answer"]]
+  for index, question in program.questions {
+    var answer: Text = match verdicts[index] {
+      :allowed(example) => {
+        position = found.position(example) else panic("an example is one of the outcomes")
+        "allowed (outcome {position + 1})"
+      }
+      :forbidden => "forbidden"
+      :unknown => "unknown"
+    }
+
+    if question.expectation is some(expected) {
+      if verdict.contradicts(verdicts[index], expected) {
+        answer.add(", but EXPECTED {expected.name}")
+      } else if verdicts[index] != :unknown {
+        answer.add(", as expected")
+      }
+    }
+
+    rows.push(["{question.line}", question.text, answer])
+  }
+
+  "\n" + indented_table(rows, number_columns: 1)
 }
 
 // Shows an execution that reaches the outcome.
