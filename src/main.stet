@@ -4,6 +4,7 @@ import io
 import scan
 import system
 import ./machine
+import ./marks
 import ./parser
 import ./report
 import ./search
@@ -15,6 +16,7 @@ type Budget = Size where it >= 1, "has to be at least 1"
 data Options {
   file: cli.FileOrDash,        // the program, or - for standard input
   budget: Budget = 2_000_000,  // try at most N steps
+  no_marks: Bool,              // run the program without its marks and fences
   quiet: Bool,                 // leave out the executions
 }
 
@@ -35,11 +37,14 @@ type NotText {}
 fn run(options: Options) -> Status {
   input = io.reader_or_stdin(options.file.path()).read_all()
   source = input.utf8() else fail NotText {}
-  program = parser.parse(source.trim_prefix("\u{feff}"))
+  written = parser.parse(source.trim_prefix("\u{feff}"))
+  program = if options.no_marks { marks.without(written, marks.sites(written)) } else { written }
   exploration = search.explore(program, options.budget)
   verdicts = program.questions.map(question => verdict.answer(question, exploration))
+  prevention = marks.prevention(program, exploration, options.budget)
   io.with_stdout(print => {
     print(report.outcomes(program, exploration))
+    if prevention is some(found) { print(report.prevention(program, found)) }
     print(report.answers(program, exploration, verdicts))
     if options.quiet { return }
     for index, outcome in exploration.sorted_outcomes() {

@@ -108,6 +108,30 @@ test "an expectation isn't met or contradicted just because the budget ran out" 
   })
 }
 
+test "what the marks prevent is listed, and --no-marks shows how it would happen" with scenarios {
+  marked =
+    message_passing.replace("flag, 1", "flag, 1, release").replace("(flag)", "(flag, acquire)")
+  expected = """
+
+    The marks forbid 1 other outcome:
+      reader.f=1 reader.d=0 data=1 flag=1
+        needs the mark on line 4: store(flag, 1, release)
+        needs the mark on line 7: f = load(flag, acquire)
+
+    """
+  fenced = marked.replace("(data, 1)", "(data, 1) fence(full)").replace("d = ", "fence(full) d = ")
+  with_tool(() => {
+    expect run_command("- -q", input: marked).stdout.ends_with(expected)
+    expect run_command("- --no-marks", input: marked) == run_command("mp")
+    expect run_command("- -q", input: fenced).stdout.ends_with("if any one mark is removed\n")
+    expect not run_command("- --no-marks", input: fenced).stdout.contains("fence")
+
+    cut_short = run_command("- -q --budget 20", input: marked)
+    expect cut_short.exit_code == 0
+    expect cut_short.stdout.ends_with("before all that the marks prevent was found.\n")
+  })
+}
+
 fn refusal(message: Str) -> CommandResult {
   CommandResult { exit_code: 2, stderr: "stale: {message}\n" }
 }

@@ -42,7 +42,7 @@ fn Narrator.make(edit self, move: Move) {
   var remarks = List<Text>()
   match instruction.action {
     :access(access) => remarks = @describe_access(access, move.thread, before, effect)
-    :fence(_) => {}
+    :fence(mark) => if mark == :relaxed { return }  // Its mark was removed.
     :set(_, _) | :jump_unless(_, _) => return
   }
 

@@ -22,6 +22,26 @@ pub data Thread { name: Text, code: List<Instruction> }
 
 pub data Instruction { line: Int, text: Text, action: Action }
 
+pub fn Instruction.is_marked(self) -> Bool {
+  match @action {
+    :access(access) => access.mark != :relaxed
+    :fence(mark) => mark != :relaxed
+    :set(_, _) | :jump_unless(_, _) => false
+  }
+}
+
+// A relaxed fence does nothing.
+pub fn Instruction.remove_mark(edit self) {
+  match edit @action {
+    :access(access) => {
+      access.mark = :relaxed
+      @text = @text.cut_last(',').0 + ")"  // The mark is the last argument.
+    }
+    :fence(mark) => mark = :relaxed
+    :set(_, _) | :jump_unless(_, _) => panic("only an access or a fence has a mark")
+  }
+}
+
 pub type Action =
   | set(register: Size, value: Expression)
   | access(Access)

@@ -1,6 +1,7 @@
 // Writes what an exploration found, as plain text.
 import unicode
 import ./machine { Outcome }
+import ./marks { Prevention }
 import ./narration
 import ./program { Program }
 import ./search { Exploration }
@@ -25,6 +26,40 @@ pub fn outcomes(program: Program, exploration: Exploration) -> Text {
   var rows: List<List<Text>> = [["outcome"] + program.variable_names()]
   for index, outcome in found { rows.push(["{index + 1}"] + cells(outcome)) }
   text + "\n" + indented_table(rows, number_columns: rows[0].size)
+}
+
+pub fn prevention(program: Program, found: Prevention) -> Text {
+  if found.fault is some(fault) {
+    return "\nThe marks prevent a failure on line {fault.line}, where {fault.message}.\n"
+  }
+
+  if found.outcomes.is_empty() and found.is_complete { return "\nThe marks prevent no outcome.\n" }
+
+  var text = "\n"
+  if not found.outcomes.is_empty() {
+    text.add(
+      "The marks forbid {found.outcomes.size.with_noun("other outcome", "other outcomes")}:\n"
+    )
+  }
+
+  for outcome in found.outcomes {
+    text.add("  {assignments(program, outcome)}\n")
+    sites = found.needed.get(outcome) else {
+      if found.is_complete { text.add("    stays forbidden if any one mark is removed\n") }
+      continue
+    }
+
+    for site in sites {
+      instruction = program.threads[site.thread].code[site.index]
+      text.add("    needs the mark on line {instruction.line}: {instruction.text}\n")
+    }
+  }
+
+  if not found.is_complete {
+    text.add("The budget ran out before all that the marks prevent was found.\n")
+  }
+
+  text
 }
 
 // There's a verdict for each of the program's questions.
