@@ -115,8 +115,8 @@ test "what the marks prevent is listed, and --no-marks shows how it would happen
 
     The marks forbid 1 other outcome:
       reader.f=1 reader.d=0 data=1 flag=1
-        needs the mark on line 4: store(flag, 1, release)
-        needs the mark on line 7: f = load(flag, acquire)
+        allowed without the mark on line 4: store(flag, 1, release)
+        allowed without the mark on line 7: f = load(flag, acquire)
 
     """
   fenced = marked.replace("(data, 1)", "(data, 1) fence(full)").replace("d = ", "fence(full) d = ")

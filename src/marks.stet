@@ -54,7 +54,7 @@ pub fn prevention(program: Program, marked: Exploration, budget: Size) -> Preven
 
   var needed = Map<Outcome, List<Site>>()
   for site in all_sites {
-    weakened = search.explore(without(program, [site]), left) catch _ {
+    weakened = search.explore(without(copy program, [site]), left) catch _ {
       panic("a program with some marks can do nothing that it can't do with none")
     }
 

@@ -51,7 +51,7 @@ pub fn prevention(program: Program, found: Prevention) -> Text {
 
     for site in sites {
       instruction = program.threads[site.thread].code[site.index]
-      text.add("    needs the mark on line {instruction.line}: {instruction.text}\n")
+      text.add("    allowed without the mark on line {instruction.line}: {instruction.text}\n")
     }
   }
 
