@@ -10,14 +10,12 @@ import ./report
 import ./search
 import ./verdict
 
-type Budget = Size where it >= 1, "has to be at least 1"
-
 // Lists the outcomes of a small concurrent program under a weak memory model.
 data Options {
-  file: cli.FileOrDash,        // the program, or - for standard input
-  budget: Budget = 2_000_000,  // try at most N steps
-  no_marks: Bool,              // run the program without its marks and fences
-  quiet: Bool,                 // leave out the executions
+  file: cli.FileOrDash,      // the program, or - for standard input
+  budget: Size = 1_000_000,  // try at most N steps, where a step on a large state counts as several
+  no_marks: Bool,            // run the program without its marks and fences
+  quiet: Bool,               // leave out the executions
 }
 
 Options is cli.Cli {

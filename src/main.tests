@@ -24,7 +24,7 @@ test "the outcomes are listed in order" with scenarios {
       outcome  reader.f  reader.d  data  flag
             1         0         0     1     1
             2         0         1     1     1
-            3         1         0     1     1
+            3         1         0     1     1  stale
             4         1         1     1     1
 
     """
@@ -144,6 +144,6 @@ test "bad input exits with 2" with scenarios {
     expect run_command("-", input: "\nthread 1") == refusal("-:2:8: expected a name")
     expect run_command("-", input: `thread a { r = 1 / 0 }`)
       == refusal("-:1: in one execution, a value is divided by zero")
-    expect run_command("mp --budget 0").exit_code == 2
+    expect run_command("mp --budget -1").exit_code == 2
   })
 }

@@ -24,7 +24,12 @@ pub fn outcomes(program: Program, exploration: Exploration) -> Text {
 
   if found.is_empty() { return text }
   var rows: List<List<Text>> = [["outcome"] + program.variable_names()]
-  for index, outcome in found { rows.push(["{index + 1}"] + cells(outcome)) }
+  for index, outcome in found {
+    var row: List<Text> = ["{index + 1}"] + cells(outcome)
+    if exploration.stale_steps(outcome) > 0 { row.push("stale") }
+    rows.push(row)
+  }
+
   text + "\n" + indented_table(rows, number_columns: rows[0].size)
 }
 

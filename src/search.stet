@@ -1,11 +1,16 @@
-// Explores a program's states breadth first, within a budget.
+// Explores a program's states within a budget.
 import bytes
 import ./machine { Move, Outcome, State }
 import ./program { Program }
 
 // Trying a move costs one unit of the budget for each this many bytes of the state, rounded up. A
 // loop can make a history grow without end, so counting states alone wouldn't limit time or memory.
-const bytes_per_unit = 512
+const bytes_per_unit = 256
+
+// States are kept encoded, to save memory.
+type Packed = List<u8>
+
+data Successor { state: Packed, outcome: Outcome?, move: Move, is_stale: Bool }
 
 // The best way found to a state: the shortest, and of those the one with the fewest stale steps.
 data Route { previous: Size, move: Move, length: Size, stale_steps: Size }
@@ -14,66 +19,90 @@ pub type Exploration {
   pub readonly is_finished: Bool = false,
   pub readonly spent: Size = 0,
   pub readonly outcomes: Map<Outcome, Size> = Map(),  // Each has the state with its best route.
-  states: Set<List<u8>> = Set(),  // These are encoded to save memory, in the order they were found.
-  routes: List<Route> = [],  // There's one for each state.
+  states: Set<Packed> = Set(),
+
+  // These have an item for each state.
+  routes: List<Route> = [],
+  is_expanded: List<Bool> = [],
 }
 
+// The first half of the budget goes breadth first, which finds the shortest executions and can't
+// get lost in a loop. In a large program that may reach no outcome, so the rest goes depth first.
 pub fn explore(program: Program, budget: Size) -> Exploration {
   claim if succeeds { result.spent <= budget }
 
   var search = Exploration {}
-  start = Route { previous: 0, move: Move { thread: 0 }, length: 0, stale_steps: 0 }
-  search.reach(program, State(program), start)
+  start = State(program)
+  route = Route { previous: 0, move: Move { thread: 0 }, length: 0, stale_steps: 0 }
+  search.reach(bytes.encode(start), start.outcome(program), route)
 
-  var next = 0
-  while next < search.states.size {
-    if not search.expand(program, next, budget) { return search }
-    next += 1
+  var waiting = Deque<Size>.of([0])
+  loop {
+    next = if search.spent < budget / 2 { waiting.pop_front() } else { waiting.pop_back() }
+    index = next else break
+    cost = cost_to_expand(program, search.states.key_at(index))
+    if cost > budget - search.spent { return search }
+    search.spent += cost
+
+    known_count = search.states.size
+    search.expand(program, index)
+    for found in known_count..search.states.size { waiting.push_back(found) }
   }
 
   search.is_finished = true
   search
 }
 
-// Tries every move from a state. Returns false if the budget ran out first.
-fn Exploration.expand(edit self, program: Program, index: Size, budget: Size) -> Bool {
-  state = bytes.try_decode<State>(@states.key_at(index)) else panic("`reach` encoded this state")
-  cost = @states.key_at(index).size.ceil_div(bytes_per_unit)
-  route = @routes[index]
-  for move in state.moves(program) {
-    if cost > budget - @spent { return false }
-    @spent += cost
-    var successor = copy state
-    effect = successor.step(program, move) else continue
-    stale_steps = route.stale_steps + Int(effect.is_stale)
-    @reach(program, successor, Route {
-      previous: index,
-      move,
-      length: route.length + 1,
-      stale_steps,
-    })
-  }
-
-  true
+fn unpack(packed: [u8]) -> State {
+  bytes.try_decode<State>(packed) else panic("the search encoded this state")
 }
 
-fn Exploration.reach(edit self, program: Program, state: State, route: Route) {
-  key = bytes.encode(state)
-  index = @states.position(key) else @states.size
+fn cost_to_expand(program: Program, packed: [u8]) -> Size {
+  unpack(packed).moves(program).size * packed.size.ceil_div(bytes_per_unit)
+}
+
+fn successors(program: Program, packed: [u8]) -> List<Successor> {
+  state = unpack(packed)
+  state.moves(program).filter_map(move => {
+    var next = copy state
+    effect = try next.step(program, move)
+    outcome = next.outcome(program)
+    Successor { state: bytes.encode(next), outcome, move, is_stale: effect.is_stale }
+  })
+}
+
+fn Exploration.expand(edit self, program: Program, index: Size) {
+  @is_expanded[index] = true
+  Route { length, stale_steps, .. } = @routes[index]
+  for next in successors(program, @states.key_at(index)) {
+    route = Route {
+      previous: index,
+      move: next.move,
+      length: length + 1,
+      stale_steps: stale_steps + Int(next.is_stale),
+    }
+
+    @reach(next.state, next.outcome, route)
+  }
+}
+
+fn Exploration.reach(edit self, state: [u8], outcome: Outcome?, route: Route) {
+  index = @states.position(state) else @states.size
   if index == @states.size {
-    @states.put(key)
+    @states.add(state)
     @routes.push(route)
-  } else if route.length == @routes[index].length
-      and route.stale_steps < @routes[index].stale_steps {
-    // A state at this depth hasn't been expanded yet, so no other route depends on this one.
-    @routes[index] = route
-  } else {
-    return
+    @is_expanded.push(false)
+  } else if not @is_expanded[index] and route.is_better_than(@routes[index]) {
+    @routes[index] = route  // No other route passes through this state yet.
   }
 
-  outcome = state.outcome(program) else return
-  best = @outcomes.get_or_insert(outcome, index)
-  if route.stale_steps < @routes[best].stale_steps { @outcomes[outcome] = index }
+  values = outcome else return
+  edit best = @outcomes.get_or_insert(values, index)
+  if @routes[index].stale_steps < @routes[best].stale_steps { best = index }
+}
+
+fn Route.is_better_than(self, other: Route) -> Bool {
+  (@length, @stale_steps) < (other.length, other.stale_steps)
 }
 
 pub fn Exploration.state_count(self) -> Size { @states.size }
@@ -84,12 +113,20 @@ pub fn Exploration.sorted_outcomes(self) -> List<Outcome> {
 
 // Returns moves that lead from the start to one of the outcomes that were found.
 pub fn Exploration.execution(self, outcome: Outcome) -> List<Move> {
-  var index = @outcomes.get(outcome) else panic("the outcome was found by this exploration")
-  var moves = List<Move>()
+  var index = @final_state(outcome), moves = List<Move>()
   while index != 0 {
     moves.push(@routes[index].move)
     index = @routes[index].previous
   }
 
   moves.reversed()
+}
+
+// How many steps of that execution read a stale store, or write before a newer one.
+pub fn Exploration.stale_steps(self, outcome: Outcome) -> Size {
+  @routes[@final_state(outcome)].stale_steps
+}
+
+fn Exploration.final_state(self, outcome: Outcome) -> Size {
+  @outcomes.get(outcome) else panic("the outcome was found by this exploration")
 }

@@ -49,6 +49,7 @@ test "an execution leads to its outcome, with no needless stale read" {
     }
 
     expect state.outcome(parsed) == outcome
+    expect stale_steps == exploration.stale_steps(outcome)
     expect stale_steps == Int(outcome.values[..2] == [1, 0])
   }
 }
@@ -59,7 +60,13 @@ test "exploration finishes exactly when the budget covers it" {
   for budget in 0..needed + 2 {
     exploration = explore(parsed, budget)
     expect exploration.is_finished == (budget >= needed)
-    expect exploration.spent == min(budget, needed)
+
+    // A state's moves are paid for together, and the most here is three: a store and two reads.
+    expect if budget >= needed {
+      exploration.spent == needed
+    } else {
+      budget - 3 < exploration.spent <= budget
+    }
   }
 }
 
@@ -94,6 +101,16 @@ test "a loop that writes or counts forever uses up the budget" {
 
   // The budget limits memory, however long the history gets.
   expect exploration.states.keys().sum(state => state.size) <= 2000 * bytes_per_unit
+}
+
+test "a program that's far too large still has some of its outcomes found" {
+  var source = "shared x, y"
+  for thread in 1..=6 {
+    source.add(" thread t{thread} \{ store(x, {thread}) r = load(y) store(y, {thread}) }")
+  }
+
+  exploration = explore(parser.parse(source), 2000)
+  expect not exploration.is_finished and exploration.outcomes.size > 0
 }
 
 // Random programs seldom have the shapes where ordering matters, so most start from these classics.
@@ -171,14 +188,20 @@ test "the outcomes are exactly those that the axioms allow" (seed: u64) {
   for _ in 0..20 {
     events = random_events(edit rng)
     source = source_of(events)
-    expect (source, outcomes_of(source)) == (source, axioms.outcomes(events).keys().sorted())
+    allowed = axioms.outcomes(events).keys().sorted()
+    expect (source, outcomes_of(source)) == (source, allowed)
+
+    // With just enough budget, half of the search goes depth first.
+    parsed = parser.parse(source)
+    tight = explore(parsed, explore(parsed, 100_000).spent)
+    expect tight.is_finished and tight.sorted_outcomes().map(outcome => outcome.values) == allowed
   }
 }
 
 test "every read in an execution names an earlier step that wrote its value" (seed: u64) {
   var rng = random.new(seed)
   parsed = parser.parse(source_of(random_events(edit rng)))
-  exploration = explore(parsed, 100_000)
+  exploration = explore(parsed, each(100, 100_000))
   for outcome in exploration.sorted_outcomes() {
     story = narration.narrate(parsed, exploration.execution(outcome))
     expect story.outcome == outcome
