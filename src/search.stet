@@ -31,6 +31,20 @@ pub type Exploration {
 pub fn explore(program: Program, budget: Size) -> Exploration {
   claim if succeeds { result.spent <= budget }
 
+  // A finished search has the first state, and every state and outcome that a move leads to from
+  // one that it has.
+  claim if succeeds {
+    result.has(bytes.encode(State(program)), State(program).outcome(program))
+  }
+
+  claim if succeeds and result.is_finished {
+    every index in 0..result.states.size {
+      if successors(program, result.states.key_at(index)) returns all_next {
+        every next in all_next { result.has(next.state, next.outcome) }
+      }
+    }
+  }
+
   var search = Exploration {}
   start = State(program)
   route = Route { previous: 0, move: Move { thread: 0 }, length: 0, stale_steps: 0 }
@@ -38,19 +52,66 @@ pub fn explore(program: Program, budget: Size) -> Exploration {
 
   var waiting = Deque<Size>.of([0])
   loop {
-    next = if search.spent < budget / 2 { waiting.pop_front() } else { waiting.pop_back() }
-    index = next else break
-    cost = cost_to_expand(program, search.states.key_at(index))
+    invariant not search.is_finished and search.spent <= budget
+    invariant search.has(bytes.encode(start), start.outcome(program))
+    invariant search.is_expanded.size == search.states.size
+    invariant every index, is_done in search.is_expanded { is_done or waiting.has(index) }
+    invariant every index, is_done in search.is_expanded {
+      if is_done {
+        if successors(program, search.states.key_at(index)) returns all_next {
+          every next in all_next { search.has(next.state, next.outcome) }
+        }
+      }
+    }
+
+    current = dequeue(edit waiting, oldest: search.spent < budget / 2) else break
+    cost = cost_to_expand(program, search.states.key_at(current))
     if cost > budget - search.spent { return search }
     search.spent += cost
 
     known_count = search.states.size
-    search.expand(program, index)
-    for found in known_count..search.states.size { waiting.push_back(found) }
+    search.expand(program, current)
+    enqueue(edit waiting, known_count, search.states.size)
   }
 
   search.is_finished = true
   search
+}
+
+fn dequeue(edit waiting: Deque<Size>, oldest: Bool) -> Size? {
+  claim if result is none { (old waiting).is_empty() }
+  claim every index: Size {
+    if (old waiting).has(index) { waiting.has(index) or result == index }
+  }
+
+  if oldest { waiting.pop_front() } else { waiting.pop_back() }
+}
+
+fn enqueue(edit waiting: Deque<Size>, start: Size, end: Size) {
+  claim every index: Size {
+    if (old waiting).has(index) or start <= index < end { waiting.has(index) }
+  }
+
+  for found in start..end {
+    invariant every index: Size {
+      if (old waiting).has(index) or start <= index < found { waiting.has(index) }
+    }
+
+    waiting.push_back(found)
+  }
+}
+
+spec fn Exploration.has(self, state: [u8], outcome: Outcome?) -> Bool {
+  @states.has(state) and if outcome is some(values) { @outcomes.has(values) }
+}
+
+spec fn Exploration.extends(self, earlier: Exploration) -> Bool {
+  @states.size >= earlier.states.size
+    and (every index in 0..earlier.states.size {
+      @states.key_at(index) == earlier.states.key_at(index)
+    })
+    and (every state in earlier.states { @states.has(state) })
+    and (every outcome, _ in earlier.outcomes { @outcomes.has(outcome) })
 }
 
 fn unpack(packed: [u8]) -> State {
@@ -72,6 +133,18 @@ fn successors(program: Program, packed: [u8]) -> List<Successor> {
 }
 
 fn Exploration.expand(edit self, program: Program, index: Size) {
+  proved require @is_expanded.size == @states.size
+  claim @extends(old self) and @is_expanded.size == @states.size
+  claim every other, is_done in @is_expanded {
+    is_done == (other == index or (old @is_expanded).get(other) == true)
+  }
+
+  claim if succeeds {
+    every next in successors(program, (old self).states.key_at(index)) {
+      @has(next.state, next.outcome)
+    }
+  }
+
   @is_expanded[index] = true
   Route { length, stale_steps, .. } = @routes[index]
   for next in successors(program, @states.key_at(index)) {
@@ -87,6 +160,10 @@ fn Exploration.expand(edit self, program: Program, index: Size) {
 }
 
 fn Exploration.reach(edit self, state: [u8], outcome: Outcome?, route: Route) {
+  proved require @is_expanded.size == @states.size
+  claim @extends(old self) and @has(state, outcome) and @is_expanded.size == @states.size
+  claim every other, is_done in @is_expanded { is_done == ((old @is_expanded).get(other) == true) }
+
   index = @states.position(state) else @states.size
   if index == @states.size {
     @states.add(state)
