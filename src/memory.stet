@@ -30,6 +30,11 @@ pub type Memory {
   pub readonly threads: List<ThreadViews>,
   pub readonly last_full_fence: View,  // Each full fence hands its thread's view to the next one.
 }
+  // Whatever any thread does, no thread's view goes back.
+  claim every method {
+    @threads.size == old @threads.size
+      and every thread, views in @threads { views.seen.covers((old self).threads[thread].seen) }
+  }
 
 pub Memory is Bytes
 
@@ -68,7 +73,7 @@ pub fn Memory.has_room_after(self, location: Size, position: Size) -> Bool {
 pub fn Memory.load(edit self, thread: Size, location: Size, ahead: Size, mark: Mark) -> Size {
   // The store is no older than one that the thread has seen, and from now on it counts as seen.
   claim (old self).seen(thread, location) <= result <= @seen(thread, location)
-  claim @threads[thread].seen.covers((old self).threads[thread].seen)
+  claim result == (old self).seen(thread, location) + ahead
 
   // An acquiring read inherits what the store published, and any other read inherits nothing.
   claim if mark.acquires {
@@ -158,7 +163,6 @@ pub fn Memory.update(
 }
 
 pub fn Memory.fence(edit self, thread: Size, mark: Mark) {
-  claim @threads[thread].seen.covers((old self).threads[thread].seen)
   claim if mark.acquires {
     @threads[thread].seen.covers((old self).threads[thread].pending)
   }
@@ -186,6 +190,16 @@ fn Memory.insert(
 ) {
   // Nothing ever comes between an update and the store that it read.
   proved require location < @histories.size and @has_room_after(location, after)
+
+  // The other stores keep their order, and the other threads' views stay on the same stores.
+  claim @histories[location].size == (old self).histories[location].size + 1
+  claim every position, store in (old self).histories[location] {
+    @histories[location][if position > after { position + 1 } else { position }].is_same_as(store)
+  }
+
+  claim every other, views in @threads {
+    if other != thread { views.follows((old self).threads[other], location, after) }
+  }
 
   @renumber_views(location, after)
   edit views = @threads[thread]
@@ -232,10 +246,13 @@ spec fn ThreadViews.follows(self, earlier: ThreadViews, location: Size, after: S
     and @fenced.follows(earlier.fenced, location, after)
 }
 
+spec fn Store.is_same_as(self, other: Store) -> Bool {
+  @value == other.value and @is_update == other.is_update
+}
+
 spec fn history_follows(history: [Store], earlier: [Store], location: Size, after: Size) -> Bool {
   history.size == earlier.size and every position, store in history {
-    store.value == earlier[position].value
-      and store.is_update == earlier[position].is_update
+    store.is_same_as(earlier[position])
       and store.published.follows(earlier[position].published, location, after)
   }
 }
