@@ -44,10 +44,7 @@ fn run(options: Options) -> Status {
     print(report.outcomes(program, exploration))
     if prevention is some(found) { print(report.prevention(program, found)) }
     print(report.answers(program, exploration, verdicts))
-    if options.quiet { return }
-    for index, outcome in exploration.sorted_outcomes() {
-      print(report.execution(program, exploration, index + 1, outcome))
-    }
+    if not options.quiet { report.executions(program, exploration, verdicts, print) }
   }) catch e {
     return complain(:output_lost, "the output is incomplete: {e}")
   }

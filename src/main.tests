@@ -132,6 +132,31 @@ test "what the marks prevent is listed, and --no-marks shows how it would happen
   })
 }
 
+test "a loop that counts its tries can't print more executions than the budget covers"
+    with scenarios {
+  source = `
+    shared f
+    thread a { n = 0 do { r = load(f) n = n + 1 } while r == 0 }
+    thread b { store(f, 1) }
+    `
+  with_tool(() => {
+    output = run_command("- --budget 500", input: source).stdout
+    expect output.contains("\nOutcome 1: ") and not output.contains(": a.n=30 ")
+    expect output.count("r = load(f)") <= 500 and output.ends_with("`ask` about it.\n")
+
+    asked = run_command("- --budget 500", input: source + " ask a.n == 30").stdout
+    expect asked.contains(": a.n=30 ")
+  })
+}
+
+test "a finished exploration shows every execution, however tight its budget" with scenarios {
+  with_tool(() => {
+    needed = search.explore(parser.parse(message_passing), 1000).spent
+    result = run_command("mp --budget {needed}")
+    expect result.exit_code == 0 and result.stdout.count("\nOutcome ") == 4
+  })
+}
+
 fn refusal(message: Str) -> CommandResult {
   CommandResult { exit_code: 2, stderr: "stale: {message}\n" }
 }

@@ -1,4 +1,5 @@
 // Writes what an exploration found, as plain text.
+import io
 import unicode
 import ./machine { Outcome }
 import ./marks { Prevention }
@@ -96,13 +97,37 @@ pub fn answers(program: Program, exploration: Exploration, verdicts: [Verdict]) 
   "\n" + indented_table(rows, number_columns: 1)
 }
 
-// Shows an execution that reaches the outcome.
-pub fn execution(
+// Prints an execution for each outcome. A loop that counts its tries has endlessly many, each
+// longer than the last. So if exploration didn't finish, this prints no more steps than were
+// explored, apart from the executions that answer a question.
+pub fn executions(
   program: Program,
   exploration: Exploration,
-  number: Int,
-  outcome: Outcome,
-) -> Text {
+  verdicts: [Verdict],
+  print: fn([u8]) fails io.Error,
+) {
+  var steps_left = exploration.spent, omitted = 0
+  for index, outcome in exploration.sorted_outcomes() {
+    if not exploration.is_finished and not verdicts.has(:allowed(outcome)) {
+      length = exploration.execution_length(outcome)
+      if length > steps_left {
+        omitted += 1
+        continue
+      }
+
+      steps_left -= length
+    }
+
+    print(execution(program, exploration, index + 1, outcome))
+  }
+
+  if omitted > 0 {
+    count = omitted.with_noun("execution", "executions")
+    print("\nThe budget didn't cover printing {count}. To see an outcome's, `ask` about it.\n")
+  }
+}
+
+fn execution(program: Program, exploration: Exploration, number: Int, outcome: Outcome) -> Text {
   story = narration.narrate(program, exploration.execution(outcome)) catch machine.Fault(_) {
     panic("the search made these moves without a fault")
   }

@@ -199,6 +199,10 @@ pub fn Exploration.execution(self, outcome: Outcome) -> List<Move> {
   moves.reversed()
 }
 
+pub fn Exploration.execution_length(self, outcome: Outcome) -> Size {
+  @routes[@final_state(outcome)].length
+}
+
 // How many steps of that execution read a stale store, or write before a newer one.
 pub fn Exploration.stale_steps(self, outcome: Outcome) -> Size {
   @routes[@final_state(outcome)].stale_steps
