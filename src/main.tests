@@ -172,3 +172,23 @@ test "bad input exits with 2" with scenarios {
     expect run_command("mp --budget -1").exit_code == 2
   })
 }
+
+const every_feature = `
+  shared x = -1, y  // comment
+  thread a { r = swap(x, 2 * (3 - 1), acq_rel); if r < 0 { add(y, 1) } else { r = 7 / r } }
+  thread b { do { s = cas(y, 1, 0, acquire) } while not s fence(full) while s % 2 == 0 { load(x) } }
+  expect forbidden a.r == 1 or b.s > y and x != 4
+  `
+
+test "damaged input never causes a panic or a hang" (position: u16, new_byte: u8?) with scenarios {
+  var input = copy every_feature.bytes
+  index = Int(position) % input.size
+  if new_byte is some(byte) { input[index] = byte } else { input.truncate(index) }
+  with_tool(() => {
+    write_file("damaged", input)
+    result = run_command("damaged --budget 300")
+    expect result.exit_code <= 3
+    expect result.stderr.starts_with("stale: damaged:") == (result.exit_code == 2)
+    expect result.stdout.is_empty() == (result.exit_code == 2)
+  })
+}

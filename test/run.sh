@@ -27,3 +27,34 @@ expect_text err 'no such file or folder'
 
 expect_exit 0 "$PROGRAM" --help
 expect_text out usage
+
+if [ -w /dev/full ]; then
+  expect_exit 4 sh -c '"$PROGRAM" in > /dev/full'
+  expect_text err 'the output is incomplete'
+fi
+
+# Each of these uses up the whole default budget: by a growing history, by a growing list of
+# outcomes, and by sheer size.
+echo 'shared x thread a { while 1 { store(x, 1) } } ask x == 2' > in
+expect_exit 3 "$PROGRAM" in
+expect_text out 'x == 2    unknown'
+
+echo 'shared f thread a { n = 0 do { r = load(f) n = n + 1 } while r == 0 }
+  thread b { store(f, 1) }' > in
+expect_exit 3 "$PROGRAM" in
+expect_text out "The budget didn't cover printing"
+
+echo 'shared x, y' > in
+for n in 1 2 3 4 5 6; do echo "thread t$n { store(x, $n) r = load(y) store(y, $n) }" >> in; done
+expect_exit 3 "$PROGRAM" in
+expect_text out 'Outcome 1: '
+
+# Four threads take a lock in any of 24 orders, and none loses another's increment.
+echo 'shared lock, count' > in
+for n in 1 2 3 4; do
+  echo "thread t$n { do { held = cas(lock, 0, 1, acquire) } while held
+    n = load(count) store(count, n + 1) store(lock, 0, release) }" >> in
+done
+echo 'expect forbidden count != 4' >> in
+expect_exit 0 "$PROGRAM" in
+expect_text out 'found 24 outcomes'
