@@ -60,8 +60,10 @@ pub fn State.moves(self, program: Program) -> List<Move> {
       }
       :fence(:full) => moves.push(Move { thread })
 
-      // No other thread can affect or observe these, so running them first loses no outcome. If
-      // the thread never gets past them, it never ends, and there's no outcome to lose.
+      // The others get a turn at the end of a loop, or one that never ends would hide their faults.
+      :jump_unless(_, target) if target <= @counters[thread] => moves.push(Move { thread })
+
+      // No other thread can affect or observe these, so running them first loses nothing.
       :fence(_) | :set(_, _) | :jump_unless(_, _) => return [Move { thread }]
     }
   }

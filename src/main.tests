@@ -126,6 +126,10 @@ test "what the marks prevent is listed, and --no-marks shows how it would happen
     expect run_command("- -q", input: fenced).stdout.ends_with("if any one mark is removed\n")
     expect not run_command("- --no-marks", input: fenced).stdout.contains("fence")
 
+    divides = marked.replace("load(data)", `load(data) if f { q = 1 / d }`)
+    expect run_command("- -q", input: divides).stdout
+      .ends_with("The marks prevent a failure on line 8, where a value is divided by zero.\n")
+
     cut_short = run_command("- -q --budget 20", input: marked)
     expect cut_short.exit_code == 0
     expect cut_short.stdout.ends_with("before all that the marks prevent was found.\n")

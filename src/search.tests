@@ -225,3 +225,8 @@ test "every read in an execution names an earlier step that wrote its value" (se
     expect read_count == parsed.registers.size
   }
 }
+
+test "a thread that spins without touching memory doesn't hide another's fault" {
+  source = `shared x thread a { while 1 {} } thread b { r = load(x) q = 1 / r }`
+  expect explore(parser.parse(source), 1000) fails machine.Fault { .. }
+}
