@@ -16,3 +16,25 @@
 4. Every outcome listed comes with a real execution, which names the store that supplied each load.
 5. An atomic update is never lost: nothing comes between it and the store that it read.
 6. Exploration stays within its budget, even if the program loops forever.
+
+## Other rules that a user would notice
+- A register has to be set above any use of it. If the branch that sets it is skipped, it's 0.
+- An overflow or a division by zero, in any execution that's explored or in a question, stops the
+  run with its line and exit code 2. `/` rounds toward 0, and `and` and `or` skip what they can.
+- Blocks and parentheses can each nest about 100 deep. Anything deeper is a parse error.
+- A `cas` that fails is only a load, so it may read a stale value, and it releases nothing.
+- A later relaxed store by the releasing thread doesn't carry the release, as in C++20.
+- An execution that never ends has no outcome. If none ends, the report says so, and every question
+  is answered "forbidden".
+- A loop that only reads can be explored to the end. One that keeps writing or counting can't, so a
+  lock should spin on `cas` and not on `swap`.
+- A step costs one unit of the budget for each 256 bytes of its state, so long histories cost more.
+- The execution shown is a shortest one to its final state, with as few stale steps as the search
+  found. Once half the budget is spent the search goes depth first, and may show a worse one.
+- The table says "stale" beside an outcome if the execution shown for it has a stale read, or a store
+  that's ordered before an earlier step's. That doesn't show that every such execution has one.
+- If exploration didn't finish, the executions printed total no more steps than the budget that was
+  spent, besides those that answer a question. The report counts the rest, and `ask` shows any one.
+- What the marks prevent is found by exploring without all of them, and then without each one. Those
+  runs share what's left of the budget. If it runs out there, the report says so, and the exit code
+  isn't affected.
