@@ -52,9 +52,6 @@ pub fn explore(program: Program, budget: Size) -> Exploration {
 
   var waiting = Deque<Size>.of([0])
   loop {
-    invariant not search.is_finished and search.spent <= budget
-    invariant search.has(bytes.encode(start), start.outcome(program))
-    invariant search.is_expanded.size == search.states.size
     invariant every index, is_done in search.is_expanded { is_done or waiting.has(index) }
     invariant every index, is_done in search.is_expanded {
       if is_done {
@@ -92,13 +89,7 @@ fn enqueue(edit waiting: Deque<Size>, start: Size, end: Size) {
     if (old waiting).has(index) or start <= index < end { waiting.has(index) }
   }
 
-  for found in start..end {
-    invariant every index: Size {
-      if (old waiting).has(index) or start <= index < found { waiting.has(index) }
-    }
-
-    waiting.push_back(found)
-  }
+  for found in start..end { waiting.push_back(found) }
 }
 
 spec fn Exploration.has(self, state: [u8], outcome: Outcome?) -> Bool {

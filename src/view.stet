@@ -37,13 +37,7 @@ pub fn View.inherit(edit self, other: View) {
     @at(location) == max((old self).at(location), other.at(location))
   }
 
-  for location, position in other.positions {
-    invariant every each: Size {
-      @at(each) == max((old self).at(each), if each < location { other.at(each) } else { 0 })
-    }
-
-    @see(location, position)
-  }
+  for location, position in other.positions { @see(location, position) }
 }
 
 // Keeps the view on the same store, when a new one is inserted just after position `after`.
