@@ -190,6 +190,7 @@ fn Memory.insert(
 ) {
   // Nothing ever comes between an update and the store that it read.
   proved require location < @histories.size and @has_room_after(location, after)
+  claim if @histories[location].get(after + 2) is some(next) { not next.is_update }
 
   // The other stores keep their order, and the other threads' views stay on the same stores.
   claim @histories[location].size == (old self).histories[location].size + 1
