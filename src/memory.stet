@@ -2,6 +2,8 @@
 //
 // An access names a store by `ahead`, which counts forward from the newest one that its thread has
 // seen. So there's no way to ask for an older one.
+part memory_rules
+
 import bytes { Bytes }
 import ./view { View }
 
@@ -39,6 +41,8 @@ pub type Memory {
 pub Memory is Bytes
 
 pub fn Memory.new(initial_values: [Int], thread_count: Size) -> Memory {
+  claim result.is_initial(initial_values, thread_count)
+
   Memory {
     histories: initial_values.map(value => [Store { value, published: View(), is_update: false }]),
     threads: List.filled(thread_count, ThreadViews {
@@ -71,6 +75,8 @@ pub fn Memory.has_room_after(self, location: Size, position: Size) -> Bool {
 
 // Returns the position of the store that was read.
 pub fn Memory.load(edit self, thread: Size, location: Size, ahead: Size, mark: Mark) -> Size {
+  claim @is_after_load(old self, thread, location, result, mark)
+
   // The store is no older than one that the thread has seen, and from now on it counts as seen.
   claim (old self).seen(thread, location) <= result <= @seen(thread, location)
   claim result == (old self).seen(thread, location) + ahead
@@ -163,6 +169,7 @@ pub fn Memory.update(
 }
 
 pub fn Memory.fence(edit self, thread: Size, mark: Mark) {
+  claim @is_after_fence(old self, thread, mark)
   claim if mark.acquires {
     @threads[thread].seen.covers((old self).threads[thread].pending)
   }

@@ -8,12 +8,16 @@ pub type View { positions: List<Size> = [] }
 pub View is Bytes
 
 pub fn View.new() -> View {
-  claim every location: Size { result.at(location) == 0 }
+  claim result.is_empty()
 
   View {}
 }
 
 pub fn View.at(self, location: Size) -> Size { @positions.get(location) else 0 }
+
+pub spec fn View.is_empty(self) -> Bool {
+  every location: Size { @at(location) == 0 }
+}
 
 // Whether this view has seen all that the other one has.
 pub spec fn View.covers(self, other: View) -> Bool {

@@ -1,0 +1,84 @@
+// The model's rules, for the claims on Memory. Each gives the whole memory after an operation,
+// since a thread that saw or published too much would make an outcome "forbidden" that isn't.
+part of memory
+
+// The rules name the marks themselves, so that they don't share a slip in the Mark table.
+spec fn is_acquiring(mark: Mark) -> Bool { mark is :acquire | :acq_rel | :full }
+spec fn is_releasing(mark: Mark) -> Bool { mark is :release | :acq_rel | :full }
+
+// Position 0 has been seen by everyone, so it adds nothing to a view.
+spec fn only_if(condition: Bool, position: Int) -> Int {
+  if condition { position } else { 0 }
+}
+
+// Each location has just its initial store, and nothing else has been seen.
+pub spec fn Memory.is_initial(self, values: [Int], thread_count: Int) -> Bool {
+  @histories.size == values.size
+    and (every location, history in @histories {
+      history.size == 1
+        and history[0].value == values[location]
+        and not history[0].is_update
+        and history[0].published.is_empty()
+    })
+    and @threads.size == thread_count
+    and (every views in @threads {
+      views.seen.is_empty() and views.pending.is_empty() and views.fenced.is_empty()
+    })
+    and @last_full_fence.is_empty()
+}
+
+// The thread has read the store at `position`. It has now seen that store, and if it acquired, what
+// the store published.
+pub spec fn Memory.is_after_load(
+  self,
+  earlier: Memory,
+  thread: Size,
+  location: Size,
+  position: Int,
+  mark: Mark,
+) -> Bool {
+  if not (earlier.has_store(location, position) and @keeps_others(earlier, thread)) { return false }
+  now = @threads[thread]
+  was = earlier.threads[thread]
+  published = earlier.histories[location][position].published
+  @histories == earlier.histories
+    and @last_full_fence == earlier.last_full_fence
+    and now.fenced == was.fenced
+    and every each: Size {
+      gained =
+        max(only_if(each == location, position), only_if(is_acquiring(mark), published.at(each)))
+
+      now.seen.at(each) == max(was.seen.at(each), gained)
+        and now.pending.at(each) == max(was.pending.at(each), published.at(each))
+    }
+}
+
+// An acquire fence inherits from the thread's earlier reads, and a full one from the last full
+// fence too. The resulting view is what a release fence records, and what a full one hands on.
+pub spec fn Memory.is_after_fence(self, earlier: Memory, thread: Size, mark: Mark) -> Bool {
+  if not @keeps_others(earlier, thread) { return false }
+  now = @threads[thread]
+  was = earlier.threads[thread]
+  @histories == earlier.histories
+    and now.pending == was.pending
+    and now.fenced == (if is_releasing(mark) { now.seen } else { was.fenced })
+    and @last_full_fence == (if mark == :full { now.seen } else { earlier.last_full_fence })
+    and every each: Size {
+      gained = max(
+        only_if(is_acquiring(mark), was.pending.at(each)),
+        only_if(mark == :full, earlier.last_full_fence.at(each)),
+      )
+
+      now.seen.at(each) == max(was.seen.at(each), gained)
+    }
+}
+
+pub spec fn Memory.has_store(self, location: Int, position: Int) -> Bool {
+  0 <= location < @histories.size and 0 <= position < @histories[location].size
+}
+
+// Every thread's views are unchanged, apart from this one's.
+spec fn Memory.keeps_others(self, earlier: Memory, thread: Size) -> Bool {
+  thread < @threads.size == earlier.threads.size
+    and every other, views in @threads { other == thread or views == earlier.threads[other] }
+}
