@@ -118,6 +118,13 @@ pub fn Memory.store(
   claim (result is not none)
     == (old self).has_room_after(location, (old self).seen(thread, location) + ahead)
 
+  claim if result is some(position) {
+    position == (old self).seen(thread, location) + ahead + 1
+      and @is_after_write(old self, thread, location, position - 1, value, mark, is_update: false)
+  } else {
+    self == old self
+  }
+
   // The store is newer than any that the thread has seen, and from now on it counts as seen.
   claim if result is some(position) {
     (old self).seen(thread, location) < position <= @seen(thread, location)
@@ -151,6 +158,13 @@ pub fn Memory.update(
     (old self).seen(thread, location) <= position < @seen(thread, location)
       and @histories[location][position + 1].value == value
       and @histories[location][position + 1].is_update
+  }
+
+  claim if result is some(position) {
+    position == (old self).seen(thread, location) + ahead
+      and @is_after_write(old self, thread, location, position, value, mark, is_update: true)
+  } else {
+    self == old self
   }
 
   // It acquires as a load does, and releases as a store does.

@@ -53,6 +53,51 @@ pub spec fn Memory.is_after_load(
     }
 }
 
+// The thread has put a store just after position `after`, and has seen it. An update has also read
+// the store at `after`, as a load would, and passes on what that one published.
+pub spec fn Memory.is_after_write(
+  self,
+  earlier: Memory,
+  thread: Size,
+  location: Size,
+  after: Size,
+  value: Int,
+  mark: Mark,
+  is_update: Bool,
+) -> Bool {
+  if not (@keeps_stores(earlier, location, after)
+      and thread < @threads.size == earlier.threads.size) {
+    return false
+  }
+
+  now = @threads[thread]
+  was = earlier.threads[thread]
+  source = @histories[location][after]
+  written = @histories[location][after + 1]
+  written.value == value
+    and written.is_update == is_update
+    and @last_full_fence.follows(earlier.last_full_fence, location, after)
+    and (every other, views in @threads {
+      other == thread or views.follows(earlier.threads[other], location, after)
+    })
+    and now.fenced.follows(was.fenced, location, after)
+    and every each: Size {
+      passed_on = only_if(is_update, source.published.at(each))
+      seen = if each == location { after + 1 } else { was.seen.at(each) }
+      pending = if each == location {
+        moved(was.pending.at(each), after)
+      } else {
+        was.pending.at(each)
+      }
+
+      carried = if is_releasing(mark) { now.seen } else { now.fenced }
+
+      now.seen.at(each) == max(seen, only_if(is_acquiring(mark), passed_on))
+        and now.pending.at(each) == max(pending, passed_on)
+        and written.published.at(each) == max(carried.at(each), passed_on)
+    }
+}
+
 // An acquire fence inherits from the thread's earlier reads, and a full one from the last full
 // fence too. The resulting view is what a release fence records, and what a full one hands on.
 pub spec fn Memory.is_after_fence(self, earlier: Memory, thread: Size, mark: Mark) -> Bool {
@@ -70,6 +115,25 @@ pub spec fn Memory.is_after_fence(self, earlier: Memory, thread: Size, mark: Mar
       )
 
       now.seen.at(each) == max(was.seen.at(each), gained)
+    }
+}
+
+// Where a store is, once another has been put just after position `after` of its history.
+pub spec fn moved(position: Int, after: Int) -> Int {
+  if position > after { position + 1 } else { position }
+}
+
+// There's one more store, just after `after`. Every earlier store of every location is still there,
+// in the same order and with the same value, and it publishes the same stores as it did.
+pub spec fn Memory.keeps_stores(self, earlier: Memory, location: Size, after: Size) -> Bool {
+  earlier.has_store(location, after)
+    and @histories.size == earlier.histories.size
+    and every each, history in earlier.histories {
+      @histories[each].size == history.size + only_if(each == location, 1)
+        and every position, store in history {
+          kept = @histories[each][if each == location { moved(position, after) } else { position }]
+          kept.is_same_as(store) and kept.published.follows(store.published, location, after)
+        }
     }
 }
 
