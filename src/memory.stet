@@ -2,7 +2,7 @@
 //
 // An access names a store by `ahead`, which counts forward from the newest one that its thread has
 // seen. So there's no way to ask for an older one.
-part memory_rules
+part memory_rules, memory_runs
 
 import bytes { Bytes }
 import ./view { View }
@@ -36,6 +36,11 @@ pub type Memory {
   claim every method {
     @threads.size == old @threads.size
       and every thread, views in @threads { views.seen.covers((old self).threads[thread].seen) }
+  }
+
+  // No store changes once it's written. memory_runs.stet says what follows for a whole run.
+  claim every pub method {
+    @continues(old self, none) or any new: Insertion { @continues(old self, new) }
   }
 
 pub Memory is Bytes
@@ -139,6 +144,7 @@ pub fn Memory.store(
   after = @seen(thread, location) + ahead
   if not @has_room_after(location, after) { return none }
   @insert(thread, location, after, value, mark, is_update: false)
+  prove @continues(old self, Insertion { location, after })
   after + 1
 }
 
@@ -179,6 +185,7 @@ pub fn Memory.update(
   if not @has_room_after(location, @seen(thread, location) + ahead) { return none }
   position = @load(thread, location, ahead, mark)
   @insert(thread, location, position, value, mark, is_update: true)
+  prove @continues(old self, Insertion { location, after: position })
   position
 }
 
