@@ -1,7 +1,9 @@
 // Runs a program one instruction at a time. The caller chooses each move.
+part machine_rules
+
 import bytes { Bytes }
 import ./memory { Memory }
-import ./program { Access, Instruction, Program }
+import ./program { Access, Action, Instruction, Program }
 
 pub data State {
   counters: List<Size>,  // The index of each thread's next instruction.
@@ -29,6 +31,10 @@ pub data Outcome { values: List<Int> }
 pub data Fault { line: Int, message: Text }
 
 pub fn State.new(program: Program) -> State {
+  claim result.counters.size == program.threads.size and result.counters.all(at => at == 0)
+  claim result.registers.size == program.registers.size and result.registers.all(r => r == 0)
+  claim result.memory.is_initial(program.initial_values, program.threads.size)
+
   State {
     counters: List.filled(program.threads.size, 0),
     registers: List.filled(program.registers.size, 0),
@@ -42,6 +48,16 @@ pub fn State.next_instruction(self, program: Program, thread: Size) -> read Inst
 
 // Returns none until every thread has ended.
 pub fn State.outcome(self, program: Program) -> Outcome? {
+  claim (result is none)
+    == any thread in 0..@counters.size { @action_of(program, thread) is not none }
+  claim if result is some(outcome) {
+    outcome.values.size == @registers.size + @memory.histories.size
+      and outcome.values[..@registers.size] == @registers
+      and every location, history in @memory.histories {
+        history.last()?.value == outcome.values[@registers.size + location]
+      }
+  }
+
   for thread in 0..@counters.size {
     if @next_instruction(program, thread) is not none { return none }
   }
@@ -51,11 +67,28 @@ pub fn State.outcome(self, program: Program) -> Outcome? {
 
 // The moves that have to be tried from this state. `step` may still refuse some of them.
 pub fn State.moves(self, program: Program) -> List<Move> {
+  claim every move in result { @can_move(program, move) }
+
+  // They're every choice of a thread and a store, unless there's a local step to run first.
+  claim (result.size == 1 and @has_local_step(program, result[0].thread)) or every move: Move {
+    if @can_move(program, move) { result.has(move) }
+  }
+
   var moves = List<Move>()
   for thread in 0..@counters.size {
+    invariant every move: Move {
+      moves.has(move) == (@can_move(program, move) and move.thread < thread)
+    }
+
     instruction = @next_instruction(program, thread) else continue
     match instruction.action {
       :access(access) => for ahead in 0..@memory.readable(thread, access.location).size {
+        invariant every move: Move {
+          moves.has(move)
+            == (@can_move(program, move)
+              and (move.thread < thread or (move.thread == thread and move.ahead < ahead)))
+        }
+
         moves.push(Move { thread, ahead })
       }
       :fence(:full) => moves.push(Move { thread })
