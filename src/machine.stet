@@ -2,8 +2,9 @@
 part machine_rules
 
 import bytes { Bytes }
+import ./expression { Expression }
 import ./memory { Memory }
-import ./program { Access, Action, Instruction, Program }
+import ./program { Access, Action, Instruction, Operation, Program }
 
 pub data State {
   counters: List<Size>,  // The index of each thread's next instruction.
@@ -118,6 +119,9 @@ pub fn State.readable_by(self, access: Access, thread: Size) -> List<Size> {
 
 // Returns none if the move would come between an update and the store that it read.
 pub fn State.step(edit self, program: Program, move: Move) -> Effect? {
+  claim if succeeds { (result is none) == (old self).is_blocked(program, move) }
+  claim if succeeds and result is some(effect) { @is_after_step(old self, program, move, effect) }
+
   instruction = program.threads[move.thread].code[@counters[move.thread]]
   var effect = Effect {}, next = @counters[move.thread] + 1
   {
@@ -136,6 +140,10 @@ pub fn State.step(edit self, program: Program, move: Move) -> Effect? {
 }
 
 fn State.access(edit self, access: Access, move: Move) -> Effect? {
+  claim @counters == old @counters
+  claim if succeeds { (result is none) == (old self).blocks(access, move) }
+  claim if succeeds and result is some(effect) { @is_after_access(old self, access, move, effect) }
+
   Access { operation, location, mark, register } = access
   Move { thread, ahead } = move
   is_stale = ahead < @memory.readable(thread, location).size - 1

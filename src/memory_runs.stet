@@ -32,7 +32,7 @@ pub spec fn Memory.continues(self, earlier: Memory, change: Insertion?) -> Bool 
   }
 }
 
-spec fn Memory.has_update_at(self, location: Int, position: Int) -> Bool {
+pub spec fn Memory.has_update_at(self, location: Int, position: Int) -> Bool {
   @has_store(location, position) and @histories[location][position].is_update
 }
 
