@@ -68,6 +68,7 @@ pub fn State.outcome(self, program: Program) -> Outcome? {
 
 // The moves that have to be tried from this state. `step` may still refuse some of them.
 pub fn State.moves(self, program: Program) -> List<Move> {
+  claim every move: Move { result.has(move) == @is_tried(program, move) }
   claim every move in result { @can_move(program, move) }
 
   // They're every choice of a thread and a store, unless there's a local step to run first.
@@ -77,6 +78,7 @@ pub fn State.moves(self, program: Program) -> List<Move> {
 
   var moves = List<Move>()
   for thread in 0..@counters.size {
+    invariant every earlier in 0..thread { not @has_local_step(program, earlier) }
     invariant every move: Move {
       moves.has(move) == (@can_move(program, move) and move.thread < thread)
     }
@@ -137,6 +139,18 @@ pub fn State.step(edit self, program: Program, move: Move) -> Effect? {
 
   @counters[move.thread] = next
   effect
+}
+
+// The same as `step`, but it leaves this state as it is.
+pub fn State.after(self, program: Program, move: Move) -> (State, Effect)? {
+  claim if succeeds { (result is none) == @is_blocked(program, move) }
+  claim if succeeds and result is some((next, effect)) {
+    next.is_after_step(self, program, move, effect)
+  }
+
+  var next = copy self
+  effect = try next.step(program, move)
+  (next, effect)
 }
 
 fn State.access(edit self, access: Access, move: Move) -> Effect? {

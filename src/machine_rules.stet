@@ -29,6 +29,12 @@ pub spec fn State.has_local_step(self, program: Program, thread: Size) -> Bool {
   }
 }
 
+// Any move, except that the first thread with a local step has to take it.
+pub spec fn State.is_tried(self, program: Program, move: Move) -> Bool {
+  rivals = if @has_local_step(program, move.thread) { move.thread } else { @counters.size }
+  @can_move(program, move) and every other in 0..rivals { not @has_local_step(program, other) }
+}
+
 // The move would write where an update already is. No other move may be refused.
 pub spec fn State.is_blocked(self, program: Program, move: Move) -> Bool {
   @action_of(program, move.thread) is some(:access(access)) and @blocks(access, move)

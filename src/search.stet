@@ -1,5 +1,6 @@
 // Explores a program's states within a budget.
 import bytes
+import ./executions { can_end_with, ends_with, is_reachable, leads_to, moves_to }
 import ./machine { Move, Outcome, State }
 import ./program { Program }
 
@@ -105,6 +106,14 @@ spec fn Exploration.extends(self, earlier: Exploration) -> Bool {
     and (every outcome, _ in earlier.outcomes { @outcomes.has(outcome) })
 }
 
+spec fn Successor.is_for(self, program: Program, state: State) -> Bool {
+  opaque
+
+  bytes.spells(@state, state)
+    and state.outcome(program) returns _
+    and state.outcome(program) == @outcome
+}
+
 fn unpack(packed: [u8]) -> State {
   bytes.try_decode<State>(packed) else panic("the search encoded this state")
 }
@@ -114,13 +123,66 @@ fn cost_to_expand(program: Program, packed: [u8]) -> Size {
 }
 
 fn successors(program: Program, packed: [u8]) -> List<Successor> {
-  state = unpack(packed)
-  state.moves(program).filter_map(move => {
-    var next = copy state
-    effect = try next.step(program, move)
-    outcome = next.outcome(program)
-    Successor { state: bytes.encode(next), outcome, move, is_stale: effect.is_stale }
-  })
+  claim if succeeds {
+    every found in result {
+      any next: State {
+        leads_to(program, unpack(packed), found.move, next) and found.is_for(program, next)
+      }
+    }
+  }
+
+  claim if succeeds {
+    every move: Move {
+      every next: State {
+        if leads_to(program, unpack(packed), move, next) {
+          any found in result { found.is_for(program, next) }
+        }
+      }
+    }
+  }
+
+  current = unpack(packed)
+  moves = current.moves(program)
+  var all_next = List<Successor>()
+  for done, chosen in moves {
+    invariant every found in all_next {
+      any next: State {
+        leads_to(program, current, found.move, next) and found.is_for(program, next)
+      }
+    }
+
+    invariant every move in moves[..done] {
+      every next: State {
+        if moves_to(program, current, move, next) {
+          any found in all_next { found.is_for(program, next) }
+        }
+      }
+    }
+
+    if successor(program, current, chosen) is some(found) { all_next.push(found) }
+  }
+
+  all_next
+}
+
+fn successor(program: Program, state: State, move: Move) -> Successor? {
+  claim if succeeds and result is some(found) {
+    found.move == move and any next: State {
+      moves_to(program, state, move, next) and found.is_for(program, next)
+    }
+  }
+
+  claim if succeeds {
+    every next: State {
+      if moves_to(program, state, move, next) {
+        result is some(found) and found.is_for(program, next)
+      }
+    }
+  }
+
+  (next, effect) = try state.after(program, move)
+  outcome = next.outcome(program)
+  Successor { state: bytes.encode(next), outcome, move, is_stale: effect.is_stale }
 }
 
 fn Exploration.expand(edit self, program: Program, index: Size) {
