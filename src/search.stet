@@ -1,6 +1,8 @@
 // Explores a program's states within a budget.
+part search_proofs
+
 import bytes
-import ./executions { can_end_with, ends_with, is_reachable, leads_to, moves_to }
+import ./executions { can_end_with, ends_with, is_reachable, is_reached_in, leads_to, moves_to }
 import ./machine { Move, Outcome, State }
 import ./program { Program }
 
@@ -32,6 +34,13 @@ pub type Exploration {
 pub fn explore(program: Program, budget: Size) -> Exploration {
   claim if succeeds { result.spent <= budget }
 
+  // A finished search has the outcome of every execution.
+  claim if succeeds and result.is_finished {
+    every outcome: Outcome {
+      if can_end_with(program, outcome) { result.outcomes.has(outcome) }
+    }
+  }
+
   // A finished search has the first state, and every state and outcome that a move leads to from
   // one that it has.
   claim if succeeds {
@@ -51,6 +60,8 @@ pub fn explore(program: Program, budget: Size) -> Exploration {
   route = Route { previous: 0, move: Move { thread: 0 }, length: 0, stale_steps: 0 }
   search.reach(bytes.encode(start), start.outcome(program), route)
 
+  prove search.has_state(program, start)
+
   var waiting = Deque<Size>.of([0])
   loop {
     invariant every index, is_done in search.is_expanded { is_done or waiting.has(index) }
@@ -60,6 +71,11 @@ pub fn explore(program: Program, budget: Size) -> Exploration {
           every next in all_next { search.has(next.state, next.outcome) }
         }
       }
+    }
+
+    invariant search.has_state(program, start)
+    invariant every index, is_done in search.is_expanded {
+      if is_done { search.has_all_after(program, search.states.key_at(index)) }
     }
 
     current = dequeue(edit waiting, oldest: search.spent < budget / 2) else break
@@ -73,6 +89,7 @@ pub fn explore(program: Program, budget: Size) -> Exploration {
   }
 
   search.is_finished = true
+  proof nothing_is_missed(search, program, start)
   search
 }
 
@@ -115,6 +132,10 @@ spec fn Successor.is_for(self, program: Program, state: State) -> Bool {
 }
 
 fn unpack(packed: [u8]) -> State {
+  claim every state: State {
+    if bytes.spells(packed, state) { result == state }
+  }
+
   bytes.try_decode<State>(packed) else panic("the search encoded this state")
 }
 
@@ -197,6 +218,8 @@ fn Exploration.expand(edit self, program: Program, index: Size) {
       @has(next.state, next.outcome)
     }
   }
+
+  claim if succeeds { @has_all_after(program, (old self).states.key_at(index)) }
 
   @is_expanded[index] = true
   Route { length, stale_steps, .. } = @routes[index]

@@ -1,0 +1,51 @@
+// Why a finished search has the outcome of every execution.
+part of search
+
+spec fn Exploration.has_state(self, program: Program, state: State) -> Bool {
+  (any packed in @states { bytes.spells(packed, state) }) and every outcome: Outcome {
+    if ends_with(program, state, outcome) { @outcomes.has(outcome) }
+  }
+}
+
+// It has every state that a move leads to from this one.
+spec fn Exploration.has_all_after(self, program: Program, packed: [u8]) -> Bool {
+  every state: State {
+    every move: Move {
+      every next: State {
+        if bytes.spells(packed, state) and leads_to(program, state, move, next) {
+          @has_state(program, next)
+        }
+      }
+    }
+  }
+}
+
+spec fn Exploration.is_closed(self, program: Program) -> Bool {
+  every index in 0..@states.size { @has_all_after(program, @states.key_at(index)) }
+}
+
+proof fn nothing_is_missed(search: Exploration, program: Program, start: State) {
+  require State(program) returns _ and State(program) == start
+  require search.has_state(program, start), search.is_closed(program)
+  claim every outcome: Outcome {
+    if can_end_with(program, outcome) { search.outcomes.has(outcome) }
+  }
+
+  prove every steps: executions.Steps {
+    every state: State {
+      if is_reached_in(program, state, steps.count) { search.has_state(program, state) }
+    }
+  } by {
+    has_all_within(search, program, start, steps.count)
+  }
+}
+
+proof fn has_all_within(search: Exploration, program: Program, start: State, steps: Int) {
+  require State(program) returns _ and State(program) == start
+  require search.has_state(program, start), search.is_closed(program)
+  claim every state: State {
+    if is_reached_in(program, state, steps) { search.has_state(program, state) }
+  }
+
+  if steps > 0 { has_all_within(search, program, start, steps - 1) }
+}
