@@ -34,12 +34,7 @@ pub type Exploration {
 pub fn explore(program: Program, budget: Size) -> Exploration {
   claim if succeeds { result.spent <= budget }
 
-  // A finished search has the outcome of every execution.
-  claim if succeeds and result.is_finished {
-    every outcome: Outcome {
-      if can_end_with(program, outcome) { result.outcomes.has(outcome) }
-    }
-  }
+  claim if succeeds { result.describes(program) }
 
   // A finished search has the first state, and every state and outcome that a move leads to from
   // one that it has.
@@ -61,6 +56,8 @@ pub fn explore(program: Program, budget: Size) -> Exploration {
   search.reach(bytes.encode(start), start.outcome(program), route)
 
   prove search.has_state(program, start)
+  proof executions.start_is_reachable(program, start)
+  prove search.is_sound(program)
 
   var waiting = Deque<Size>.of([0])
   loop {
@@ -73,7 +70,7 @@ pub fn explore(program: Program, budget: Size) -> Exploration {
       }
     }
 
-    invariant search.has_state(program, start)
+    invariant search.has_state(program, start) and search.is_sound(program)
     invariant every index, is_done in search.is_expanded {
       if is_done { search.has_all_after(program, search.states.key_at(index)) }
     }
@@ -91,6 +88,13 @@ pub fn explore(program: Program, budget: Size) -> Exploration {
   search.is_finished = true
   proof nothing_is_missed(search, program, start)
   search
+}
+
+// Each outcome found is some execution's, and a finished search has those of all the executions.
+pub spec fn Exploration.describes(self, program: Program) -> Bool {
+  (every outcome, _ in @outcomes { can_end_with(program, outcome) }) and every outcome: Outcome {
+    if @is_finished and can_end_with(program, outcome) { @outcomes.has(outcome) }
+  }
 }
 
 fn dequeue(edit waiting: Deque<Size>, oldest: Bool) -> Size? {
@@ -162,6 +166,10 @@ fn successors(program: Program, packed: [u8]) -> List<Successor> {
     }
   }
 
+  claim if succeeds and is_reachable_packed(program, packed) {
+    every found in result { found.is_reachable(program) }
+  }
+
   current = unpack(packed)
   moves = current.moves(program)
   var all_next = List<Successor>()
@@ -183,6 +191,7 @@ fn successors(program: Program, packed: [u8]) -> List<Successor> {
     if successor(program, current, chosen) is some(found) { all_next.push(found) }
   }
 
+  proof all_are_reachable(program, current, all_next)
   all_next
 }
 
@@ -220,6 +229,7 @@ fn Exploration.expand(edit self, program: Program, index: Size) {
   }
 
   claim if succeeds { @has_all_after(program, (old self).states.key_at(index)) }
+  claim if (old self).is_sound(program) { @is_sound(program) }
 
   @is_expanded[index] = true
   Route { length, stale_steps, .. } = @routes[index]
@@ -239,6 +249,10 @@ fn Exploration.reach(edit self, state: [u8], outcome: Outcome?, route: Route) {
   proved require @is_expanded.size == @states.size
   claim @extends(old self) and @has(state, outcome) and @is_expanded.size == @states.size
   claim every other, is_done in @is_expanded { is_done == ((old @is_expanded).get(other) == true) }
+
+  // Nothing else is added.
+  claim every known in @states { (old self).states.has(known) or known == state }
+  claim every known, _ in @outcomes { (old self).outcomes.has(known) or known == outcome }
 
   index = @states.position(state) else @states.size
   if index == @states.size {

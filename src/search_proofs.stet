@@ -1,5 +1,44 @@
-// Why a finished search has the outcome of every execution.
+// Why a search has only the outcomes of executions, and all of them if it finished.
 part of search
+
+spec fn is_reachable_packed(program: Program, packed: [u8]) -> Bool {
+  opaque
+
+  any state: State { bytes.spells(packed, state) and is_reachable(program, state) }
+}
+
+spec fn Successor.is_reachable(self, program: Program) -> Bool {
+  is_reachable_packed(program, @state)
+    and if @outcome is some(outcome) { can_end_with(program, outcome) }
+}
+
+spec fn Exploration.is_sound(self, program: Program) -> Bool {
+  (every packed in @states { is_reachable_packed(program, packed) })
+    and every outcome, _ in @outcomes { can_end_with(program, outcome) }
+}
+
+proof fn all_are_reachable(program: Program, state: State, all_next: [Successor]) {
+  require every found in all_next {
+    any next: State {
+      leads_to(program, state, found.move, next) and found.is_for(program, next)
+    }
+  }
+
+  claim if is_reachable(program, state) {
+    every found in all_next { found.is_reachable(program) }
+  }
+
+  if not is_reachable(program, state) { return }
+  prove every found in all_next {
+    every next: State {
+      if leads_to(program, state, found.move, next) and found.is_for(program, next) {
+        found.is_reachable(program)
+      }
+    }
+  } by {
+    executions.next_is_reachable(program, state, found.move, next)
+  }
+}
 
 spec fn Exploration.has_state(self, program: Program, state: State) -> Bool {
   (any packed in @states { bytes.spells(packed, state) }) and every outcome: Outcome {
