@@ -38,7 +38,7 @@ fn run(options: Options) -> Status {
   written = parser.parse(source.trim_prefix("\u{feff}"))
   program = if options.no_marks { marks.without(written, marks.sites(written)) } else { written }
   exploration = search.explore(program, options.budget)
-  verdicts = program.questions.map(question => verdict.answer(question, exploration))
+  verdicts = verdict.answer_all(program, exploration)
   prevention = marks.prevention(program, exploration, options.budget)
   io.with_stdout(print => {
     print(report.outcomes(program, exploration))

@@ -9,6 +9,8 @@ import ./search { Exploration }
 import ./verdict { Verdict }
 
 pub fn outcomes(program: Program, exploration: Exploration) -> Text {
+  proved require exploration.describes(program)
+
   found = exploration.sorted_outcomes()
   count = found.size.with_noun("outcome", "outcomes")
   states = exploration.state_count().with_noun("state", "states")
@@ -68,8 +70,9 @@ pub fn prevention(program: Program, found: Prevention) -> Text {
   text
 }
 
-// There's a verdict for each of the program's questions.
 pub fn answers(program: Program, exploration: Exploration, verdicts: [Verdict]) -> Text {
+  proved require verdict.are_true(program, verdicts)
+
   if verdicts.is_empty() { return "" }
   found = Set.of(exploration.sorted_outcomes())
   var rows: List<List<Text>> = [["line", "question", "answer"]]

@@ -275,6 +275,8 @@ fn Route.is_better_than(self, other: Route) -> Bool {
 pub fn Exploration.state_count(self) -> Size { @states.size }
 
 pub fn Exploration.sorted_outcomes(self) -> List<Outcome> {
+  claim every outcome: Outcome { result.has(outcome) == @outcomes.has(outcome) }
+
   @outcomes.keys().sorted_by(outcome => outcome.values[..])
 }
 

@@ -1,12 +1,38 @@
 // Decides what may be called allowed or forbidden.
+import ./executions { can_end_with }
 import ./machine { Fault, Outcome }
-import ./program { Question }
+import ./program { Expectation, Program, Question }
 import ./search { Exploration }
 
 pub type Verdict =
   | allowed(example: Outcome)
   | forbidden
   | unknown  // It wasn't found, but the budget ran out.
+
+// Whether there's a verdict for each question, and it's true of the program's executions.
+pub spec fn are_true(program: Program, verdicts: [Verdict]) -> Bool {
+  verdicts.size == program.questions.size
+    and every index, verdict in verdicts { is_true(program, program.questions[index], verdict) }
+}
+
+spec fn is_true(program: Program, question: Question, verdict: Verdict) -> Bool {
+  match verdict {
+    :allowed(example) => can_end_with(program, example)
+      and question.condition.evaluate(example.values) returns value
+      and value != 0
+    :forbidden => every outcome: Outcome {
+      if can_end_with(program, outcome) { question.condition.evaluate(outcome.values) returns 0 }
+    }
+    :unknown => true
+  }
+}
+
+pub fn answer_all(program: Program, exploration: Exploration) -> List<Verdict> {
+  proved require exploration.describes(program)
+  claim if succeeds { are_true(program, result) }
+
+  program.questions.map(question => answer(question, exploration))
+}
 
 pub fn answer(question: Question, exploration: Exploration) -> Verdict {
   claim if succeeds and result is :forbidden {
@@ -39,7 +65,7 @@ fn holds(question: Question, outcome: Outcome) -> Bool {
 }
 
 // An unknown verdict contradicts nothing.
-pub table contradicts(verdict: Verdict, expectation: program.Expectation?) -> Bool {
+pub table contradicts(verdict: Verdict, expectation: Expectation?) -> Bool {
   :allowed(_) | some(:forbidden) => true
   :forbidden  | some(:allowed)   => true
   _           | _                => false
