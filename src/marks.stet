@@ -1,6 +1,9 @@
 // Finds what a program's ordering marks prevent, by exploring it again without them.
+part marks_rules
+
+import ./executions { can_end_with }
 import ./machine { Fault, Outcome }
-import ./program { Program }
+import ./program { Access, Action, Program }
 import ./search { Exploration }
 
 // Where a marked instruction is.
@@ -17,9 +20,21 @@ pub data Prevention {
 }
 
 pub fn sites(program: Program) -> List<Site> {
+  claim every site: Site { result.has(site) == has_mark(program, site) }
+
   var found = List<Site>()
   for thread, each in program.threads {
+    invariant every site: Site {
+      found.has(site) == (has_mark(program, site) and site.thread < thread)
+    }
+
     for index, instruction in each.code {
+      invariant every site: Site {
+        found.has(site)
+          == (has_mark(program, site)
+            and (site.thread < thread or (site.thread == thread and site.index < index)))
+      }
+
       if instruction.is_marked() { found.push(Site { thread, index }) }
     }
   }
@@ -28,7 +43,14 @@ pub fn sites(program: Program) -> List<Site> {
 }
 
 pub fn without(take program: Program, removed: [Site]) -> Program {
-  for site in removed { program.threads[site.thread].code[site.index].remove_mark() }
+  claim differs_only_in_marks(result, old program, removed)
+
+  for done, site in removed {
+    invariant differs_only_in_marks(program, old program, removed[..done])
+
+    program.threads[site.thread].code[site.index].remove_mark()
+  }
+
   program
 }
 
@@ -36,6 +58,8 @@ pub fn without(take program: Program, removed: [Site]) -> Program {
 // budget. Returns none if it didn't finish, or if there are no marks.
 pub fn prevention(program: Program, marked: Exploration, budget: Size) -> Prevention? {
   require marked.spent <= budget
+  proved require marked.describes(program)
+  claim if result is some(found) { found.is_true_of(program) }
   claim if result is some(found) {
     marked.is_finished and every outcome in found.outcomes { not marked.outcomes.has(outcome) }
   }
@@ -53,18 +77,45 @@ pub fn prevention(program: Program, marked: Exploration, budget: Size) -> Preven
   left -= unmarked.spent
 
   var needed = Map<Outcome, List<Site>>()
-  for site in all_sites {
+  for done, site in all_sites {
+    invariant every outcome: Outcome {
+      every other: Site {
+        lists(needed, outcome, other)
+          == (outcomes.has(outcome)
+            and all_sites[..done].has(other)
+            and is_possible_without(program, [other], outcome))
+      }
+    }
+
     weakened = search.explore(without(copy program, [site]), left) catch _ {
       panic("a program with some marks can do nothing that it can't do with none")
     }
 
-    for outcome in outcomes {
-      if weakened.outcomes.has(outcome) { needed.get_or_insert(outcome, []).push(site) }
-    }
+    add_site(edit needed, site, outcomes, weakened)
 
     if not weakened.is_finished { return Prevention { outcomes, needed } }
     left -= weakened.spent
   }
 
   Prevention { outcomes, needed, is_complete: true }
+}
+
+// Records that the mark is needed to forbid those of the outcomes that were found without it.
+fn add_site(
+  edit needed: Map<Outcome, List<Site>>,
+  site: Site,
+  outcomes: [Outcome],
+  weakened: Exploration,
+) {
+  claim every outcome: Outcome {
+    every other: Site {
+      lists(needed, outcome, other)
+        == (lists(old needed, outcome, other)
+          or (other == site and outcomes.has(outcome) and weakened.outcomes.has(outcome)))
+    }
+  }
+
+  for outcome in outcomes {
+    if weakened.outcomes.has(outcome) { needed.get_or_insert(outcome, []).push(site) }
+  }
 }

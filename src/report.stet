@@ -37,6 +37,8 @@ pub fn outcomes(program: Program, exploration: Exploration) -> Text {
 }
 
 pub fn prevention(program: Program, found: Prevention) -> Text {
+  proved require found.is_true_of(program)
+
   if found.fault is some(fault) {
     return "\nThe marks prevent a failure on line {fault.line}, where {fault.message}.\n"
   }
