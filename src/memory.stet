@@ -43,10 +43,16 @@ pub type Memory {
     @continues(old self, none) or any new: Insertion { @continues(old self, new) }
   }
 
+  // A view past the end of a history would leave its thread nothing to read, and the executions
+  // that it's in would be lost.
+  claim every pub method {
+    if (old self).names_only_real_stores() { @names_only_real_stores() }
+  }
+
 pub Memory is Bytes
 
 pub fn Memory.new(initial_values: [Int], thread_count: Size) -> Memory {
-  claim result.is_initial(initial_values, thread_count)
+  claim result.is_initial(initial_values, thread_count) and result.names_only_real_stores()
 
   Memory {
     histories: initial_values.map(value => [Store { value, published: View(), is_update: false }]),
@@ -66,6 +72,8 @@ pub fn Memory.seen(self, thread: Size, location: Size) -> Size {
 
 // The stores that the thread may read, from the one that it has seen to the newest.
 pub fn Memory.readable(self, thread: Size, location: Size) -> [Store] {
+  claim if @names_only_real_stores() { not result.is_empty() }
+
   @histories[location][@seen(thread, location)..]
 }
 
@@ -75,6 +83,8 @@ pub fn Memory.newest_values(self) -> List<Int> {
 
 // Whether a new store may go just after this position, which it can't if an update is there.
 pub fn Memory.has_room_after(self, location: Size, position: Size) -> Bool {
+  claim if position == @histories[location].size - 1 { result }  // So a write can always go ahead.
+
   not (@histories[location].get(position + 1) is some(next) and next.is_update)
 }
 

@@ -137,6 +137,20 @@ pub spec fn Memory.keeps_stores(self, earlier: Memory, location: Size, after: Si
     }
 }
 
+pub spec fn Memory.names_only_real_stores(self) -> Bool {
+  @contains(@last_full_fence)
+    and (every views in @threads {
+      @contains(views.seen) and @contains(views.pending) and @contains(views.fenced)
+    })
+    and every history in @histories {
+      every store in history { @contains(store.published) }
+    }
+}
+
+spec fn Memory.contains(self, view: View) -> Bool {
+  every location, history in @histories { view.at(location) < history.size }
+}
+
 pub spec fn Memory.has_store(self, location: Int, position: Int) -> Bool {
   0 <= location < @histories.size and 0 <= position < @histories[location].size
 }
