@@ -4,16 +4,29 @@
 
 pub type Kind = load | store | add | swap | cas | fence
 
+// A constant, plus what an earlier event read.
+pub data Value { constant: Int = 0, reader: Size? = none }
+
 pub data Event {
   thread: Size,
   kind: Kind,
   location: Size,
   mark: Text,
-  value: Int,
-  expected: Int,  // Only a cas has this.
+  value: Value = Value {},
+  expected: Value = Value {},  // Only a cas has this.
 }
 
-pub const location_count = 3
+pub data Comparison { left: Value, right: Value, is_equal: Bool }
+
+// A branch went one way, so one of its comparisons was true, or else none was.
+pub data Decision { any_of: List<Comparison>, was_true: Bool }
+
+// One way through the code of every thread. Its events are listed thread by thread.
+pub data Trace {
+  events: List<Event> = [],
+  decisions: List<Decision> = [],
+  initial_values: List<Int> = [0, 0, 0],
+}
 
 pub fn Event.reads(self) -> Bool { @kind is not :store | :fence }
 fn Event.acquires(self) -> Bool { ["acquire", "acq_rel", "full"].has(@mark) }
@@ -77,8 +90,8 @@ fn permutations(items: [Size]) -> List<List<Size>> {
   items.flat_map(first => permutations(items.filter(x => x != first)).map(rest => [first] + rest))
 }
 
-// Events are listed thread by thread. A source of none is the initial 0.
-type Candidate { events: List<Event>, sources: List<Size?> }
+// A source of none is the initial value.
+type Candidate { events: [Event], initial_values: [Int], sources: [Size?] }
 
 fn Candidate.in_program_order(self, a: Size, b: Size) -> Bool {
   a < b and @events[a].thread == @events[b].thread
@@ -90,16 +103,29 @@ fn Candidate.is_cause(self, a: Size, b: Size) -> Bool {
 
 // Returns none if the source is a cas that failed.
 fn Candidate.value_read(self, id: Size) -> Int? {
-  if @sources[id] is some(source) { @value_written(source) } else { 0 }
+  if @sources[id] is some(source) {
+    @value_written(source)
+  } else {
+    @initial_values[@events[id].location]
+  }
+}
+
+fn Candidate.evaluate(self, value: Value) -> Int? {
+  value.constant + if value.reader is some(id) { try @value_read(id) } else { 0 }
+}
+
+fn Candidate.agrees_with(self, decision: Decision) -> Bool {
+  decision.was_true
+    == decision.any_of.any(each => (@evaluate(each.left) == @evaluate(each.right)) == each.is_equal)
 }
 
 fn Candidate.value_written(self, id: Size) -> Int? {
   event = @events[id]
   match event.kind {
     :load | :fence => none
-    :store | :swap => event.value
-    :add => (try @value_read(id)) + event.value
-    :cas => if @value_read(id) == event.expected { event.value } else { none }
+    :store | :swap => @evaluate(event.value)
+    :add => (try @value_read(id)) + (try @evaluate(event.value))
+    :cas => if @value_read(id) == @evaluate(event.expected) { @evaluate(event.value) } else { none }
   }
 }
 
@@ -157,7 +183,14 @@ fn Candidate.allows(self, orders: [List<Size>], before: Relation) -> Bool {
 }
 
 // Each outcome has the value of every read, and then the final value of each location.
-pub fn outcomes(events: [Event]) -> Set<List<Int>> {
+pub fn straight_outcomes(events: [Event]) -> Set<List<Int>> {
+  readers = List.filled_by(events.size, id => Size(id)).filter(id => events[id].reads())
+  outcomes(Trace { events: copy events }, readers.map(reader => Value { reader }))
+}
+
+// Each outcome has the values of the registers, and then the final value of each location.
+pub fn outcomes(trace: Trace, registers: [Value]) -> Set<List<Int>> {
+  Trace { events, decisions, initial_values } = trace
   ids = List.filled_by(events.size, id => Size(id))
   choices = ids.map(id => {
     var sources: List<Size?> = [none]
@@ -171,24 +204,27 @@ pub fn outcomes(events: [Event]) -> Set<List<Int>> {
 
   var found = Set<List<Int>>()
   for sources in product(choices) {
-    candidate = Candidate { events, sources }
+    candidate = Candidate { events, initial_values, sources }
 
     // Causality: no read depends on itself.
     if not relation(events.size, (a, b) => candidate.is_cause(a, b)).is_acyclic() { continue }
     if ids.any(id => candidate.value_read(id) is none) { continue }
+    if not decisions.all(decision => candidate.agrees_with(decision)) { continue }
 
-    values = ids.filter(id => events[id].reads()).filter_map(id => candidate.value_read(id))
+    values = registers.filter_map(value => candidate.evaluate(value))
     before = candidate.happens_before()
     writes = ids.filter(id => candidate.value_written(id) is not none)
-    all_orders = List.filled_by(location_count, location => {
+    all_orders = List.filled_by(initial_values.size, location => {
       permutations(writes.filter(id => events[id].location == location))
     })
 
     for orders in product(all_orders) {
       if not candidate.allows(orders, before) { continue }
-      finals = orders.filter_map(order => {
-        if order.last() is some(last) { candidate.value_written(last) } else { 0 }
-      })
+      var finals = copy initial_values
+      for location, order in orders {
+        last = order.last() else continue
+        finals[location] = candidate.value_written(last) else panic("an order has only writes")
+      }
 
       found.add(values + finals)
     }

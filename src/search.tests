@@ -1,7 +1,10 @@
 import random
-import ./axioms { Event, Kind }
+import ./axioms
+import ./marks
 import ./narration
 import ./parser
+import ./samples { random_events, source_of }
+import ./sketches { Block, Call, Sketch, differs, equals, number, plus }
 
 fn outcomes_of(source: Str) -> List<List<Int>> {
   exploration = explore(parser.parse(source), 100_000)
@@ -113,82 +116,13 @@ test "a program that's far too large still has some of its outcomes found" {
   expect not exploration.is_finished and exploration.outcomes.size > 0
 }
 
-// Random programs seldom have the shapes where ordering matters, so most start from these classics.
-// Each word is a thread, in which a capital writes a location and a small letter reads it.
-const shapes: List<Text> = [
-  "XY yx", "Xy Yx", "xY yX", "XY YX", "XY Yx", "XY yX", "XX xx", "X xY yx", "X xy Yx", "XY Y yx",
-  "XY yZ zx", "Xy Yz Zx", "X Y xy yx", "XY yz Zx", "XYY yx", "XY yyx", "XY yY yx", "XY yx X",
-  "Xy Yx X", "XY yx X Y",
-]
-
-fn pick<T: Copy>(edit rng: random.Rng, items: [T]) -> T { items[rng.below(items.size)] }
-
-fn random_shape(edit rng: random.Rng) -> Text {
-  if rng.below(4) != 0 { return pick(edit rng, shapes) }
-  var shape = ""
-  for _ in 0..5 {
-    shape.add(pick(edit rng, ["x", "X", "y", "Y", " x", " X", " y", " Y"]))
-  }
-
-  shape
-}
-
-// Fills a shape in with marks, fences and updates.
-fn random_events(edit rng: random.Rng) -> List<Event> {
-  var events = List<Event>()
-  shape = random_shape(edit rng)
-  for thread, word in shape.words().list() {
-    for index, letter in word.bytes {
-      if index > 0 and rng.below(2) == 0 {
-        mark = pick(edit rng, ["acquire", "release", "acq_rel", "full", "full"])
-        events.push(Event { thread, kind: :fence, location: 0, mark, value: 0, expected: 0 })
-      }
-
-      plain: Kind = if letter < 'a' { :store } else { :load }
-      kind = if rng.below(5) == 0 { pick(edit rng, [Kind.add, Kind.swap, Kind.cas]) } else { plain }
-      mark = match kind {
-        :load => pick(edit rng, ["relaxed", "acquire"])
-        :store => pick(edit rng, ["relaxed", "release"])
-        else => pick(edit rng, ["relaxed", "acquire", "release", "acq_rel"])
-      }
-
-      location = Int(letter.lower_ascii() - 'x')
-      value = 1 + events.count(event => event.kind != :fence and event.location == location)
-      events.push(Event { thread, kind, location, mark, value, expected: rng.below(2) })
-    }
-  }
-
-  events
-}
-
-fn source_of(events: [Event]) -> Text {
-  var source = "shared v0, v1, v2"
-  for id, event in events {
-    if id == 0 or events[id - 1].thread != event.thread {
-      source.add("{if id == 0 { "" } else { "}" }}\nthread t{event.thread} \{\n")
-    }
-
-    arguments = match event.kind {
-      :fence => ""
-      :load => "v{event.location}, "
-      :cas => "v{event.location}, {event.expected}, {event.value}, "
-      :store | :add | :swap => "v{event.location}, {event.value}, "
-    }
-
-    if event.reads() { source.add("r{id} = ") }
-    source.add("{event.kind.name}({arguments}{event.mark})\n")
-  }
-
-  source + "}"
-}
-
 test "the outcomes are exactly those that the axioms allow" (seed: u64) {
   set_time_limit(120s)
   var rng = random.new(seed)
   for _ in 0..20 {
     events = random_events(edit rng)
     source = source_of(events)
-    allowed = axioms.outcomes(events).keys().sorted()
+    allowed = axioms.straight_outcomes(events).keys().sorted()
     expect (source, outcomes_of(source)) == (source, allowed)
 
     // With just enough budget, half of the search goes depth first.
@@ -229,4 +163,105 @@ test "every read in an execution names an earlier step that wrote its value" (se
 test "a thread that spins without touching memory doesn't hide another's fault" {
   source = `shared x thread a { while 1 {} } thread b { r = load(x) q = 1 / r }`
   expect explore(parser.parse(source), 1000) fails machine.Fault { .. }
+}
+
+const spinlock_source: Str = embed "../examples/spinlock.stale"
+const seqlock_source: Str = embed "../examples/seqlock.stale"
+const refcount_source: Str = embed "../examples/refcount.stale"
+
+// These three repeat the examples, with their marks in the same order.
+fn spinlock(marks: [Text]) -> Sketch {
+  (lock, count) = (0, 1)
+  threads = List.filled_by(2, index => {
+    (held, n) = [("left.held", "left.n"), ("right.held", "right.n")][index]
+    take_lock = Call {
+      kind: :cas,
+      location: lock,
+      value: number(1),
+      mark: marks[2 * index],
+      register: held,
+    }
+
+    block: Block = [
+      :test_last([:call(take_lock)], [differs(held, number(0))]),
+      :call(Call { kind: :load, location: count, register: n }),
+      :call(Call { kind: :store, location: count, value: plus(n, 1) }),
+      :call(Call { kind: :store, location: lock, mark: marks[2 * index + 1] }),
+    ]
+    block
+  })
+
+  Sketch { threads, initial_values: [0, 0] }
+}
+
+fn seqlock(marks: [Text]) -> Sketch {
+  (sequence, low, high) = (0, 1, 2)
+  writer: Block = [
+    :call(Call { kind: :store, location: sequence, value: number(1) }),
+    :call(Call { kind: :fence, mark: marks[0] }),
+    :call(Call { kind: :store, location: low, value: number(7) }),
+    :call(Call { kind: :store, location: high, value: number(7) }),
+    :call(Call { kind: :store, location: sequence, value: number(2), mark: marks[1] }),
+  ]
+  attempt: Block = [
+    :call(Call { kind: :load, location: sequence, register: "reader.before", mark: marks[2] }),
+    :call(Call { kind: :load, location: low, register: "reader.l" }),
+    :call(Call { kind: :load, location: high, register: "reader.h" }),
+    :call(Call { kind: :fence, mark: marks[3] }),
+    :call(Call { kind: :load, location: sequence, register: "reader.after" }),
+  ]
+  is_odd = equals("reader.before", number(1))
+  has_changed = differs("reader.before", plus("reader.after", 0))
+  Sketch { threads: [writer, [:test_last(attempt, [is_odd, has_changed])]] }
+}
+
+fn refcount(marks: [Text]) -> Sketch {
+  threads = List.filled_by(2, index => {
+    name = ["first", "second"][index]
+    had = "{name}.had"
+    free: Block = [
+      :call(Call { kind: :fence, mark: marks[2 * index + 1] }),
+      :call(Call { kind: :load, location: 2 - index, register: "{name}.other_done" }),
+    ]
+    block: Block = [
+      :call(Call { kind: :store, location: 1 + index, value: number(1) }),
+      :call(Call { kind: :add, value: number(-1), mark: marks[2 * index], register: had }),
+      :branch([equals(had, number(1))], free, []),
+    ]
+    block
+  })
+
+  Sketch { threads, initial_values: [2, 0, 0] }
+}
+
+// Tries the example with each subset of its four marks.
+fn check_example(source: Str, written_marks: [Text], sketch: fn([Text]) -> Sketch) {
+  parsed = parser.parse(source)
+  sites = marks.sites(parsed)
+  expect sites.size == written_marks.size
+  var kept = copy written_marks, removed = List<marks.Site>()
+  for index, site in sites {
+    if each(false, true) {
+      kept[index] = "relaxed"
+      removed.push(site)
+    }
+  }
+
+  exploration = explore(marks.without(parsed, removed), 100_000)
+  expect exploration.is_finished
+  expect exploration.sorted_outcomes().map(outcome => outcome.values)
+    == sketch(kept).outcomes(parsed.registers)
+}
+
+test "the spinlock has the outcomes that the axioms allow, with any of its marks" {
+  check_example(spinlock_source, ["acquire", "release", "acquire", "release"], spinlock)
+}
+
+test "the seqlock has the outcomes that the axioms allow, with any of its marks" {
+  set_time_limit(120s)
+  check_example(seqlock_source, ["release", "release", "acquire", "acquire"], seqlock)
+}
+
+test "the reference count has the outcomes that the axioms allow, with any of its marks" {
+  check_example(refcount_source, ["release", "acquire", "release", "acquire"], refcount)
 }
