@@ -1,6 +1,7 @@
-// Generates small programs without branches, for the tests of several modules.
+// Generates small programs, for the tests of several modules.
 import random
 import ./axioms { Event, Kind, Value }
+import ./sketches { Block, Call, Sketch, Statement, differs, equals, number, plus }
 
 // Random programs seldom have the shapes where ordering matters, so most start from these classics.
 // Each word is a thread, in which a capital writes a location and a small letter reads it.
@@ -77,4 +78,87 @@ pub fn source_of(events: [Event]) -> Text {
   }
 
   source + "}"
+}
+
+// Adds branches, work on registers and a loop to such a program. Every one can be explored to the
+// end, and its loop is of a kind that Sketch.outcomes covers.
+pub fn random_sketch(edit rng: random.Rng) -> Sketch {
+  events = random_events(edit rng)
+  looped = rng.below(events.size)
+  var threads = List.filled(events[events.size - 1].thread + 1, Block())
+
+  // Each thread is built from its end, so that a branch can take in the rest of it.
+  for id, event in reverse events {
+    Event { thread, kind, location, mark, value, expected } = event
+    register: Text = if event.reads() { "t{thread}.r{id}" } else { "" }
+    var call = Call {
+      kind,
+      mark,
+      location,
+      register,
+      value: number(value.constant),
+      expected: number(expected.constant),
+    }
+
+    // It may write a value that the thread has read.
+    reader = events[..id].find_last_where(earlier => earlier.thread == thread and earlier.reads())
+    if reader is some(earlier) and rng.below(3) == 0 {
+      call.value = plus("t{thread}.r{earlier}", 1)
+    }
+
+    first: Block = if id == looped {
+      random_loop(edit rng, call, "t{thread}.i")
+    } else {
+      [:call(call)]
+    }
+
+    rest = if event.reads() and rng.below(2) == 0 {
+      [random_branch(edit rng, call, "t{thread}.other", threads[thread])]
+    } else {
+      copy threads[thread]
+    }
+
+    threads[thread] = first + rest
+  }
+
+  Sketch { threads }
+}
+
+fn random_loop(edit rng: random.Rng, call: Call, spare: Str) -> Block {
+  register = call.register
+  fence =
+    Statement.call(Call { kind: :fence, mark: pick(edit rng, ["acquire", "release", "full"]) })
+  body: Block = if rng.below(3) == 0 { [:call(call), fence] } else { [:call(call)] }
+  waits = equals(register, number(rng.below(2)))
+  counts = body + [:set(spare, plus(spare, 1))]
+  is_unfinished = differs(spare, number(1 + rng.below(2)))
+  match (call.kind, rng.below(4)) {
+    // It waits for a value, takes a lock, or retries an increment.
+    (:load, 0) => [:test_last(body, [waits])]
+    (:load, 1) => [:set(register, waits.right), :test_first([waits], body)]
+    (:cas, 0 | 1) => [:test_last(body, [differs(register, call.expected)])]
+    (:add | :swap, 0) => {
+      load = Call { kind: :load, location: call.location, register: spare }
+      cas = Call { ..call, kind: :cas, expected: plus(spare, 0), value: plus(spare, 1) }
+      [:test_last([:call(load), :call(cas)], [differs(register, plus(spare, 0))])]
+    }
+
+    // It counts.
+    (_, 2) => [:set(spare, number(0)), :test_first([is_unfinished], counts)]
+    else => [:set(spare, number(0)), :test_last(counts, [is_unfinished])]
+  }
+}
+
+// Runs `rest` only if the call read a certain value, or only if it didn't.
+fn random_branch(edit rng: random.Rng, call: Call, spare: Str, rest: Block) -> Statement {
+  test = equals(call.register, number(rng.below(2)))
+  notes: Block = [:set(spare, plus(call.register, 5))]
+  writes: Block = [:call(Call { kind: :store, location: rng.below(2), value: number(9) })]
+  match rng.below(5) {
+    0 => :branch([test], rest, [])
+    1 => :branch([test], rest, writes)
+    2 => :branch([test], notes, rest)
+    3 => :branch([differs(call.register, test.right)], rest, [])
+    else => :branch([equals(call.register, number(2))], writes, [:branch([test], rest, notes)])
+  }
 }

@@ -3,7 +3,7 @@ import ./axioms
 import ./marks
 import ./narration
 import ./parser
-import ./samples { random_events, source_of }
+import ./samples { random_events, random_sketch, source_of }
 import ./sketches { Block, Call, Sketch, differs, equals, number, plus }
 
 fn outcomes_of(source: Str) -> List<List<Int>> {
@@ -129,6 +129,19 @@ test "the outcomes are exactly those that the axioms allow" (seed: u64) {
     parsed = parser.parse(source)
     tight = explore(parsed, explore(parsed, 100_000).spent)
     expect tight.is_finished and tight.sorted_outcomes().map(outcome => outcome.values) == allowed
+  }
+}
+
+test "with branches and loops too, the outcomes are exactly those that the axioms allow" (
+  seed: u64,
+) {
+  set_time_limit(120s)
+  var rng = random.new(seed)
+  for _ in 0..20 {
+    sketch = random_sketch(edit rng)
+    source = sketch.source()
+    expect (source, outcomes_of(source))
+      == (source, sketch.outcomes(parser.parse(source).registers))
   }
 }
 

@@ -115,3 +115,60 @@ pub fn Sketch.outcomes(self, registers: [Text]) -> List<List<Int>> {
 
   found.keys().sorted()
 }
+
+pub fn Sketch.source(self) -> Text {
+  locations = List.filled_by(@initial_values.size, index => "v{index} = {@initial_values[index]}")
+  var source = "shared {locations.join(", ")}\n"
+  for thread, block in @threads { source.add("thread t{thread} {block_source(block)}\n") }
+  source
+}
+
+fn block_source(block: [Statement]) -> Text {
+  "\{ {block.map(statement => statement.source()).join("; ")} }"
+}
+
+fn Statement.source(self) -> Text {
+  match self {
+    :call(call) => call.source()
+    :set(register, operand) => "{short_name(register)} = {operand.source()}"
+    :branch(condition, block, otherwise) => {
+      rest: Text = match otherwise {
+        [] => ""
+        [only] if only is :branch(_, _, _) => " else {only.source()}"
+        else => " else {block_source(otherwise)}"
+      }
+
+      "if {condition_source(condition)} {block_source(block)}{rest}"
+    }
+    :test_first(condition, block) => "while {condition_source(condition)} {block_source(block)}"
+    :test_last(block, condition) => "do {block_source(block)} while {condition_source(condition)}"
+  }
+}
+
+fn Call.source(self) -> Text {
+  arguments: Text = match @kind {
+    :fence => ""
+    :load => "v{@location}, "
+    :cas => "v{@location}, {@expected.source()}, {@value.source()}, "
+    :store | :add | :swap => "v{@location}, {@value.source()}, "
+  }
+
+  target: Text = if @register == "" { "" } else { "{short_name(@register)} = " }
+  "{target}{@kind.name}({arguments}{@mark})"
+}
+
+fn condition_source(condition: [Test]) -> Text {
+  tests = condition.map(test => {
+    "{test.left.source()} {if test.is_equal { "==" } else { "!=" }} {test.right.source()}"
+  })
+
+  tests.join(" or ")
+}
+
+fn Operand.source(self) -> Text {
+  if @register == "" { "{@constant}" } else { "{short_name(@register)} + {@constant}" }
+}
+
+fn short_name(register: Str) -> Str {
+  register.cut('.').1 else panic("a register names its thread")
+}
