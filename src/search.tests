@@ -278,3 +278,76 @@ test "the seqlock has the outcomes that the axioms allow, with any of its marks"
 test "the reference count has the outcomes that the axioms allow, with any of its marks" {
   check_example(refcount_source, ["release", "acquire", "release", "acquire"], refcount)
 }
+
+// The length of a shortest execution, and the fewest stale steps that one of that length has.
+type Cost = (Int, Int)
+
+// A plain search, which lets any thread move at any time. It returns the final states.
+fn every_interleaving(program: Program) -> Map<Packed, Cost> {
+  var costs = Map<Packed, Cost>(), ends = Map<Packed, Cost>(), index = 0
+  costs[bytes.encode(State(program))] = (0, 0)
+  while index < costs.size {
+    packed = copy costs.key_at(index)
+    (state, (length, stale_steps)) = (unpack(packed), costs[packed])
+    index += 1
+    if state.outcome(program) is not none { ends[packed] = (length, stale_steps) }
+
+    for thread in 0..program.threads.size {
+      instruction = state.next_instruction(program, thread) else continue
+      choices = if instruction.action is :access(access) {
+        state.memory.readable(thread, access.location).size
+      } else {
+        1
+      }
+
+      for ahead in 0..choices {
+        (next, effect) = state.after(program, Move { thread, ahead }) else continue
+        cost = (length + 1, stale_steps + Int(effect.is_stale))
+        edit best = costs.get_or_insert(bytes.encode(next), cost)
+        if cost < best { best = cost }
+      }
+    }
+  }
+
+  ends
+}
+
+test "running local steps first loses no outcome and no better execution" (seed: u64) {
+  set_time_limit(120s)
+  var rng = random.new(seed)
+  source = random_sketch(edit rng).source()
+  trace(source)
+  parsed = parser.parse(source)
+  exploration = explore(parsed, 1_000_000)
+  ends = every_interleaving(parsed)
+
+  var fewest_stale_steps = Map<Outcome, Int>()
+  for packed, (_, stale_steps) in ends {
+    outcome = unpack(packed).outcome(parsed) else panic("it's a final state")
+    edit fewest = fewest_stale_steps.get_or_insert(outcome, stale_steps)
+    fewest = min(fewest, stale_steps)
+  }
+
+  expect exploration.is_finished and exploration.outcomes.size == fewest_stale_steps.size
+  for outcome, index in exploration.outcomes {
+    cost = (exploration.execution(outcome).size, exploration.stale_steps(outcome))
+    expect ends.get(exploration.states.key_at(index)) == cost
+    expect fewest_stale_steps.get(outcome) == cost.1
+  }
+}
+
+test "running local steps first hides no fault, even beside a thread that never stops" (seed: u64) {
+  set_time_limit(120s)
+  var rng = random.new(seed)
+  spinner = each("", `while 1 {}`, `do { fence(acquire) j = 1 if j { j = 0 } } while 1`)
+
+  // A branch divides by what its thread has read.
+  source = random_sketch(edit rng)
+    .source()
+    .replace("other = ", "other = 1 / ")
+    .replace("thread t0", "thread spinner \{ {spinner} } thread t0")
+  trace(source)
+  parsed = parser.parse(source)
+  can_fail = every_interleaving(parsed) fails machine.Fault { .. }
+  expect (explore(parsed, 1_000_000) fails machine.Fault { .. }) == can_fail
+}
