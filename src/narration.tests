@@ -1,4 +1,7 @@
+import random
 import ./parser
+import ./retelling
+import ./samples
 
 fn story_of(source: Str, moves: [(Size, Size)]) -> Narration {
   narrate(parser.parse(source), moves.map(((thread, ahead)) => Move { thread, ahead }))
@@ -45,4 +48,38 @@ test "an update isn't said to have had a choice that another update took" {
     "reads x=1 (step 1); writes x=2",
     "reads x=2 (step 2); could have read 0 (initial)",
   ]
+}
+
+// The search shows only executions with few stale steps, so these are chosen at random instead.
+fn random_execution(edit rng: random.Rng, program: Program) -> List<Move> {
+  var state = State(program), made = List<Move>()
+  for _ in 0..100 {
+    move = rng.choice(state.moves(program)) else break
+    (next, _) = state.after(program, move) else continue
+    state = next
+    made.push(move)
+  }
+
+  made
+}
+
+test "every remark in an execution is the one that a plain account gives" (seed: u64) {
+  set_time_limit(120s)
+  var rng = random.new(seed)
+  for _ in 0..20 {
+    // If every store writes the same value, only its step tells it from the others.
+    var source = samples.random_sketch(edit rng).source()
+    if rng.below(2) == 0 {
+      source = source.replace(", 2, ", ", 1, ").replace(", 3, ", ", 1, ")
+    }
+
+    parsed = parser.parse(source)
+    for _ in 0..5 {
+      moves = random_execution(edit rng, parsed)
+      (story, expected) = (narrate(parsed, moves), retelling.retell(parsed, moves))
+      expect (source, story.steps, story.histories)
+        == (source, expected.steps, expected.histories())
+      if story.outcome is some(outcome) { expect outcome.values == expected.values() }
+    }
+  }
 }
