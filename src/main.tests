@@ -41,6 +41,13 @@ test "the outcomes are listed in order" with scenarios {
   })
 }
 
+test "an outcome that takes several stale reads is marked stale too" with scenarios {
+  source = message_passing.replace("d = load(data)", "d = load(data) again = load(data)")
+  with_tool(() => {
+    expect plain_lines(run_command("- -q", input: source).stdout).has("4 1 0 0 1 1 stale")
+  })
+}
+
 test "each outcome has an execution that names the store behind every load" with scenarios {
   expected = """
 
