@@ -17,14 +17,19 @@ pub spec fn are_true(program: Program, verdicts: [Verdict]) -> Bool {
 
 spec fn is_true(program: Program, question: Question, verdict: Verdict) -> Bool {
   match verdict {
-    :allowed(example) => can_end_with(program, example)
-      and question.condition.evaluate(example.values) returns value
-      and value != 0
+    :allowed(example) => can_end_with(program, example) and comes_out(question, example, true)
     :forbidden => every outcome: Outcome {
-      if can_end_with(program, outcome) { question.condition.evaluate(outcome.values) returns 0 }
+      if can_end_with(program, outcome) { comes_out(question, outcome, false) }
     }
     :unknown => true
   }
+}
+
+// The condition has a value in this outcome, and is true or false as given.
+spec fn comes_out(question: Question, outcome: Outcome, truth: Bool) -> Bool {
+  opaque
+
+  question.condition.evaluate(outcome.values) returns value and (value != 0) == truth
 }
 
 pub fn answer_all(program: Program, exploration: Exploration) -> List<Verdict> {
@@ -49,14 +54,28 @@ pub fn answer(question: Question, exploration: Exploration) -> Verdict {
       and every outcome, _ in exploration.outcomes { not holds(question, outcome) }
   }
 
-  for outcome, _ in exploration.outcomes {
-    if holds(question, outcome) { return :allowed(outcome) }
+  claim if succeeds and result is :allowed(example) { comes_out(question, example, true) }
+
+  // Every outcome is tried, so that a fault doesn't depend on the order that they were found in.
+  claim if succeeds {
+    every outcome, _ in exploration.outcomes {
+      comes_out(question, outcome, false)
+        or (result is :allowed(_) and comes_out(question, outcome, true))
+    }
   }
 
+  var first: Outcome? = none
+  for outcome, _ in exploration.outcomes {
+    if holds(question, outcome) and first is none { first = outcome }
+  }
+
+  if first is some(example) { return :allowed(example) }
   if exploration.is_finished { :forbidden } else { :unknown }
 }
 
 fn holds(question: Question, outcome: Outcome) -> Bool {
+  claim if succeeds { comes_out(question, outcome, result) }
+
   value = question.condition.evaluate(outcome.values) catch e {
     fail Fault { line: question.line, message: e.message }
   }

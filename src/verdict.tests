@@ -27,3 +27,11 @@ test "an outcome can be allowed though exploration can't finish" {
   expect not exploration.is_finished
   expect answer(parsed.questions[0], exploration) is :allowed(_)
 }
+
+test "a question that divides by zero in any outcome is a fault, even if another outcome meets it" {
+  divisor = each("b.r", "(1 - b.r)")
+  parsed = parser.parse(
+    `shared x thread a { store(x, 1) } thread b { r = load(x) }` + "\nask 1 / {divisor}"
+  )
+  expect answer(parsed.questions[0], search.explore(parsed, 100)) fails Fault { line: 2, .. }
+}
