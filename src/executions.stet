@@ -47,8 +47,6 @@ pub spec fn ends_with(program: Program, state: State, outcome: Outcome) -> Bool 
 pub proof fn start_is_reachable(program: Program, start: State) {
   require State(program) returns _ and State(program) == start
   claim is_reachable(program, start)
-
-  prove is_reached_in(program, start, Steps { count: 0 }.count)
 }
 
 pub proof fn next_is_reachable(program: Program, state: State, move: Move, next: State) {

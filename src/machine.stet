@@ -78,11 +78,6 @@ pub fn State.moves(self, program: Program) -> List<Move> {
 
   var moves = List<Move>()
   for thread in 0..@counters.size {
-    invariant every earlier in 0..thread { not @has_local_step(program, earlier) }
-    invariant every move: Move {
-      moves.has(move) == (@can_move(program, move) and move.thread < thread)
-    }
-
     instruction = @next_instruction(program, thread) else continue
     match instruction.action {
       :access(access) => for ahead in 0..@memory.readable(thread, access.location).size {

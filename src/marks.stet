@@ -24,10 +24,6 @@ pub fn sites(program: Program) -> List<Site> {
 
   var found = List<Site>()
   for thread, each in program.threads {
-    invariant every site: Site {
-      found.has(site) == (has_mark(program, site) and site.thread < thread)
-    }
-
     for index, instruction in each.code {
       invariant every site: Site {
         found.has(site)

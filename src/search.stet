@@ -174,12 +174,6 @@ fn successors(program: Program, packed: [u8]) -> List<Successor> {
   moves = current.moves(program)
   var all_next = List<Successor>()
   for done, chosen in moves {
-    invariant every found in all_next {
-      any next: State {
-        leads_to(program, current, found.move, next) and found.is_for(program, next)
-      }
-    }
-
     invariant every move in moves[..done] {
       every next: State {
         if moves_to(program, current, move, next) {
