@@ -83,6 +83,7 @@ pub fn Memory.newest_values(self) -> List<Int> {
 
 // Whether a new store may go just after this position, which it can't if an update is there.
 pub fn Memory.has_room_after(self, location: Size, position: Size) -> Bool {
+  claim result == not @has_update_at(location, position + 1)
   claim if position == @histories[location].size - 1 { result }  // So a write can always go ahead.
 
   not (@histories[location].get(position + 1) is some(next) and next.is_update)
