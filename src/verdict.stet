@@ -35,6 +35,7 @@ spec fn comes_out(question: Question, outcome: Outcome, truth: Bool) -> Bool {
 pub fn answer_all(program: Program, exploration: Exploration) -> List<Verdict> {
   proved require exploration.describes(program)
   claim if succeeds { are_true(program, result) }
+  claim if succeeds and result.has(:forbidden) { exploration.is_finished }
 
   program.questions.map(question => answer(question, exploration))
 }
