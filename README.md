@@ -87,22 +87,49 @@ particular, a load never reads a store that hasn't run yet, so load buffering is
 though Arm and Power allow it.
 
 ## What's proved, and what's tested
-Proved:
-- A load or an update never reads a store older than its thread's view, and no view ever goes back.
-  When a store goes into the middle of a history, the other threads' views stay on the same stores.
-- A releasing write carries its thread's whole view, and an acquiring read inherits the view of the
-  write that it reads. A relaxed load moves the view of no other location.
-- An update goes right after the store that it read, and no store is ever put just before an update.
-- A question is answered "forbidden" only if exploration finished and no outcome found meets it. An
-  outcome is listed as forbidden by the marks only if exploration finished without finding it.
-- A finished exploration has the first state, and every successor of every state that it has, with
-  their outcomes. That the successors are the right ones for the program is only tested.
-- The steps charged to an exploration never exceed its budget. That this limits time and memory is
-  only tested.
+The proofs start from the parsed program and end at the values that are handed to the report. They
+cover the runs that don't stop with an error or a panic.
+
+Proved of the memory (src/memory_rules.stet and src/memory_runs.stet):
+- A load, a store, an update and a fence each change the histories and views exactly as "The model"
+  says. A thread sees and publishes no less than that, and no more.
+- A thread never reads a store older than one that it has seen, even if others go in before it.
+- A store keeps its value and what it published, whatever runs later. So after an acquiring read of
+  a releasing write, the reader has seen every store that the writer had.
+- An update goes right after the store that it read, and nothing ever comes between them.
+- A thread always has a store that it may read, and a place where it may write.
+
+Proved of a step (src/machine_rules.stet):
+- It runs its thread's next instruction, with that instruction's location and mark, and changes
+  nothing else. It's refused only if it would write where an update already is.
+- Every thread is tried with every store that it may read or follow, unless some thread has a
+  *local step* next: an assignment, a forward branch or a fence that isn't full. Then only the first
+  such thread moves.
+
+Proved of the answers, where an execution is any series of those steps (src/executions.stet):
+- Every outcome found is some execution's, and a finished exploration has the outcomes of them all.
+- A question is "allowed" only if an execution meets it, and "forbidden" only if exploration
+  finished and none does.
+- An outcome is listed as forbidden by the marks only if exploration finished, no execution reaches
+  it, and one does without the marks. A mark is listed under it only if removing that mark alone
+  allows it. Unless the budget runs out or a run without marks fails, no such outcome or mark is
+  left out.
+- The steps charged to an exploration never exceed its budget.
 
 Checked on every run: each execution that's printed is replayed, and has to end in its outcome.
 
-Only tested: parsing, arithmetic, branches and loops, the full effect of fences and of chains of
-updates, which marks an outcome depends on, and all the printed text, including the store that's
-named for each load. Generated programs without branches are compared with a second definition of
-the model, which has axioms in place of views (src/axioms.tests), and must have exactly its outcomes.
+Only tested:
+- **That running local steps first loses nothing,** which "forbidden" also rests on. On generated
+  programs, a search of every interleaving has to find the same outcomes, no better execution, and
+  an arithmetic failure in just the same programs.
+- **That the rules are the right ones, and that branches and loops become the right jumps.**
+  A second definition of the model has axioms in place of views (src/axioms.tests). It has to give
+  exactly the same outcomes for generated programs with branches and a loop, and for the spinlock,
+  the seqlock and the reference count with any of their marks removed. It follows a loop for two
+  passes.
+- **The printed text, including the store that's named for each load.** Every remark of generated
+  executions is compared with a second account that has no positions (src/retelling.tests). For
+  generated programs without branches, so is the whole report, with its outcomes and marks taken
+  from the axioms.
+- The rest of parsing, the value of an expression, the report that marks prevent a failure, the exit
+  codes, that the runs without marks share one budget, and that the budget limits time and memory.
