@@ -61,3 +61,8 @@ test "deep nesting is a parse error" {
   expect mistake_in_thread(`if 1 {`.repeat(1000)).ends_with("this is nested too deeply")
   expect mistake_in_thread("r = " + "(".repeat(1000)).ends_with("this is nested too deeply")
 }
+
+test "a `;` may follow a declaration, a thread or a question" {
+  expect parse(`shared x; thread a { store(x, 1); }; expect allowed x == 1;`)
+    == parse(`shared x thread a { store(x, 1) } expect allowed x == 1`)
+}
