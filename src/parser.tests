@@ -1,3 +1,6 @@
+import random
+import ./samples
+
 test "names are resolved, and each thread has its own registers" {
   source = `
     shared x, y = -3
@@ -65,4 +68,23 @@ test "deep nesting is a parse error" {
 test "a `;` may follow a declaration, a thread or a question" {
   expect parse(`shared x; thread a { store(x, 1); }; expect allowed x == 1;`)
     == parse(`shared x thread a { store(x, 1) } expect allowed x == 1`)
+}
+
+// A loop's jump keeps the source of the whole loop as its text, which is never shown.
+fn without_jump_texts(take parsed: Program) -> Program {
+  for edit thread in parsed.threads {
+    for edit instruction in thread.code {
+      if instruction.action is :jump_unless(_, _) { instruction.text = "" }
+    }
+  }
+
+  parsed
+}
+
+test "ending any lines with `;` leaves the program as it was" (seed: u64) {
+  var rng = random.new(seed)
+  statements = samples.random_sketch(edit rng).source().replace("; ", "\n")
+  source = "shared first, second = -1\n{statements}ask v0 == 1\nexpect forbidden not v1"
+  ended = source.lines().map(line => line + samples.pick(edit rng, ["", ";", " ; ; // comment"]))
+  expect without_jump_texts(parse(ended.join("\n"))) == without_jump_texts(parse(source))
 }
