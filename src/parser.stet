@@ -46,9 +46,14 @@ fn Parser.whole_program(edit self) {
   while @eat("shared") {
     @location_declaration()
     while @input.eat_token(",") { @location_declaration() }
+    @skip_semicolons()
   }
 
-  while @eat("thread") { @thread_declaration() }
+  while @eat("thread") {
+    @thread_declaration()
+    @skip_semicolons()
+  }
+
   if @program.threads.is_empty() { fail @input.error("expected `shared` or `thread`") }
 
   var scope = Scope {
@@ -57,7 +62,14 @@ fn Parser.whole_program(edit self) {
   }
 
   for index, name in @program.variable_names() { scope.variables[name] = index }
-  while @input.skip_to_token() is not none { @question(scope) }
+  while @input.skip_to_token() is not none {
+    @question(scope)
+    @skip_semicolons()
+  }
+}
+
+fn Parser.skip_semicolons(edit self) {
+  while @input.eat_token(";") {}
 }
 
 fn Parser.question(edit self, scope: Scope) {
