@@ -351,3 +351,8 @@ test "running local steps first hides no fault, even beside a thread that never 
   can_fail = every_interleaving(parsed) fails machine.Fault { .. }
   expect (explore(parsed, 1_000_000) fails machine.Fault { .. }) == can_fail
 }
+
+test "a loop with a very long expression goes round fewer times on the same budget" {
+  source = "thread a \{ i = 0 while 1 \{ i = i + 1 {"+ 0 ".repeat(5000)} } }"
+  expect explore(parser.parse(source), 3000).state_count() < 1000
+}
