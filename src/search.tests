@@ -356,3 +356,28 @@ test "a loop with a very long expression goes round fewer times on the same budg
   source = "thread a \{ i = 0 while 1 \{ i = i + 1 {"+ 0 ".repeat(5000)} } }"
   expect explore(parser.parse(source), 3000).state_count() < 1000
 }
+
+// Each has an expression E, in one of the places where the language allows one.
+const uses_of_an_expression: List<Text> = [
+  "r = E",
+  "store(x, E)",
+  "add(x, E)",
+  "swap(x, E)",
+  "cas(x, E, 0)",
+  "cas(x, 0, E)",
+  `if E {}`,
+  `while E {}`,
+  `do {} while E`,
+]
+
+test "the budget pays for every term that's evaluated, wherever it is" (
+  count: u8,
+  is_nested: Bool,
+) {
+  terms = 10 * Int(count)
+  zero = "0"
+    + if is_nested { " * (1 + 0 + 0 + 0 + 0)".repeat(terms / 5) } else { " + 0".repeat(terms) }
+  statement = uses_of_an_expression[each(0..uses_of_an_expression.size)].replace("E", zero)
+  exploration = explore(parser.parse("shared x thread a \{ {statement} }"), 1000)
+  expect exploration.is_finished and exploration.spent * 256 >= terms
+}
