@@ -29,6 +29,7 @@
 - A loop that only reads can be explored to the end. One that keeps writing or counting can't, so a
   lock should spin on `cas` and not on `swap`.
 - A step costs one unit of the budget for each 256 bytes of its state, so long histories cost more.
+  It costs one more for each full 256 numbers and registers in its statement.
 - The execution shown is a shortest one to its final state, with as few stale steps as the search
   found. Once half the budget is spent the search goes depth first, and may show a worse one.
 - The table says "stale" beside an outcome if the execution shown for it has a stale read, or a store

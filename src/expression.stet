@@ -48,6 +48,12 @@ pub fn Expression.evaluate(self, variables: [Int]) -> Int {
   }
 }
 
+// How many numbers and variables it has.
+pub fn Expression.term_count(self) -> Int {
+  :chain(first, rest) = self else return 1
+  first.term_count() + rest.sum(((_, operand)) => operand.term_count())
+}
+
 pub fn Expression.negated(take self) -> Expression { :chain(:number(0), [(:equal, self)]) }
 
 pub fn Operator.apply(self, left: Int, right: Int) -> Int {

@@ -12,10 +12,11 @@ import ./verdict
 
 // Lists the outcomes of a small concurrent program under a weak memory model.
 data Options {
-  file: cli.FileOrDash,      // the program, or - for standard input
-  budget: Size = 1_000_000,  // try at most N steps, where a step on a large state counts as several
-  no_marks: Bool,            // run the program without its marks and fences
-  quiet: Bool,               // leave out the executions
+  file: cli.FileOrDash,  // the program, or - for standard input
+  // try at most N steps, where a large state or expression counts as several
+  budget: Size = 1_000_000,
+  no_marks: Bool,  // run the program without its marks and fences
+  quiet: Bool,     // leave out the executions
 }
 
 Options is cli.Cli {

@@ -48,6 +48,19 @@ pub type Action =
   | fence(Mark)
   | jump_unless(condition: Expression, target: Size)
 
+// The most terms that running it can evaluate.
+pub fn Action.term_count(self) -> Int {
+  match self {
+    :set(_, value) | :jump_unless(value, _) => value.term_count()
+    :fence(_) => 0
+    :access(access) => match access.operation {
+      :load => 0
+      :store(value) | :add(value) | :swap(value) => value.term_count()
+      :cas(expected, replacement) => expected.term_count() + replacement.term_count()
+    }
+  }
+}
+
 pub data Access {
   operation: Operation,
   location: Size,

@@ -10,6 +10,9 @@ import ./program { Program }
 // loop can make a history grow without end, so counting states alone wouldn't limit time or memory.
 const bytes_per_unit = 256
 
+// It costs one more for each this many terms in its instruction, rounded down.
+const terms_per_unit = 256
+
 // States are kept encoded, to save memory.
 type Packed = List<u8>
 
@@ -144,7 +147,11 @@ fn unpack(packed: [u8]) -> State {
 }
 
 fn cost_to_expand(program: Program, packed: [u8]) -> Size {
-  unpack(packed).moves(program).size * packed.size.ceil_div(bytes_per_unit)
+  state = unpack(packed)
+  state.moves(program).sum(move => {
+    instruction = state.next_instruction(program, move.thread) else panic("it has a move")
+    packed.size.ceil_div(bytes_per_unit) + instruction.action.term_count() / terms_per_unit
+  })
 }
 
 fn successors(program: Program, packed: [u8]) -> List<Successor> {

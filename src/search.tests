@@ -380,4 +380,5 @@ test "the budget pays for every term that's evaluated, wherever it is" (
   statement = uses_of_an_expression[each(0..uses_of_an_expression.size)].replace("E", zero)
   exploration = explore(parser.parse("shared x thread a \{ {statement} }"), 1000)
   expect exploration.is_finished and exploration.spent * 256 >= terms
+  expect exploration.spent <= 1 + (terms + 2) / 256  // So a short one costs nothing extra.
 }
