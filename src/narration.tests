@@ -1,4 +1,5 @@
 import random
+import runtime
 import ./parser
 import ./retelling
 import ./samples
@@ -82,4 +83,40 @@ test "every remark in an execution is the one that a plain account gives" (seed:
       if story.outcome is some(outcome) { expect outcome.values == expected.values() }
     }
   }
+}
+
+// Counts the runtime's steps, which unlike a time are the same on any machine.
+fn work_of(job: fn()) -> Int {
+  start = runtime.read(:test_steps) else panic("a test's steps are counted")
+  job()
+  (runtime.read(:test_steps) else panic("a test's steps are counted")) - start
+}
+
+// The execution of a program that has one thread.
+fn only_execution(program: Program) -> List<Move> {
+  var state = State(program), made = List<Move>()
+  while state.moves(program) is [move] {
+    _ = state.step(program, move) catch _ { panic("the program has no fault") }
+    made.push(move)
+  }
+
+  made
+}
+
+test "a loop's reads are as quick to narrate after many stores as after few" {
+  costs = [1, 300].map(stores => {
+    parsed = parser.parse("""
+      shared x, y
+      thread a \{
+        i = 0 while i < {stores} \{ store(x, i, release) i = i + 1 }
+        i = 0 while i < 3000 \{ load(y) i = i + 1 }
+      }
+      """)
+    moves = only_execution(parsed)
+    work_of(() => {
+      _ = narrate(parsed, moves) catch _ { panic("the program has no fault") }
+    })
+  })
+
+  expect costs[1] < 3 * costs[0]
 }
