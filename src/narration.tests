@@ -120,3 +120,42 @@ test "a loop's reads are as quick to narrate after many stores as after few" {
 
   expect costs[1] < 3 * costs[0]
 }
+
+// One of each kind of step, including those that aren't shown.
+const every_kind_of_step: List<Text> = [
+  "load(x)",
+  "load(y, acquire)",
+  "store(x, 1, release)",
+  "add(x, 1, acq_rel)",
+  "swap(y, 1)",
+  "cas(x, -1, 1)",
+  "fence(acquire)",
+  "fence(full)",
+  "r = i",
+  `if i {}`,
+]
+
+test "narrating a step adds a fixed amount to the work of running it" (stores: u8) {
+  set_time_limit(120s)
+  statement = every_kind_of_step[each(0..every_kind_of_step.size)]
+  parsed = parser.parse("""
+    shared x, y
+    thread a \{
+      i = 0 while i < {stores} \{ store(x, i, release) i = i + 1 }
+      i = 0 while i < 100 \{ {statement} i = i + 1 }
+    }
+    """)
+  moves = only_execution(parsed)
+  running = work_of(() => {
+    var state = State(parsed)
+    for move in moves {
+      _ = state.step(parsed, move) catch _ { panic("the program has no fault") }
+    }
+  })
+
+  narrating = work_of(() => {
+    _ = narrate(parsed, moves) catch _ { panic("the program has no fault") }
+  })
+
+  expect narrating - running <= 500 * moves.size
+}
