@@ -1,7 +1,7 @@
 // Replays an execution, and describes each step in words.
 import ./machine { Effect, Move, Outcome, State }
-import ./memory { Memory }
-import ./program { Access, Program }
+import ./program { Access, Action, Program }
+import ./view { View }
 
 // An access or a fence. Branches and work on registers are left out.
 pub data Step { thread: Text, line: Int, statement: Text, remarks: List<Text> }
@@ -11,6 +11,9 @@ pub data Narration {
   histories: List<Text>,  // The final history of each location that was written more than once.
   outcome: Outcome?,
 }
+
+// A store that a read could choose, with its position before the step.
+data Choice { position: Size, label: Text }
 
 type Narrator {
   program: read Program,
@@ -36,18 +39,21 @@ pub fn narrate(program: Program, moves: [Move]) -> Narration {
 fn Narrator.make(edit self, move: Move) {
   thread = @program.threads[move.thread]
   instruction = thread.code[@state.counters[move.thread]]
-  before = copy @state
+
+  // The state grows with the execution, so keep only what the remarks need, and don't copy it all.
+  seen_before = copy @state.memory.threads[move.thread].seen
+  choices = @choices(instruction.action, move.thread)
   effect = @state.step(@program, move) else panic("the search made this move")
 
   var remarks = List<Text>()
   match instruction.action {
-    :access(access) => remarks = @describe_access(access, move.thread, before, effect)
+    :access(access) => remarks = @describe_access(access, choices, effect)
     :fence(mark) => if mark == :relaxed { return }  // Its mark was removed.
     :set(_, _) | :jump_unless(_, _) => return
   }
 
   accessed = if instruction.action is :access(access) { some(access.location) } else { none }
-  inherited = @inherited(move.thread, before, except: accessed)
+  inherited = @inherited(move.thread, seen_before, except: accessed)
   if not inherited.is_empty() { remarks.push("inherits {inherited.join(", ")}") }
   @steps.push(Step {
     thread: thread.name,
@@ -57,11 +63,18 @@ fn Narrator.make(edit self, move: Move) {
   })
 }
 
+// The stores that the thread's next action may read, if it reads at all.
+fn Narrator.choices(self, action: Action, thread: Size) -> List<Choice> {
+  :access(access) = action else return []
+  if access.operation is :store(_) { return [] }
+  @state.readable_by(access, thread)
+    .map(position => Choice { position, label: @label(access.location, position) })
+}
+
 fn Narrator.describe_access(
   edit self,
   access: Access,
-  thread: Size,
-  before: State,
+  choices: [Choice],
   effect: Effect,
 ) -> List<Text> {
   location = access.location
@@ -69,18 +82,16 @@ fn Narrator.describe_access(
   var remarks = List<Text>()
   if effect.read is some(position) {
     staleness = if effect.is_stale { ", STALE" } else { "" }
-    remarks.push("reads {name}={@label(before.memory, location, position)}{staleness}")
+    remarks.push("reads {name}={@label(location, position)}{staleness}")
 
-    others = before.readable_by(access, thread)
-      .filter(other => other != position)
-      .map(other => @label(before.memory, location, other))
+    others = choices.filter(other => other.position != position).map(other => other.label)
     if not others.is_empty() { remarks.push("could have read {others.join(", ")}") }
   }
 
   if effect.written is some(position) {
     @authors[location].insert(position, @steps.size + 1)
     placement = if effect.is_stale {
-      ", ordered BEFORE {@label(@state.memory, location, position + 1)}"
+      ", ordered BEFORE {@label(location, position + 1)}"
     } else {
       ""
     }
@@ -92,12 +103,12 @@ fn Narrator.describe_access(
 }
 
 // The stores of other locations that the last step brought into the thread's view.
-fn Narrator.inherited(self, thread: Size, before: State, except: Size?) -> List<Text> {
+fn Narrator.inherited(self, thread: Size, seen_before: View, except: Size?) -> List<Text> {
   var stores = List<Text>()
   for location, name in @program.locations {
     position = @state.memory.seen(thread, location)
-    if location != except and position > before.memory.seen(thread, location) {
-      stores.push("{name}={@label(@state.memory, location, position)}")
+    if location != except and position > seen_before.at(location) {
+      stores.push("{name}={@label(location, position)}")
     }
   }
 
@@ -108,7 +119,7 @@ fn Narrator.contested_histories(self) -> List<Text> {
   var histories = List<Text>()
   for location, history in @state.memory.histories {
     if history.size <= 2 { continue }
-    labels = List.filled_by(history.size, position => @label(@state.memory, location, position))
+    labels = List.filled_by(history.size, position => @label(location, position))
     histories.push("history of {@program.locations[location]}: {labels.join(", ")}")
   }
 
@@ -116,8 +127,8 @@ fn Narrator.contested_histories(self) -> List<Text> {
 }
 
 // A store's value and where it came from, as in "1 (step 2)".
-fn Narrator.label(self, memory: Memory, location: Size, position: Size) -> Text {
-  value = memory.histories[location][position].value
+fn Narrator.label(self, location: Size, position: Size) -> Text {
+  value = @state.memory.histories[location][position].value
   if @authors[location][position] is some(step) {
     "{value} (step {step})"
   } else {
