@@ -42,8 +42,8 @@ fn run(options: Options) -> Status {
   verdicts = verdict.answer_all(program, exploration)
   prevention = marks.prevention(program, exploration, options.budget)
   io.with_stdout(print => {
-    print(report.outcomes(program, exploration))
-    if prevention is some(found) { print(report.prevention(program, found)) }
+    report.outcomes(program, exploration, print)
+    if prevention is some(found) { report.prevention(program, found, print) }
     print(report.answers(program, exploration, verdicts))
     if not options.quiet { report.executions(program, exploration, verdicts, print) }
   }) catch e {

@@ -8,24 +8,24 @@ import ./program { Program }
 import ./search { Exploration }
 import ./verdict { Verdict }
 
-pub fn outcomes(program: Program, exploration: Exploration) -> Text {
+pub fn outcomes(program: Program, exploration: Exploration, print: fn([u8]) fails io.Error) {
   proved require exploration.describes(program)
 
   found = exploration.sorted_outcomes()
   count = found.size.with_noun("outcome", "outcomes")
   states = exploration.state_count().with_noun("state", "states")
-  var text = if exploration.is_finished {
-    "Exploration finished after {states}, and found {count}.\n"
+  if exploration.is_finished {
+    print("Exploration finished after {states}, and found {count}.\n")
   } else {
-    "The budget ran out after {states}, with {count} so far.\n"
-      + "There may be others, so nothing is called forbidden. Try a larger --budget.\n"
+    print("The budget ran out after {states}, with {count} so far.\n")
+    print("There may be others, so nothing is called forbidden. Try a larger --budget.\n")
   }
 
   if found.is_empty() and exploration.is_finished {
-    text.add("No execution ends: some thread always loops forever.\n")
+    print("No execution ends: some thread always loops forever.\n")
   }
 
-  if found.is_empty() { return text }
+  if found.is_empty() { return }
   var rows: List<List<Text>> = [["outcome"] + program.variable_names()]
   for index, outcome in found {
     var row: List<Text> = ["{index + 1}"] + cells(outcome)
@@ -33,17 +33,22 @@ pub fn outcomes(program: Program, exploration: Exploration) -> Text {
     rows.push(row)
   }
 
-  text + "\n" + indented_table(rows, number_columns: rows[0].size)
+  print("\n")
+  print(indented_table(rows, number_columns: rows[0].size))
 }
 
-pub fn prevention(program: Program, found: Prevention) -> Text {
+pub fn prevention(program: Program, found: Prevention, print: fn([u8]) fails io.Error) {
   proved require found.is_true_of(program)
 
   if found.fault is some(fault) {
-    return "\nThe marks prevent a failure on line {fault.line}, where {fault.message}.\n"
+    print("\nThe marks prevent a failure on line {fault.line}, where {fault.message}.\n")
+    return
   }
 
-  if found.outcomes.is_empty() and found.is_complete { return "\nThe marks prevent no outcome.\n" }
+  if found.outcomes.is_empty() and found.is_complete {
+    print("\nThe marks prevent no outcome.\n")
+    return
+  }
 
   var text = "\n"
   if not found.outcomes.is_empty() {
@@ -69,7 +74,7 @@ pub fn prevention(program: Program, found: Prevention) -> Text {
     text.add("The budget ran out before all that the marks prevent was found.\n")
   }
 
-  text
+  print(text)
 }
 
 pub fn answers(program: Program, exploration: Exploration, verdicts: [Verdict]) -> Text {
