@@ -40,7 +40,7 @@ disagree.
 
 | Option | |
 |-|-|
-| `-b N`, `--budget N` | Try at most N steps, 1,000,000 by default. That takes a few seconds and up to about 300 MB |
+| `-b N`, `--budget N` | Try at most N steps, 1,000,000 by default. The search then takes a few seconds and up to about 300 MB, plus about 20 bytes for each value of each outcome |
 | `--no-marks` | Run the program without its marks and fences, to see how what they prevent would happen |
 | `-q`, `--quiet` | Leave out the executions |
 

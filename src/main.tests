@@ -41,6 +41,21 @@ test "the outcomes are listed in order" with scenarios {
   })
 }
 
+test "a column is as wide as its name, or as its longest value in any outcome" with scenarios {
+  source = `shared x thread a { store(x, -1000) store(x, 7) } thread b { r = load(x) }`
+  expected = """
+
+      outcome    b.r  x
+            1  -1000  7
+            2      0  7
+            3      7  7
+
+    """
+  with_tool(() => {
+    expect run_command("- -q", input: source).stdout.ends_with(expected)
+  })
+}
+
 test "an outcome that takes several stale reads is marked stale too" with scenarios {
   source = message_passing.replace("d = load(data)", "d = load(data) again = load(data)")
   with_tool(() => {

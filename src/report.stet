@@ -26,15 +26,21 @@ pub fn outcomes(program: Program, exploration: Exploration, print: fn([u8]) fail
   }
 
   if found.is_empty() { return }
-  var rows: List<List<Text>> = [["outcome"] + program.variable_names()]
+
+  // All the cells together would take far more memory than the search, so a row is made at a time.
+  names = ["outcome"] + program.variable_names()
+  var widths = names.map(name => name.size)
   for index, outcome in found {
-    var row: List<Text> = ["{index + 1}"] + cells(outcome)
-    if exploration.stale_steps(outcome) > 0 { row.push("stale") }
-    rows.push(row)
+    for column, cell in cells(index + 1, outcome) {
+      widths[column] = max(widths[column], cell.size)
+    }
   }
 
-  print("\n")
-  print(indented_table(rows, number_columns: rows[0].size))
+  print("\n{aligned_row(names, widths)}\n")
+  for index, outcome in found {
+    staleness = if exploration.stale_steps(outcome) > 0 { "  stale" } else { "" }
+    print("{aligned_row(cells(index + 1, outcome), widths)}{staleness}\n")
+  }
 }
 
 pub fn prevention(program: Program, found: Prevention, print: fn([u8]) fails io.Error) {
@@ -50,43 +56,39 @@ pub fn prevention(program: Program, found: Prevention, print: fn([u8]) fails io.
     return
   }
 
-  var text = "\n"
+  print("\n")
   if not found.outcomes.is_empty() {
-    text.add(
-      "The marks forbid {found.outcomes.size.with_noun("other outcome", "other outcomes")}:\n"
-    )
+    print("The marks forbid {found.outcomes.size.with_noun("other outcome", "other outcomes")}:\n")
   }
 
   for outcome in found.outcomes {
-    text.add("  {assignments(program, outcome)}\n")
+    print("  {assignments(program, outcome)}\n")
     sites = found.needed.get(outcome) else {
-      if found.is_complete { text.add("    stays forbidden if any one mark is removed\n") }
+      if found.is_complete { print("    stays forbidden if any one mark is removed\n") }
       continue
     }
 
     for site in sites {
       instruction = program.threads[site.thread].code[site.index]
-      text.add("    allowed without the mark on line {instruction.line}: {instruction.text}\n")
+      print("    allowed without the mark on line {instruction.line}: {instruction.text}\n")
     }
   }
 
   if not found.is_complete {
-    text.add("The budget ran out before all that the marks prevent was found.\n")
+    print("The budget ran out before all that the marks prevent was found.\n")
   }
-
-  print(text)
 }
 
 pub fn answers(program: Program, exploration: Exploration, verdicts: [Verdict]) -> Text {
   proved require verdict.are_true(program, verdicts)
 
   if verdicts.is_empty() { return "" }
-  found = Set.of(exploration.sorted_outcomes())
+  found = exploration.sorted_outcomes()
   var rows: List<List<Text>> = [["line", "question", "answer"]]
   for index, question in program.questions {
     var answer: Text = match verdicts[index] {
       :allowed(example) => {
-        position = found.position(example) else panic("an example is one of the outcomes")
+        position = found.find(example) else panic("an example is one of the outcomes")
         "allowed (outcome {position + 1})"
       }
       :forbidden => "forbidden"
@@ -161,7 +163,16 @@ fn assignments(program: Program, outcome: Outcome) -> Text {
   List.filled_by(names.size, index => "{names[index]}={outcome.values[index]}").join(" ")
 }
 
-fn cells(outcome: Outcome) -> List<Text> { outcome.values.map(value => "{value}") }
+fn cells(number: Int, outcome: Outcome) -> List<Text> {
+  ([number] + outcome.values).map(value => "{value}")
+}
+
+// Names and numbers are ASCII, so a cell's size is its width.
+fn aligned_row(row: [Text], widths: [Int]) -> Text {
+  var line = ""
+  for column, cell in row { line.add("  {cell.pad_start(widths[column])}") }
+  line
+}
 
 // The first columns hold numbers, and are aligned right.
 fn indented_table(rows: [List<Text>], number_columns: Size) -> Text {

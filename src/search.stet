@@ -278,7 +278,9 @@ pub fn Exploration.state_count(self) -> Size { @states.size }
 pub fn Exploration.sorted_outcomes(self) -> List<Outcome> {
   claim every outcome: Outcome { result.has(outcome) == @outcomes.has(outcome) }
 
-  @outcomes.keys().sorted_by(outcome => outcome.values[..])
+  var sorted = @outcomes.keys()
+  sorted.sort_by(outcome => outcome.values[..])
+  sorted
 }
 
 // Returns moves that lead from the start to one of the outcomes that were found.
