@@ -55,6 +55,7 @@ pub fn without(take program: Program, removed: [Site]) -> Program {
 pub fn prevention(program: Program, marked: Exploration, budget: Size) -> Prevention? {
   require marked.spent <= budget
   proved require marked.describes(program)
+  claim (result is none) == (sites(program).is_empty() or not marked.is_finished)
   claim if result is some(found) { found.is_true_of(program) }
   claim if result is some(found) {
     marked.is_finished and every outcome in found.outcomes { not marked.outcomes.has(outcome) }

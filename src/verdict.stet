@@ -36,6 +36,7 @@ pub fn answer_all(program: Program, exploration: Exploration) -> List<Verdict> {
   proved require exploration.describes(program)
   claim if succeeds { are_true(program, result) }
   claim if succeeds and result.has(:forbidden) { exploration.is_finished }
+  claim if succeeds and result.has(:unknown) { not exploration.is_finished }
 
   program.questions.map(question => answer(question, exploration))
 }
