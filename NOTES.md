@@ -8,6 +8,16 @@
   has run. So load buffering is forbidden in this model, though some processors allow it.
 - **Does a `cas` that fails still acquire?** Here it does if it's marked so, since the spec says
   that an acquiring read inherits. Linux's failed `cmpxchg` orders nothing.
+- **Should the report say that some executions hang?** Here it says so only if they all do. If a
+  sleeper really waits to be woken, its lost wakeup has no outcome, so a question about it is answered
+  "forbidden" with no warning. The alternative is to report states from which no execution ends.
+- **Should "stale" mean that an outcome needs a stale step?** Here it describes the execution shown,
+  which is a shortest one. If the branch after a fresh read is the longer one, an outcome can be marked
+  stale though it's possible without. The alternative is to prefer fewer stale steps to fewer steps.
+- **Should the budget cover the report too?** Here it covers the search. A finished one prints every
+  execution, which is 2.7 GB for a loop that counts up to 10,000 tries (`-q` avoids that). Every
+  outcome is kept, and every question is tried on each, which takes half a minute for 10,000 clauses
+  and 230,000 outcomes. The alternative is to leave out executions, or answer "unknown".
 
 ## Rules that must always hold
 1. A thread never reads an older version of a location than it has already seen.
@@ -21,6 +31,7 @@
 - A register has to be set above any use of it. If the branch that sets it is skipped, it's 0.
 - An overflow or a division by zero, in any execution that's explored or in a question, stops the
   run with its line and exit code 2. `/` rounds toward 0, and `and` and `or` skip what they can.
+- A comment runs to the next LF. A CR alone doesn't end it.
 - Blocks and parentheses can each nest about 100 deep. Anything deeper is a parse error.
 - A `cas` that fails is only a load, so it may read a stale value, and it releases nothing.
 - A later relaxed store by the releasing thread doesn't carry the release, as in C++20.

@@ -69,6 +69,9 @@ An outcome is the final value of every register and location. A question is `ask
 answer is *allowed* if an outcome meets it, *forbidden* if none does and exploration finished, and
 otherwise *unknown*.
 
+An execution that never ends has no outcome. So **"forbidden" doesn't show that a thread can't
+hang.** To ask about a lost wakeup, leave out the wait, as examples/lost-wakeup.stale does.
+
 ## The model
 Each location has a history of stores. Each thread has a view: the newest store that it has seen in
 each history.
@@ -109,11 +112,10 @@ Proved of a step (src/machine_rules.stet):
 Proved of the answers, where an execution is any series of those steps (src/executions.stet):
 - Every outcome found is some execution's, and a finished exploration has the outcomes of them all.
 - A question is "allowed" only if an execution meets it, and "forbidden" only if exploration
-  finished and none does.
+  finished and none does. It's "unknown" only if exploration didn't finish.
 - An outcome is listed as forbidden by the marks only if exploration finished, no execution reaches
   it, and one does without the marks. A mark is listed under it only if removing that mark alone
-  allows it. Unless the budget runs out or a run without marks fails, no such outcome or mark is
-  left out.
+  allows it. If that list is reported as complete, no such outcome or mark is left out.
 - The steps charged to an exploration never exceed its budget.
 
 Checked on every run: each execution that's printed is replayed, and has to end in its outcome.
@@ -131,5 +133,7 @@ Only tested:
   executions is compared with a second account that has no positions (src/retelling.tests). For
   generated programs without branches, so is the whole report, with its outcomes and marks taken
   from the axioms.
-- The rest of parsing, the value of an expression, the report that marks prevent a failure, the exit
-  codes, that the runs without marks share one budget, and that the budget limits time and memory.
+- That an exploration, or the list of what the marks prevent, is cut short only when the budget runs
+  out, that the runs without marks share one budget, and that it limits the search's time and memory.
+- The rest of parsing, the value of an expression, the report that marks prevent a failure, and the
+  exit codes.
