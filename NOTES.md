@@ -1,23 +1,12 @@
 # Notes
 
 ## Open questions about the spec
-- **Where does a new store go in its location's history?** The spec doesn't say. Here it may go
-  anywhere after the newest store that its thread has seen, and not only at the end. That allows
-  more outcomes (2+2W, for one), and a wrong "forbidden" is the more harmful mistake.
-- **May a load read a store that hasn't run yet?** Here it may not, since a history holds only what
-  has run. So load buffering is forbidden in this model, though some processors allow it.
-- **Does a `cas` that fails still acquire?** Here it does if it's marked so, since the spec says
-  that an acquiring read inherits. Linux's failed `cmpxchg` orders nothing.
 - **Should the report say that some executions hang?** Here it says so only if they all do. If a
   sleeper really waits to be woken, its lost wakeup has no outcome, so a question about it is answered
   "forbidden" with no warning. The alternative is to report states from which no execution ends.
 - **Should "stale" mean that an outcome needs a stale step?** Here it describes the execution shown,
   which is a shortest one. If the branch after a fresh read is the longer one, an outcome can be marked
   stale though it's possible without. The alternative is to prefer fewer stale steps to fewer steps.
-- **Should the budget cover the report too?** Here it covers the search. A finished one prints every
-  execution, which is 2.7 GB for a loop that counts up to 10,000 tries (`-q` avoids that). Every
-  outcome is kept, and every question is tried on each, which takes half a minute for 10,000 clauses
-  and 230,000 outcomes. The alternative is to leave out executions, or answer "unknown".
 
 ## Rules that must always hold
 1. A thread never reads an older version of a location than it has already seen.
@@ -25,7 +14,12 @@
 3. An outcome is called forbidden only if exploration finished, and no execution reaches it.
 4. Every outcome listed comes with a real execution, which names the store that supplied each load.
 5. An atomic update is never lost: nothing comes between it and the store that it read.
-6. Exploration stays within its budget, even if the program loops forever.
+6. Exploration stays within its budget, even if the program loops forever. The budget covers the
+   search, and not the report.
+7. A store may go into the middle of a history: anywhere after the newest store that its thread has
+   seen, unless that would break rule 5.
+8. A load never reads a store that hasn't run.
+9. A `cas` that's marked to acquire does so even if it fails.
 
 ## Other rules that a user would notice
 - A register has to be set above any use of it. If the branch that sets it is skipped, it's 0.

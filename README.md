@@ -44,6 +44,10 @@ disagree.
 | `--no-marks` | Run the program without its marks and fences, to see how what they prevent would happen |
 | `-q`, `--quiet` | Leave out the executions |
 
+**The budget covers the search, and not the report.** A finished search prints every execution, which
+is 2.7 GB for a loop that counts up to 10,000 tries. Use `-q` to leave them out. Every question is
+still tried on every outcome, which takes half a minute for 10,000 clauses and 230,000 outcomes.
+
 The file may be `-`, for standard input. The exit code is 1 if an `expect` is contradicted, or else 3
 if the budget ran out, or else 0. It's 2 for bad input, and 4 if the output was lost.
 
@@ -87,7 +91,8 @@ each history.
 
 This is an invented model, close to C11's. **It isn't the Linux kernel's, or any processor's.** In
 particular, a load never reads a store that hasn't run yet, so load buffering is forbidden here
-though Arm and Power allow it.
+though Arm and Power allow it. And **a failed acquiring `cas` still acquires here, but Linux's failed
+`cmpxchg` orders nothing,** so code that relies on that can pass here and be wrong in the kernel.
 
 ## What's proved, and what's tested
 The proofs start from the parsed program and end at the values that are handed to the report. They
