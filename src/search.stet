@@ -5,6 +5,7 @@ import bytes
 import ./executions { can_end_with, ends_with, is_reachable, is_reached_in, leads_to, moves_to }
 import ./machine { Move, Outcome, State }
 import ./program { Program }
+import ./state_graph { Edge }
 
 // Trying a move costs one unit of the budget for each this many bytes of the state, rounded up. A
 // loop can make a history grow without end, so counting states alone wouldn't limit time or memory.
@@ -19,13 +20,16 @@ type Packed = List<u8>
 data Successor { state: Packed, outcome: Outcome?, move: Move, is_stale: Bool }
 
 // The best way found to a state: the shortest, and of those the one with the fewest stale steps.
-data Route { previous: Size, move: Move, length: Size, stale_steps: Size }
+// The first state's has no last edge.
+data Route { last_edge: u32 = 0, length: u32 = 0, stale_steps: u32 = 0 }
 
 pub type Exploration {
   pub readonly is_finished: Bool = false,
   pub readonly spent: Size = 0,
   pub readonly outcomes: Map<Outcome, Size> = Map(),  // Each has the state with its best route.
   states: Set<Packed> = Set(),
+  edges: List<Edge> = [],  // Every move that was made.
+  ends: List<Size> = [],   // The states that have an outcome.
 
   // These have an item for each state.
   routes: List<Route> = [],
@@ -55,8 +59,7 @@ pub fn explore(program: Program, budget: Size) -> Exploration {
 
   var search = Exploration {}
   start = State(program)
-  route = Route { previous: 0, move: Move { thread: 0 }, length: 0, stale_steps: 0 }
-  search.reach(bytes.encode(start), start.outcome(program), route)
+  _ = search.reach(bytes.encode(start), start.outcome(program), Route {})
 
   prove search.has_state(program, start)
   proof executions.start_is_reachable(program, start)
@@ -236,17 +239,18 @@ fn Exploration.expand(edit self, program: Program, index: Size) {
   Route { length, stale_steps, .. } = @routes[index]
   for next in successors(program, @states.key_at(index)) {
     route = Route {
-      previous: index,
-      move: next.move,
+      last_edge: u32(@edges.size),
       length: length + 1,
-      stale_steps: stale_steps + Int(next.is_stale),
+      stale_steps: stale_steps + u32(next.is_stale),
     }
 
-    @reach(next.state, next.outcome, route)
+    to = @reach(next.state, next.outcome, route)
+    @edges.push(Edge { from: u32(index), to: u32(to), move: next.move, is_stale: next.is_stale })
   }
 }
 
-fn Exploration.reach(edit self, state: [u8], outcome: Outcome?, route: Route) {
+// Returns the state's number.
+fn Exploration.reach(edit self, state: [u8], outcome: Outcome?, route: Route) -> Size {
   proved require @is_expanded.size == @states.size
   claim @extends(old self) and @has(state, outcome) and @is_expanded.size == @states.size
   claim every other, is_done in @is_expanded { is_done == ((old @is_expanded).get(other) == true) }
@@ -260,13 +264,15 @@ fn Exploration.reach(edit self, state: [u8], outcome: Outcome?, route: Route) {
     @states.add(state)
     @routes.push(route)
     @is_expanded.push(false)
+    if outcome is not none { @ends.push(index) }
   } else if not @is_expanded[index] and route.is_better_than(@routes[index]) {
     @routes[index] = route  // No other route passes through this state yet.
   }
 
-  values = outcome else return
+  values = outcome else return index
   edit best = @outcomes.get_or_insert(values, index)
   if @routes[index].stale_steps < @routes[best].stale_steps { best = index }
+  index
 }
 
 fn Route.is_better_than(self, other: Route) -> Bool {
@@ -287,8 +293,9 @@ pub fn Exploration.sorted_outcomes(self) -> List<Outcome> {
 pub fn Exploration.execution(self, outcome: Outcome) -> List<Move> {
   var index = @final_state(outcome), moves = List<Move>()
   while index != 0 {
-    moves.push(@routes[index].move)
-    index = @routes[index].previous
+    edge = @edges[@routes[index].last_edge]
+    moves.push(edge.move)
+    index = edge.from
   }
 
   moves.reversed()

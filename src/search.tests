@@ -382,3 +382,25 @@ test "the budget pays for every term that's evaluated, wherever it is" (
   expect exploration.is_finished and exploration.spent * 256 >= terms
   expect exploration.spent <= 1 + (terms + 2) / 256  // So a short one costs nothing extra.
 }
+
+test "a finished search has an edge for every move, and knows which states are ends" (seed: u64) {
+  var rng = random.new(seed)
+  parsed = parser.parse(random_sketch(edit rng).source())
+  exploration = explore(parsed, 1_000_000)
+  var moves = Set<(Packed, Move, Packed, Bool)>(), ends = List<Size>()
+  for index, packed in exploration.states.keys() {
+    state = unpack(packed)
+    if state.outcome(parsed) is not none { ends.push(index) }
+    for move in state.moves(parsed) {
+      (next, effect) = state.after(parsed, move) else continue
+      moves.add((packed, move, bytes.encode(next), effect.is_stale))
+    }
+  }
+
+  expect exploration.ends == ends and exploration.edges.size == moves.size
+  for Edge { from, to, move, is_stale } in exploration.edges {
+    expect moves.swap_remove(
+      (exploration.states.key_at(from), move, exploration.states.key_at(to), is_stale)
+    )
+  }
+}
