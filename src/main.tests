@@ -341,3 +341,37 @@ test "the whole report is the one that the axioms and a plain account give" (see
     }
   })
 }
+
+const lost_wakeup = `
+  shared sleeping, work, woken
+  thread sleeper {
+    store(sleeping, 1)
+    w = load(work)
+    if not w { do { k = load(woken) } while not k }
+  }
+  thread waker {
+    store(work, 1)
+    s = load(sleeping)
+    if s { store(woken, 1) }
+  }
+  expect forbidden not sleeper.w and not waker.s
+  `
+
+test "a lost wakeup is reported as a hang, and changes no answer" with scenarios {
+  expected = """
+    Exploration finished after 42 states, and found 3 outcomes.
+    Some executions hang: a thread can loop forever.
+
+      outcome  sleeper.w  sleeper.k  waker.s  sleeping  work  woken
+            1          0          1        1         1     1      1
+            2          1          0        0         1     1      0
+            3          1          0        1         1     1      1
+
+      line  question                       answer
+        12  not sleeper.w and not waker.s  forbidden, as expected
+
+    """
+  with_tool(() => {
+    expect run_command("- -q", input: lost_wakeup) == CommandResult { stdout: expected }
+  })
+}
