@@ -2,6 +2,7 @@
 import random
 import server/scenarios { CommandResult, run_command, write_file }
 import ./axioms { Event }
+import ./interleavings
 import ./machine { Outcome }
 import ./retelling { Retelling }
 import ./samples
@@ -373,5 +374,36 @@ test "a lost wakeup is reported as a hang, and changes no answer" with scenarios
     """
   with_tool(() => {
     expect run_command("- -q", input: lost_wakeup) == CommandResult { stdout: expected }
+  })
+}
+
+test "a hang is reported exactly when some interleaving reaches a point from which none ends" (
+  seed: u64,
+) with scenarios {
+  set_time_limit(120s)
+  var rng = random.new(seed)
+  source = samples.random_waiting_source(edit rng)
+  trace(source)
+  parsed = parser.parse(source)
+  model = interleavings.of(parsed)
+  second_line = if not model.can_end() {
+    "No execution ends: some thread always loops forever."
+  } else if model.can_hang() {
+    "Some executions hang: a thread can loop forever."
+  } else {
+    ""
+  }
+
+  // With just enough budget, half of the search goes depth first.
+  needed = search.explore(parsed, 1_000_000).spent
+  with_tool(() => {
+    for budget in [1_000_000, needed] {
+      result = run_command("- -q -b {budget}", input: source)
+      expect result.exit_code == 0 and result.stdout.lines()[1] == second_line
+    }
+
+    cut_short = run_command("- -b {needed - 1}", input: source)
+    expect cut_short.exit_code == 3 and not cut_short.stdout.lower_ascii().contains("hang")
+    expect not cut_short.stdout.contains("forever")
   })
 }

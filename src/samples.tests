@@ -162,3 +162,42 @@ fn random_branch(edit rng: random.Rng, call: Call, spare: Str, rest: Block) -> S
     else => :branch([equals(call.register, number(2))], writes, [:branch([test], rest, notes)])
   }
 }
+
+// A program with loops that may never end. Every one can be explored to the end.
+pub fn random_waiting_source(edit rng: random.Rng) -> Text {
+  if rng.below(3) == 0 { random_sketch(edit rng).source() } else { random_wakeup(edit rng) }
+}
+
+// Each thread that reads certain values goes to sleep, and each that reads others wakes them. Those
+// values are often ones that the marks forbid.
+fn random_wakeup(edit rng: random.Rng) -> Text {
+  events = random_events(edit rng)
+  allowed = axioms.straight_outcomes(events)
+  unmarked = axioms.straight_outcomes(events.map(event => Event { ..event, mark: "relaxed" })).keys()
+  forbidden = unmarked.filter(values => not allowed.has(values))
+  values = pick(edit rng, forbidden + [pick(edit rng, unmarked)])
+
+  var tests = List.filled(events[events.size - 1].thread + 1, List<Text>()), read_count = 0
+  for id, event in events {
+    if not event.reads() { continue }
+    tests[event.thread].push("r{id} == {values[read_count]}")
+    read_count += 1
+  }
+
+  var source = ""
+  for thread, part in source_of(events).split('}').list()[..tests.size] {
+    condition = tests[thread].join(" and ")
+    sleep = pick(edit rng, sleeps)
+    ending: Text = if condition == "" { "" } else { "if {condition} \{\n{sleep}\n} else \{\nstore(woken, 1)\n}\n" }
+    source.add("{part}{ending}}")
+  }
+
+  source.replace("shared ", "shared woken, ")
+}
+
+const sleeps: List<Text> = [
+  "do \{\nk = load(woken)\n} while not k",
+  "k = 0\nwhile not k \{\nk = cas(woken, 2, 3)\nif k \{\n} else \{\nj = 1\n}\n}",
+  "k = load(woken)\nwhile not k \{\nk = load(woken)\n}",
+  "while 1 \{\n}",
+]

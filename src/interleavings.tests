@@ -1,0 +1,67 @@
+// A plain account of hangs, from the words of README.md. It lets any thread move at any time, and
+// shares only single steps with the search.
+import bytes
+import ./machine { Move, State }
+import ./program { Program }
+
+data Link { from: Size, to: Size }
+
+// All that can follow a state, which is the first of these.
+pub type Interleavings { program: read Program, states: List<State>, links: List<Link> }
+
+pub fn of(program: Program) -> Interleavings { starting_at(program, State(program)) }
+
+pub fn starting_at(program: Program, take start: State) -> Interleavings {
+  var states: List<State> = [start], links = List<Link>(), from = 0
+  var numbers = Map.of_pairs([(bytes.encode(start), 0)])
+  while from < states.size {
+    state = copy states[from]
+    for move in every_move(program, state) {
+      (next, _) = state.after(program, move) else continue
+      to = numbers.get_or_insert(bytes.encode(next), states.size)
+      if to == states.size { states.push(next) }
+      links.push(Link { from, to })
+    }
+
+    from += 1
+  }
+
+  Interleavings { program, states, links }
+}
+
+fn every_move(program: Program, state: State) -> List<Move> {
+  var moves = List<Move>()
+  for thread in 0..program.threads.size {
+    instruction = state.next_instruction(program, thread) else continue
+    choices = if instruction.action is :access(access) {
+      state.memory.readable(thread, access.location).size
+    } else {
+      1
+    }
+
+    for ahead in 0..choices { moves.push(Move { thread, ahead }) }
+  }
+
+  moves
+}
+
+pub fn Interleavings.can_end(self) -> Bool {
+  @states.any(state => state.outcome(@program) is not none)
+}
+
+// Some execution reaches a point from which no execution ends.
+pub fn Interleavings.can_hang(self) -> Bool {
+  @leading_to(@states.map(state => state.outcome(@program) is not none)).has(false)
+}
+
+// Also flags each state that leads to a flagged one.
+fn Interleavings.leading_to(self, take flags: List<Bool>) -> List<Bool> {
+  loop {
+    before = copy flags
+    for _, link in reverse @links {
+      if flags[link.to] { flags[link.from] = true }
+    }
+
+    if flags == before { return flags }
+  }
+}
