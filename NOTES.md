@@ -1,9 +1,6 @@
 # Notes
 
 ## Open questions about the spec
-- **Should the report say that some executions hang?** Here it says so only if they all do. If a
-  sleeper really waits to be woken, its lost wakeup has no outcome, so a question about it is answered
-  "forbidden" with no warning. The alternative is to report states from which no execution ends.
 - **Should "stale" mean that an outcome needs a stale step?** Here it describes the execution shown,
   which is a shortest one. If the branch after a fresh read is the longer one, an outcome can be marked
   stale though it's possible without. The alternative is to prefer fewer stale steps to fewer steps.
@@ -20,6 +17,8 @@
    seen, unless that would break rule 5.
 8. A load never reads a store that hasn't run.
 9. A `cas` that's marked to acquire does so even if it fails.
+10. After a finished exploration, a hang is reported exactly when the program can hang. If the budget
+    ran out, nothing is said of hangs.
 
 ## Other rules that a user would notice
 - A register has to be set above any use of it. If the branch that sets it is skipped, it's 0.
@@ -29,7 +28,7 @@
 - Blocks and parentheses can each nest about 100 deep. Anything deeper is a parse error.
 - A `cas` that fails is only a load, so it may read a stale value, and it releases nothing.
 - A later relaxed store by the releasing thread doesn't carry the release, as in C++20.
-- An execution that never ends has no outcome. If none ends, the report says so, and every question
+- If no execution ends, the report says that in place of "Some executions hang", and every question
   is answered "forbidden".
 - A loop that only reads can be explored to the end. One that keeps writing or counting can't, so a
   lock should spin on `cas` and not on `swap`.

@@ -73,8 +73,13 @@ An outcome is the final value of every register and location. A question is `ask
 answer is *allowed* if an outcome meets it, *forbidden* if none does and exploration finished, and
 otherwise *unknown*.
 
-An execution that never ends has no outcome. So **"forbidden" doesn't show that a thread can't
-hang.** To ask about a lost wakeup, leave out the wait, as examples/lost-wakeup.stale does.
+## Hangs
+A program can *hang* if some execution reaches a point from which no execution ends. A loop that could
+keep reading an old value, but can always still get out, isn't a hang. If exploration finished and
+the program can hang, the report's second line says so. If the budget ran out, nothing is said.
+
+A hang isn't an outcome, so **it changes no answer and no exit code.** To `expect` something about a
+lost wakeup, leave out the wait, as examples/lost-wakeup.stale does.
 
 ## The model
 Each location has a history of stores. Each thread has a view: the newest store that it has seen in

@@ -377,6 +377,54 @@ test "a lost wakeup is reported as a hang, and changes no answer" with scenarios
   })
 }
 
+test "nothing is said of a hang if the budget ran out" with scenarios {
+  expected = """
+    The budget ran out after 25 states, with 1 outcome so far.
+    There may be others, so nothing is called forbidden. Try a larger --budget.
+
+      outcome  sleeper.w  sleeper.k  waker.s  sleeping  work  woken
+            1          0          1        1         1     1      1
+
+      line  question                       answer
+        12  not sleeper.w and not waker.s  unknown
+
+    """
+  with_tool(() => {
+    expect run_command("- -q -b 30", input: lost_wakeup)
+      == CommandResult { exit_code: 3, stdout: expected }
+  })
+}
+
+const two_locks = `
+  shared a, b
+  thread one {
+    do { r = cas(a, 0, 1) } while r
+    do { r = cas(b, 0, 1) } while r
+    store(b, 0)
+    store(a, 0)
+  }
+  thread two {
+    do { r = cas(b, 0, 1) } while r
+    do { r = cas(a, 0, 1) } while r
+    store(a, 0)
+    store(b, 0)
+  }
+  `
+
+test "two locks that are taken in opposite orders can hang" with scenarios {
+  expected = """
+    Exploration finished after 69 states, and found 1 outcome.
+    Some executions hang: a thread can loop forever.
+
+      outcome  one.r  two.r  a  b
+            1      0      0  0  0
+
+    """
+  with_tool(() => {
+    expect run_command("- -q", input: two_locks) == CommandResult { stdout: expected }
+  })
+}
+
 test "a hang is reported exactly when some interleaving reaches a point from which none ends" (
   seed: u64,
 ) with scenarios {

@@ -23,6 +23,8 @@ pub fn outcomes(program: Program, exploration: Exploration, print: fn([u8]) fail
 
   if found.is_empty() and exploration.is_finished {
     print("No execution ends: some thread always loops forever.\n")
+  } else if exploration.found_hang() {
+    print("Some executions hang: a thread can loop forever.\n")
   }
 
   if found.is_empty() { return }

@@ -173,7 +173,8 @@ pub fn random_waiting_source(edit rng: random.Rng) -> Text {
 fn random_wakeup(edit rng: random.Rng) -> Text {
   events = random_events(edit rng)
   allowed = axioms.straight_outcomes(events)
-  unmarked = axioms.straight_outcomes(events.map(event => Event { ..event, mark: "relaxed" })).keys()
+  unmarked =
+    axioms.straight_outcomes(events.map(event => Event { ..event, mark: "relaxed" })).keys()
   forbidden = unmarked.filter(values => not allowed.has(values))
   values = pick(edit rng, forbidden + [pick(edit rng, unmarked)])
 
@@ -188,7 +189,12 @@ fn random_wakeup(edit rng: random.Rng) -> Text {
   for thread, part in source_of(events).split('}').list()[..tests.size] {
     condition = tests[thread].join(" and ")
     sleep = pick(edit rng, sleeps)
-    ending: Text = if condition == "" { "" } else { "if {condition} \{\n{sleep}\n} else \{\nstore(woken, 1)\n}\n" }
+    ending: Text = if condition == "" {
+      ""
+    } else {
+      "if {condition} \{\n{sleep}\n} else \{\nstore(woken, 1)\n}\n"
+    }
+
     source.add("{part}{ending}}")
   }
 

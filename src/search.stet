@@ -34,6 +34,9 @@ pub type Exploration {
   // These have an item for each state.
   routes: List<Route> = [],
   is_expanded: List<Bool> = [],
+
+  // If it finished and the program can hang, this flags states that an execution can never leave.
+  trap: List<Bool>? = none,
 }
 
 // The first half of the budget goes breadth first, which finds the shortest executions and can't
@@ -92,6 +95,7 @@ pub fn explore(program: Program, budget: Size) -> Exploration {
   }
 
   search.is_finished = true
+  search.trap = state_graph.find_trap(search.edges, search.states.size, search.ends)
   proof nothing_is_missed(search, program, start)
   search
 }
@@ -280,6 +284,9 @@ fn Route.is_better_than(self, other: Route) -> Bool {
 }
 
 pub fn Exploration.state_count(self) -> Size { @states.size }
+
+// Only a finished exploration finds a hang.
+pub fn Exploration.found_hang(self) -> Bool { @trap is not none }
 
 pub fn Exploration.sorted_outcomes(self) -> List<Outcome> {
   claim every outcome: Outcome { result.has(outcome) == @outcomes.has(outcome) }
