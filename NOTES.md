@@ -17,8 +17,8 @@
    seen, unless that would break rule 5.
 8. A load never reads a store that hasn't run.
 9. A `cas` that's marked to acquire does so even if it fails.
-10. After a finished exploration, a hang is reported exactly when the program can hang. If the budget
-    ran out, nothing is said of hangs.
+10. After a finished exploration, a hang is reported exactly when the program can hang, and the
+    execution shown for it is real and can never end. If the budget ran out, nothing is said of hangs.
 
 ## Other rules that a user would notice
 - A register has to be set above any use of it. If the branch that sets it is skipped, it's 0.
@@ -30,6 +30,9 @@
 - A later relaxed store by the releasing thread doesn't carry the release, as in C++20.
 - If no execution ends, the report says that in place of "Some executions hang", and every question
   is answered "forbidden".
+- If there are several hangs, one of the nearer ones is shown. It stops as soon as the whole program
+  can only repeat itself, so a stuck thread's loop may have no step in the table. The line named is
+  that of the `while` of the loop that the thread can't leave.
 - A loop that only reads can be explored to the end. One that keeps writing or counting can't, so a
   lock should spin on `cas` and not on `swap`.
 - A step costs one unit of the budget for each 256 bytes of its state, so long histories cost more.

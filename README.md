@@ -78,6 +78,18 @@ A program can *hang* if some execution reaches a point from which no execution e
 keep reading an old value, but can always still get out, isn't a hang. If exploration finished and
 the program can hang, the report's second line says so. If the budget ran out, nothing is said.
 
+One hanging execution is printed last. It goes on until every thread has ended or can only repeat a
+loop, and then names the threads that are stuck:
+
+    Hang:
+      step  line  thread   statement           effect
+         1     3  sleeper  store(sleeping, 1)  writes sleeping=1
+         2     4  sleeper  w = load(work)      reads work=0 (initial)
+         3     8  waker    store(work, 1)      writes work=1
+         4     9  waker    s = load(sleeping)  reads sleeping=0 (initial), STALE
+                                               could have read 1 (step 1)
+      sleeper loops forever at line 5
+
 A hang isn't an outcome, so **it changes no answer and no exit code.** To `expect` something about a
 lost wakeup, leave out the wait, as examples/lost-wakeup.stale does.
 

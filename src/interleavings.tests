@@ -65,3 +65,13 @@ fn Interleavings.leading_to(self, take flags: List<Bool>) -> List<Bool> {
     if flags == before { return flags }
   }
 }
+
+// Whether the first state can always come round again.
+pub fn Interleavings.only_repeats(self) -> Bool {
+  not @leading_to(List.filled_by(@states.size, index => index == 0)).has(false)
+}
+
+// The lines of the instructions that the thread can still run.
+pub fn Interleavings.lines_left(self, thread: Size) -> List<Int> {
+  @states.filter_map(state => state.next_instruction(@program, thread)?.line)
+}

@@ -97,9 +97,12 @@ test "running out of budget is reported" with scenarios {
 }
 
 test "a program that can never end says so" with scenarios {
+  source = `shared x thread a { do { r = load(x) } while r == 0 }`
   with_tool(() => {
-    output = run_command("-", input: `shared x thread a { do { r = load(x) } while r == 0 }`).stdout
+    output = run_command("- -q", input: source).stdout
     expect output.ends_with("0 outcomes.\nNo execution ends: some thread always loops forever.\n")
+    expect run_command("-", input: source).stdout
+      == output + "\nHang:\n  step  line  thread  statement  effect\n  a loops forever at line 1\n"
   })
 }
 
@@ -453,5 +456,78 @@ test "a hang is reported exactly when some interleaving reaches a point from whi
     cut_short = run_command("- -b {needed - 1}", input: source)
     expect cut_short.exit_code == 3 and not cut_short.stdout.lower_ascii().contains("hang")
     expect not cut_short.stdout.contains("forever")
+  })
+}
+
+test "a hanging execution comes last, and names each thread that's stuck" with scenarios {
+  lost = """
+
+    Hang:
+      step  line  thread   statement           effect
+         1     3  sleeper  store(sleeping, 1)  writes sleeping=1
+         2     4  sleeper  w = load(work)      reads work=0 (initial)
+         3     8  waker    store(work, 1)      writes work=1
+         4     9  waker    s = load(sleeping)  reads sleeping=0 (initial), STALE
+                                               could have read 1 (step 1)
+      sleeper loops forever at line 5
+
+    """
+  with_tool(() => {
+    expect run_command("-", input: lost_wakeup).stdout.ends_with(lost)
+    expect run_command("-", input: two_locks).stdout
+      .ends_with("\n  one loops forever at line 4\n  two loops forever at line 10\n")
+  })
+}
+
+test "a hang goes past any loop that can be left, to the one that can't" with scenarios {
+  source = `
+    shared x
+    thread a {
+      do { r = load(x) } while r != 2
+      while 1 {
+        i = 0
+        while i < 2 { i = i + 1 }
+      }
+    }
+    thread b { store(x, 1) store(x, 2) }
+    `
+  ending = """
+      history of x: 0 (initial), 1 (step 1), 2 (step 2)
+      a loops forever at line 4
+
+    """
+  with_tool(() => {
+    expect run_command("-", input: source).stdout.ends_with(ending)
+  })
+}
+
+test "the hang that's shown is real, and its threads can only repeat the lines named" (seed: u64)
+    with scenarios {
+  set_time_limit(120s)
+  var rng = random.new(seed)
+  source = samples.random_waiting_source(edit rng)
+  trace(source)
+  parsed = parser.parse(source)
+  budget = each(1_000_000, search.explore(parsed, 1_000_000).spent)
+  with_tool(() => {
+    (_, shown) = run_command("- -b {budget}", input: source).stdout.cut_text("\n\nHang:\n")
+    expect (shown is not none) == interleavings.of(parsed).can_hang()
+    text = shown else return
+    hang = search.explore(parsed, budget).hang(parsed) else panic("one was shown")
+
+    var state = machine.State(parsed)
+    for move in hang.moves { expect state.step(parsed, move) is not none }
+    future = interleavings.starting_at(parsed, state)
+    expect not future.can_end() and future.only_repeats()
+
+    var lines = execution_lines(retelling.retell(parsed, hang.moves))
+    for index, thread in parsed.threads {
+      if future.lines_left(index).is_empty() { continue }
+      stuck = hang.loops.first_where(each => each.thread == index) else panic("it hasn't ended")
+      expect future.lines_left(index).has(stuck.line)
+      lines.push("{thread.name} loops forever at line {stuck.line}")
+    }
+
+    expect plain_lines(text) == plain_lines(lines.join("\n"))
   })
 }

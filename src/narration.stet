@@ -10,6 +10,7 @@ pub data Narration {
   steps: List<Step>,
   histories: List<Text>,  // The final history of each location that was written more than once.
   outcome: Outcome?,
+  last_state: State,
 }
 
 // A store that a read could choose, with its position before the step.
@@ -33,7 +34,8 @@ pub fn narrate(program: Program, moves: [Move]) -> Narration {
 
   for move in moves { narrator.make(move) }
   histories = narrator.contested_histories()
-  Narration { outcome: narrator.state.outcome(program), steps: narrator.steps, histories }
+  outcome = narrator.state.outcome(program)
+  Narration { steps: narrator.steps, histories, outcome, last_state: narrator.state }
 }
 
 fn Narrator.make(edit self, move: Move) {

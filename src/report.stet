@@ -1,11 +1,11 @@
 // Writes what an exploration found, as plain text.
 import io
 import unicode
-import ./machine { Outcome }
+import ./machine { Move, Outcome }
 import ./marks { Prevention }
-import ./narration
+import ./narration { Narration }
 import ./program { Program }
-import ./search { Exploration }
+import ./search { Exploration, Hang }
 import ./verdict { Verdict }
 
 pub fn outcomes(program: Program, exploration: Exploration, print: fn([u8]) fails io.Error) {
@@ -113,7 +113,7 @@ pub fn answers(program: Program, exploration: Exploration, verdicts: [Verdict]) 
 
 // Prints an execution for each outcome. A loop that counts its tries has endlessly many, each
 // longer than the last. So if exploration didn't finish, this prints no more steps than were
-// explored, apart from the executions that answer a question.
+// explored, apart from the executions that answer a question. One that hangs comes last.
 pub fn executions(
   program: Program,
   exploration: Exploration,
@@ -139,15 +139,32 @@ pub fn executions(
     count = omitted.with_noun("execution", "executions")
     print("\nThe budget didn't cover printing {count}. To see an outcome's, `ask` about it.\n")
   }
+
+  if exploration.hang(program) is some(hang) { print(hanging_execution(program, hang)) }
 }
 
 fn execution(program: Program, exploration: Exploration, number: Int, outcome: Outcome) -> Text {
-  story = narration.narrate(program, exploration.execution(outcome)) catch machine.Fault(_) {
+  story = replay(program, exploration.execution(outcome))
+  if story.outcome != outcome { panic("an execution has to lead to its outcome") }
+  "\nOutcome {number}: {assignments(program, outcome)}\n" + steps_and_histories(story)
+}
+
+fn hanging_execution(program: Program, hang: Hang) -> Text {
+  story = replay(program, hang.moves)
+  if story.last_state != hang.last_state { panic("an execution has to lead to its hang") }
+  loops = hang.loops.map(
+    each => "  {program.threads[each.thread].name} loops forever at line {each.line}\n"
+  )
+  "\nHang:\n" + steps_and_histories(story) + loops.join("")
+}
+
+fn replay(program: Program, moves: [Move]) -> Narration {
+  narration.narrate(program, moves) catch machine.Fault(_) {
     panic("the search made these moves without a fault")
   }
+}
 
-  if story.outcome != outcome { panic("an execution has to lead to its outcome") }
-
+fn steps_and_histories(story: Narration) -> Text {
   var rows: List<List<Text>> = [["step", "line", "thread", "statement", "effect"]]
   for index, step in story.steps {
     effect = step.remarks.first() else ""
@@ -155,9 +172,7 @@ fn execution(program: Program, exploration: Exploration, number: Int, outcome: O
     for remark in step.remarks[min(1, step.remarks.size)..] { rows.push(["", "", "", "", remark]) }
   }
 
-  "\nOutcome {number}: {assignments(program, outcome)}\n"
-    + indented_table(rows, number_columns: 2)
-    + story.histories.map(history => "  {history}\n").join("")
+  indented_table(rows, number_columns: 2) + story.histories.map(history => "  {history}\n").join("")
 }
 
 fn assignments(program: Program, outcome: Outcome) -> Text {

@@ -23,6 +23,11 @@ data Successor { state: Packed, outcome: Outcome?, move: Move, is_stale: Bool }
 // The first state's has no last edge.
 data Route { last_edge: u32 = 0, length: u32 = 0, stale_steps: u32 = 0 }
 
+// An execution that goes on until every thread has ended or can only repeat a loop.
+pub data Hang { moves: List<Move>, last_state: State, loops: List<EndlessLoop> }
+
+pub data EndlessLoop { thread: Size, line: Int }
+
 pub type Exploration {
   pub readonly is_finished: Bool = false,
   pub readonly spent: Size = 0,
@@ -288,6 +293,30 @@ pub fn Exploration.state_count(self) -> Size { @states.size }
 // Only a finished exploration finds a hang.
 pub fn Exploration.found_hang(self) -> Bool { @trap is not none }
 
+pub fn Exploration.hang(self, program: Program) -> Hang? {
+  is_trapped = try @trap
+  var nearest = is_trapped.find(true) else panic("a trap has a state")
+
+  // The furthest that a thread gets in the trap is the end of the loop that it can't leave.
+  var furthest = List.filled(program.threads.size, 0)
+  for index, is_inside in is_trapped {
+    if not is_inside { continue }
+    if @routes[index].is_better_than(@routes[nearest]) { nearest = index }
+    for thread, counter in unpack(@states.key_at(index)).counters {
+      furthest[thread] = max(furthest[thread], counter)
+    }
+  }
+
+  var loops = List<EndlessLoop>()
+  for thread, counter in furthest {
+    instruction = program.threads[thread].code.get(counter) else continue
+    loops.push(EndlessLoop { thread, line: instruction.line })
+  }
+
+  moves = @route_to(nearest)
+  Hang { moves, last_state: unpack(@states.key_at(nearest)), loops }
+}
+
 pub fn Exploration.sorted_outcomes(self) -> List<Outcome> {
   claim every outcome: Outcome { result.has(outcome) == @outcomes.has(outcome) }
 
@@ -298,7 +327,11 @@ pub fn Exploration.sorted_outcomes(self) -> List<Outcome> {
 
 // Returns moves that lead from the start to one of the outcomes that were found.
 pub fn Exploration.execution(self, outcome: Outcome) -> List<Move> {
-  var index = @final_state(outcome), moves = List<Move>()
+  @route_to(@final_state(outcome))
+}
+
+fn Exploration.route_to(self, last: Size) -> List<Move> {
+  var index = last, moves = List<Move>()
   while index != 0 {
     edge = @edges[@routes[index].last_edge]
     moves.push(edge.move)
