@@ -531,3 +531,31 @@ test "the hang that's shown is real, and its threads can only repeat the lines n
     expect plain_lines(text) == plain_lines(lines.join("\n"))
   })
 }
+
+fn fenced_wakeup() -> Text {
+  lost_wakeup
+    .replace("store(sleeping, 1)", "store(sleeping, 1)\nfence(full)")
+    .replace("store(work, 1)", "store(work, 1, release)\nfence(full)")
+}
+
+test "fences that cure a lost wakeup are said to prevent a hang" with scenarios {
+  expected = """
+    Exploration finished after 63 states, and found 3 outcomes.
+
+      outcome  sleeper.w  sleeper.k  waker.s  sleeping  work  woken
+            1          0          1        1         1     1      1
+            2          1          0        0         1     1      0
+            3          1          0        1         1     1      1
+
+    The marks prevent a hang:
+      possible without the mark on line 4: fence(full)
+      possible without the mark on line 10: fence(full)
+
+      line  question                       answer
+        14  not sleeper.w and not waker.s  forbidden, as expected
+
+    """
+  with_tool(() => {
+    expect run_command("- -q", input: fenced_wakeup()) == CommandResult { stdout: expected }
+  })
+}
