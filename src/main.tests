@@ -4,6 +4,7 @@ import server/scenarios { CommandResult, run_command, write_file }
 import ./axioms { Event }
 import ./interleavings
 import ./machine { Outcome }
+import ./program { Program }
 import ./retelling { Retelling }
 import ./samples
 
@@ -557,5 +558,46 @@ test "fences that cure a lost wakeup are said to prevent a hang" with scenarios 
     """
   with_tool(() => {
     expect run_command("- -q", input: fenced_wakeup()) == CommandResult { stdout: expected }
+  })
+}
+
+// What the report should say of the hang that the marks prevent, if they prevent one.
+fn prevented_hang_lines(parsed: Program) -> List<Text> {
+  all_sites = marks.sites(parsed)
+  if interleavings.of(parsed).can_hang() or not hangs_without(parsed, all_sites) { return [] }
+  var lines: List<Text> = ["The marks prevent a hang:"]
+  for site in all_sites {
+    instruction = parsed.threads[site.thread].code[site.index]
+    if hangs_without(parsed, [site]) {
+      lines.push("  possible without the mark on line {instruction.line}: {instruction.text}")
+    }
+  }
+
+  if lines.size == 1 { lines.push("  stays prevented if any one mark is removed") }
+  lines
+}
+
+fn hangs_without(parsed: Program, removed: [marks.Site]) -> Bool {
+  weakened = marks.without(parsed, removed)
+  interleavings.of(weakened).can_hang()
+}
+
+test "the marks are said to prevent a hang exactly when the interleavings show that they do" (
+  seed: u64,
+) with scenarios {
+  set_time_limit(120s)
+  var rng = random.new(seed)
+  with_tool(() => {
+    for _ in 0..10 {
+      source = samples.random_waiting_source(edit rng)
+      trace(source)
+      expected = prevented_hang_lines(parser.parse(source))
+      output = run_command("- -q", input: source).stdout
+      expect output.contains("prevent a hang") == not expected.is_empty()
+      if not expected.is_empty() {
+        expect output.ends_with("\n{expected.join("\n")}\n")
+        expect not output.contains("prevent no outcome")
+      }
+    }
   })
 }

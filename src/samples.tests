@@ -171,13 +171,7 @@ pub fn random_waiting_source(edit rng: random.Rng) -> Text {
 // Each thread that reads certain values goes to sleep, and each that reads others wakes them. Those
 // values are often ones that the marks forbid.
 fn random_wakeup(edit rng: random.Rng) -> Text {
-  events = random_events(edit rng)
-  allowed = axioms.straight_outcomes(events)
-  unmarked =
-    axioms.straight_outcomes(events.map(event => Event { ..event, mark: "relaxed" })).keys()
-  forbidden = unmarked.filter(values => not allowed.has(values))
-  values = pick(edit rng, forbidden + [pick(edit rng, unmarked)])
-
+  (events, values) = if rng.below(2) == 0 { forbidden_outcome(edit rng) } else { any_outcome(edit rng) }
   var tests = List.filled(events[events.size - 1].thread + 1, List<Text>()), read_count = 0
   for id, event in events {
     if not event.reads() { continue }
@@ -199,6 +193,27 @@ fn random_wakeup(edit rng: random.Rng) -> Text {
   }
 
   source.replace("shared ", "shared woken, ")
+}
+
+fn any_outcome(edit rng: random.Rng) -> (List<Event>, List<Int>) {
+  events = random_events(edit rng)
+  values = pick(edit rng, unmarked_outcomes(events))
+  (events, values)
+}
+
+fn forbidden_outcome(edit rng: random.Rng) -> (List<Event>, List<Int>) {
+  loop {
+    events = random_events(edit rng)
+    allowed = axioms.straight_outcomes(events)
+    forbidden = unmarked_outcomes(events).filter(values => not allowed.has(values))
+    if forbidden.is_empty() { continue }
+    values = pick(edit rng, forbidden)
+    return (events, values)
+  }
+}
+
+fn unmarked_outcomes(events: [Event]) -> List<List<Int>> {
+  axioms.straight_outcomes(events.map(event => Event { ..event, mark: "relaxed" })).keys()
 }
 
 const sleeps: List<Text> = [
