@@ -19,6 +19,7 @@
 9. A `cas` that's marked to acquire does so even if it fails.
 10. After a finished exploration, a hang is reported exactly when the program can hang, and the
     execution shown for it is real and can never end. If the budget ran out, nothing is said of hangs.
+11. The marks are said to prevent a hang only if the program can't hang with them and can without.
 
 ## Other rules that a user would notice
 - A register has to be set above any use of it. If the branch that sets it is skipped, it's 0.
@@ -45,4 +46,5 @@
   spent, besides those that answer a question. The report counts the rest, and `ask` shows any one.
 - What the marks prevent is found by exploring without all of them, and then without each one. Those
   runs share what's left of the budget. If it runs out there, the report says so, and the exit code
-  isn't affected.
+  isn't affected. A run that's cut short may add to the outcomes listed, but says nothing of hangs.
+- If the marks prevent a failure, that's all that's said of them.

@@ -90,6 +90,12 @@ loop, and then names the threads that are stuck:
                                                could have read 1 (step 1)
       sleeper loops forever at line 5
 
+If the program can hang only without its marks, the report lists each mark whose removal alone allows
+that:
+
+    The marks prevent a hang:
+      possible without the mark on line 4: fence(full)
+
 A hang isn't an outcome, so **it changes no answer and no exit code.** To `expect` something about a
 lost wakeup, leave out the wait, as examples/lost-wakeup.stale does.
 

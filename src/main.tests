@@ -561,6 +561,72 @@ test "fences that cure a lost wakeup are said to prevent a hang" with scenarios 
   })
 }
 
+test "a hang can stay prevented without any one mark" with scenarios {
+  source = `
+    shared data, flag
+    thread writer { store(data, 1) fence(release) store(flag, 1, release) }
+    thread reader {
+      f = load(flag) fence(acquire) fence(acquire) d = load(data)
+      while f and not d { }
+    }
+    `
+  expected = """
+    Exploration finished after 30 states, and found 3 outcomes.
+
+      outcome  reader.f  reader.d  data  flag
+            1         0         0     1     1
+            2         0         1     1     1
+            3         1         1     1     1
+
+    The marks prevent a hang:
+      stays prevented if any one mark is removed
+
+    """
+  with_tool(() => {
+    expect run_command("- -q", input: source) == CommandResult { stdout: expected }
+    expect run_command("- -q -b 80", input: source).stdout
+      .ends_with("a hang:\nThe budget ran out before all that the marks prevent was found.\n")
+  })
+}
+
+const two_fields = `
+  shared a, b, flag
+  thread writer {
+    store(a, 1)
+    store(b, 1)
+    store(flag, 1, release)
+  }
+  thread reader {
+    do { f = load(flag, acquire) } while not f
+    x = load(a)
+    y = load(b)
+    while not y { }
+  }
+  `
+
+test "a prevented hang follows the outcomes that are forbidden, but not a failure" with scenarios {
+  expected = """
+    Exploration finished after 13 states, and found 1 outcome.
+
+      outcome  reader.f  reader.x  reader.y  a  b  flag
+            1         1         1         1  1  1     1
+
+    The marks forbid 1 other outcome:
+      reader.f=1 reader.x=0 reader.y=1 a=1 b=1 flag=1
+        allowed without the mark on line 5: store(flag, 1, release)
+        allowed without the mark on line 8: f = load(flag, acquire)
+    The marks prevent a hang:
+      possible without the mark on line 5: store(flag, 1, release)
+      possible without the mark on line 8: f = load(flag, acquire)
+
+    """
+  with_tool(() => {
+    expect run_command("- -q", input: two_fields) == CommandResult { stdout: expected }
+    expect run_command("- -q", input: two_fields.replace("load(a)", "load(a) x = 1 / x")).stdout
+      .ends_with("1\n\nThe marks prevent a failure on line 9, where a value is divided by zero.\n")
+  })
+}
+
 // What the report should say of the hang that the marks prevent, if they prevent one.
 fn prevented_hang_lines(parsed: Program) -> List<Text> {
   all_sites = marks.sites(parsed)

@@ -15,6 +15,9 @@ pub data Prevention {
 
   // For each of those, the marks whose removal alone allows it.
   needed: Map<Outcome, List<Site>> = Map(),
+
+  // If the program can hang only without its marks, those whose removal alone allows that.
+  hang: List<Site>? = none,
   fault: Fault? = none,  // Without its marks, the program's arithmetic can fail.
   is_complete: Bool = false,
 }
@@ -70,7 +73,8 @@ pub fn prevention(program: Program, marked: Exploration, budget: Size) -> Preven
 
   outcomes = unmarked.sorted_outcomes().filter(outcome => not marked.outcomes.has(outcome))
   if not unmarked.is_finished { return Prevention { outcomes } }
-  if outcomes.is_empty() { return Prevention { is_complete: true } }
+  var hang: List<Site>? = if unmarked.found_hang() and not marked.found_hang() { [] } else { none }
+  if outcomes.is_empty() and hang is none { return Prevention { is_complete: true } }
   left -= unmarked.spent
 
   var needed = Map<Outcome, List<Site>>()
@@ -89,12 +93,13 @@ pub fn prevention(program: Program, marked: Exploration, budget: Size) -> Preven
     }
 
     add_site(edit needed, site, outcomes, weakened)
+    if weakened.found_hang() and edit hang is some(listed) { listed.push(site) }
 
-    if not weakened.is_finished { return Prevention { outcomes, needed } }
+    if not weakened.is_finished { return Prevention { outcomes, needed, hang } }
     left -= weakened.spent
   }
 
-  Prevention { outcomes, needed, is_complete: true }
+  Prevention { outcomes, needed, hang, is_complete: true }
 }
 
 // Records that the mark is needed to forbid those of the outcomes that were found without it.

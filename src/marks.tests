@@ -48,3 +48,22 @@ test "the explorations share one budget" {
     expect (found?.is_complete else false) == (budget == costs.sum())
   }
 }
+
+test "with any budget, a hang is listed under just the marks whose runs finished" {
+  reader = `f = load(flag, acquire) d = load(x) while f and not d {}`
+  source = message_passing("store(flag, 1, release)", reader)
+  parsed = parser.parse(source)
+  removals: List<List<Site>> = [[], [release_site, acquire_site], [release_site], [acquire_site]]
+  costs = removals.map(removed => search.explore(without(parsed, removed), 1000).spent)
+  for budget in costs[0]..=costs.sum() {
+    finished = [1, 2, 3, 4].count(runs => costs[..runs].sum() <= budget)
+    hang = if finished < 2 { none } else { some(removals[1][..finished - 2]) }
+    expect prevention_in(source, budget) == Prevention { hang, is_complete: finished == 4 }
+  }
+}
+
+test "marks don't prevent a hang that can happen with them" {
+  reader = `f = load(flag, acquire) d = load(x) while not d {}`
+  expect prevention_in(message_passing("store(flag, 1, release)", reader))
+    == Prevention { is_complete: true }
+}

@@ -2,7 +2,7 @@
 import io
 import unicode
 import ./machine { Move, Outcome }
-import ./marks { Prevention }
+import ./marks { Prevention, Site }
 import ./narration { Narration }
 import ./program { Program }
 import ./search { Exploration, Hang }
@@ -53,7 +53,7 @@ pub fn prevention(program: Program, found: Prevention, print: fn([u8]) fails io.
     return
   }
 
-  if found.outcomes.is_empty() and found.is_complete {
+  if found.outcomes.is_empty() and found.hang is none and found.is_complete {
     print("\nThe marks prevent no outcome.\n")
     return
   }
@@ -70,15 +70,25 @@ pub fn prevention(program: Program, found: Prevention, print: fn([u8]) fails io.
       continue
     }
 
-    for site in sites {
-      instruction = program.threads[site.thread].code[site.index]
-      print("    allowed without the mark on line {instruction.line}: {instruction.text}\n")
+    for site in sites { print("    allowed without {mark_at(program, site)}\n") }
+  }
+
+  if found.hang is some(sites) {
+    print("The marks prevent a hang:\n")
+    for site in sites { print("  possible without {mark_at(program, site)}\n") }
+    if sites.is_empty() and found.is_complete {
+      print("  stays prevented if any one mark is removed\n")
     }
   }
 
   if not found.is_complete {
     print("The budget ran out before all that the marks prevent was found.\n")
   }
+}
+
+fn mark_at(program: Program, site: Site) -> Text {
+  instruction = program.threads[site.thread].code[site.index]
+  "the mark on line {instruction.line}: {instruction.text}"
 }
 
 pub fn answers(program: Program, exploration: Exploration, verdicts: [Verdict]) -> Text {

@@ -171,7 +171,12 @@ pub fn random_waiting_source(edit rng: random.Rng) -> Text {
 // Each thread that reads certain values goes to sleep, and each that reads others wakes them. Those
 // values are often ones that the marks forbid.
 fn random_wakeup(edit rng: random.Rng) -> Text {
-  (events, values) = if rng.below(2) == 0 { forbidden_outcome(edit rng) } else { any_outcome(edit rng) }
+  (events, values) = if rng.below(2) == 0 {
+    forbidden_outcome(edit rng)
+  } else {
+    any_outcome(edit rng)
+  }
+
   var tests = List.filled(events[events.size - 1].thread + 1, List<Text>()), read_count = 0
   for id, event in events {
     if not event.reads() { continue }
