@@ -667,3 +667,38 @@ test "the marks are said to prevent a hang exactly when the interleavings show t
     }
   })
 }
+
+test "a race that needs no stale step isn't called stale, though that takes longer" with scenarios {
+  source = `
+    shared data, flag
+    thread writer { store(data, 42) store(flag, 1) }
+    thread reader { f = load(flag) d = load(data) while not f { f = load(flag) } }
+    `
+  expected = """
+    Exploration finished after 28 states, and found 2 outcomes.
+
+      outcome  reader.f  reader.d  data  flag
+            1         1         0    42     1
+            2         1        42    42     1
+
+    """
+  with_tool(() => {
+    expect run_command("- -q", input: source) == CommandResult { stdout: expected }
+    expect not run_command("-", input: source).stdout.contains("STALE")
+  })
+}
+
+test "a race isn't called stale just because the budget was tight" with scenarios {
+  source = `shared x thread a { store(x, 1) r = load(x) } thread b { r = load(x) done = 1 }`
+  expected = """
+    Exploration finished after 13 states, and found 2 outcomes.
+
+      outcome  a.r  b.r  b.done  x
+            1    1    0       1  1
+            2    1    1       1  1
+
+    """
+  with_tool(() => {
+    expect run_command("- -q -b 15", input: source) == CommandResult { stdout: expected }
+  })
+}
