@@ -1,10 +1,10 @@
-// A plain account of hangs, from the words of README.md. It lets any thread move at any time, and
-// shares only single steps with the search.
+// A plain account of hangs and of stale outcomes, from the words of README.md. It lets any thread
+// move at any time, and shares only single steps with the search.
 import bytes
-import ./machine { Move, State }
+import ./machine { Move, Outcome, State }
 import ./program { Program }
 
-data Link { from: Size, to: Size }
+data Link { from: Size, to: Size, is_stale: Bool }
 
 // All that can follow a state, which is the first of these.
 pub type Interleavings { program: read Program, states: List<State>, links: List<Link> }
@@ -17,10 +17,10 @@ pub fn starting_at(program: Program, take start: State) -> Interleavings {
   while from < states.size {
     state = copy states[from]
     for move in every_move(program, state) {
-      (next, _) = state.after(program, move) else continue
+      (next, effect) = state.after(program, move) else continue
       to = numbers.get_or_insert(bytes.encode(next), states.size)
       if to == states.size { states.push(next) }
-      links.push(Link { from, to })
+      links.push(Link { from, to, is_stale: effect.is_stale })
     }
 
     from += 1
@@ -74,4 +74,17 @@ pub fn Interleavings.only_repeats(self) -> Bool {
 // The lines of the instructions that the thread can still run.
 pub fn Interleavings.lines_left(self, thread: Size) -> List<Int> {
   @states.filter_map(state => state.next_instruction(@program, thread)?.line)
+}
+
+// The outcomes of the executions that have no stale step.
+pub fn Interleavings.fresh_outcomes(self) -> List<Outcome> {
+  var fresh = Set.of([Size(0)])
+  loop {
+    count = fresh.size
+    for link in @links {
+      if fresh.has(link.from) and not link.is_stale { fresh.add(link.to) }
+    }
+
+    if fresh.size == count { return fresh.filter_map(index => @states[index].outcome(@program)) }
+  }
 }

@@ -702,3 +702,42 @@ test "a race isn't called stale just because the budget was tight" with scenario
     expect run_command("- -q -b 15", input: source) == CommandResult { stdout: expected }
   })
 }
+
+// For each outcome, whether the table calls it stale, and whether its execution has a stale step.
+fn staleness_shown(output: Str) -> (List<Bool>, List<Bool>) {
+  parts = output.split_text("\n\n").list()
+  rows = parts.filter(part => part.starts_with("  outcome ")).flat_map(part => part.lines()[1..])
+  executions = parts.filter(part => part.starts_with("Outcome "))
+  (
+    rows.map(row => row.ends_with(" stale")),
+    executions.map(text => text.contains("STALE") or text.contains("BEFORE")),
+  )
+}
+
+test "an outcome is stale exactly when every interleaving that reaches it has a stale step" (
+  seed: u64,
+) with scenarios {
+  set_time_limit(120s)
+  var rng = random.new(seed)
+  with_tool(() => {
+    for _ in 0..5 {
+      source = samples.random_waiting_source(edit rng)
+      trace(source)
+      parsed = parser.parse(source)
+      fresh = interleavings.of(parsed).fresh_outcomes()
+      exploration = search.explore(parsed, 1_000_000)
+      expected = exploration.sorted_outcomes().map(outcome => not fresh.has(outcome))
+      for budget in [1_000_000, exploration.spent] {
+        output = run_command("- -b {budget}", input: source).stdout
+        expect staleness_shown(output) == (expected, expected)
+      }
+
+      // If the budget ran out, the word describes the execution shown.
+      cut_short = run_command("- -b {exploration.spent - 1}", input: source).stdout
+      if not cut_short.contains("didn't cover printing") {
+        (words, executions) = staleness_shown(cut_short)
+        expect words == executions
+      }
+    }
+  })
+}
