@@ -1,9 +1,7 @@
 # Notes
 
 ## Open questions about the spec
-- **Should "stale" mean that an outcome needs a stale step?** Here it describes the execution shown,
-  which is a shortest one. If the branch after a fresh read is the longer one, an outcome can be marked
-  stale though it's possible without. The alternative is to prefer fewer stale steps to fewer steps.
+None.
 
 ## Rules that must always hold
 1. A thread never reads an older version of a location than it has already seen.
@@ -20,6 +18,8 @@
 10. After a finished exploration, a hang is reported exactly when the program can hang, and the
     execution shown for it is real and can never end. If the budget ran out, nothing is said of hangs.
 11. The marks are said to prevent a hang only if the program can't hang with them and can without.
+12. After a finished exploration, an outcome is marked "stale" exactly when it can't happen without a
+    stale step. Finished or not, the execution shown has a stale step just if its outcome is marked.
 
 ## Other rules that a user would notice
 - A register has to be set above any use of it. If the branch that sets it is skipped, it's 0.
@@ -39,9 +39,9 @@
 - A step costs one unit of the budget for each 256 bytes of its state, so long histories cost more.
   It costs one more for each full 256 numbers and registers in its statement.
 - The execution shown is a shortest one to its final state, with as few stale steps as the search
-  found. Once half the budget is spent the search goes depth first, and may show a worse one.
-- The table says "stale" beside an outcome if the execution shown for it has a stale read, or a store
-  that's ordered before an earlier step's. That doesn't show that every such execution has one.
+  found. Once half the budget is spent the search goes depth first, and may show a worse one. If
+  that one has a stale step and rule 12 says that the outcome isn't stale, the execution shown is a
+  shortest one to its final state among those that have none.
 - If exploration didn't finish, the executions printed total no more steps than the budget that was
   spent, besides those that answer a question. The report counts the rest, and `ask` shows any one.
 - What the marks prevent is found by exploring without all of them, and then without each one. Those

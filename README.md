@@ -35,6 +35,11 @@ It has four outcomes, and this is the third:
          4    11  reader  d = load(data)   reads data=0 (initial), STALE
                                            could have read 42 (step 1)
 
+A *stale step* is a STALE read, or a write that's ordered BEFORE an earlier step's. The table of
+outcomes says "stale" beside this one, because every execution that reaches it has such a step. Any
+other outcome is shown with an execution that has none. If the budget ran out, the word only
+describes the execution shown.
+
 examples/ also has a spinlock, a seqlock, a reference count, a lost wakeup and two readers who
 disagree.
 

@@ -85,6 +85,8 @@ pub fn Interleavings.fresh_outcomes(self) -> List<Outcome> {
       if fresh.has(link.from) and not link.is_stale { fresh.add(link.to) }
     }
 
-    if fresh.size == count { return fresh.filter_map(index => @states[index].outcome(@program)) }
+    if fresh.size == count {
+      return fresh.filter_map(index => @states[index].outcome(@program))
+    }
   }
 }

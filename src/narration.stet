@@ -11,6 +11,7 @@ pub data Narration {
   histories: List<Text>,  // The final history of each location that was written more than once.
   outcome: Outcome?,
   last_state: State,
+  has_stale_step: Bool,
 }
 
 // A store that a read could choose, with its position before the step.
@@ -20,6 +21,7 @@ type Narrator {
   program: read Program,
   state: State,
   steps: List<Step> = [],
+  has_stale_step: Bool = false,
 
   // For each store in each history, the step that wrote it, or none for the initial one.
   authors: List<List<Size?>>,
@@ -35,7 +37,13 @@ pub fn narrate(program: Program, moves: [Move]) -> Narration {
   for move in moves { narrator.make(move) }
   histories = narrator.contested_histories()
   outcome = narrator.state.outcome(program)
-  Narration { steps: narrator.steps, histories, outcome, last_state: narrator.state }
+  Narration {
+    steps: narrator.steps,
+    histories,
+    outcome,
+    last_state: narrator.state,
+    has_stale_step: narrator.has_stale_step,
+  }
 }
 
 fn Narrator.make(edit self, move: Move) {
@@ -46,6 +54,7 @@ fn Narrator.make(edit self, move: Move) {
   seen_before = copy @state.memory.threads[move.thread].seen
   choices = @choices(instruction.action, move.thread)
   effect = @state.step(@program, move) else panic("the search made this move")
+  if effect.is_stale { @has_stale_step = true }
 
   var remarks = List<Text>()
   match instruction.action {

@@ -40,7 +40,7 @@ pub fn outcomes(program: Program, exploration: Exploration, print: fn([u8]) fail
 
   print("\n{aligned_row(names, widths)}\n")
   for index, outcome in found {
-    staleness = if exploration.stale_steps(outcome) > 0 { "  stale" } else { "" }
+    staleness = if exploration.is_stale(outcome) { "  stale" } else { "" }
     print("{aligned_row(cells(index + 1, outcome), widths)}{staleness}\n")
   }
 }
@@ -156,6 +156,10 @@ pub fn executions(
 fn execution(program: Program, exploration: Exploration, number: Int, outcome: Outcome) -> Text {
   story = replay(program, exploration.execution(outcome))
   if story.outcome != outcome { panic("an execution has to lead to its outcome") }
+  if story.has_stale_step != exploration.is_stale(outcome) {
+    panic("an execution has to be stale just if its outcome is")
+  }
+
   "\nOutcome {number}: {assignments(program, outcome)}\n" + steps_and_histories(story)
 }
 

@@ -5,7 +5,7 @@ import bytes
 import ./executions { can_end_with, ends_with, is_reachable, is_reached_in, leads_to, moves_to }
 import ./machine { Move, Outcome, State }
 import ./program { Program }
-import ./state_graph { Edge }
+import ./state_graph { Edge, Walk }
 
 // Trying a move costs one unit of the budget for each this many bytes of the state, rounded up. A
 // loop can make a history grow without end, so counting states alone wouldn't limit time or memory.
@@ -22,6 +22,12 @@ data Successor { state: Packed, outcome: Outcome?, move: Move, is_stale: Bool }
 // The best way found to a state: the shortest, and of those the one with the fewest stale steps.
 // The first state's has no last edge.
 data Route { last_edge: u32 = 0, length: u32 = 0, stale_steps: u32 = 0 }
+
+// The shortest ways that have no stale step.
+data FreshRoutes {
+  last_edges: List<u32> = [],  // One for each state.
+  ends: List<Size?> = [],  // For each outcome, one of its states that has such a way, if any does.
+}
 
 // An execution that goes on until every thread has ended or can only repeat a loop.
 pub data Hang { moves: List<Move>, last_state: State, loops: List<EndlessLoop> }
@@ -42,6 +48,7 @@ pub type Exploration {
 
   // If it finished and the program can hang, this flags states that an execution can never leave.
   trap: List<Bool>? = none,
+  fresh: FreshRoutes = FreshRoutes {},  // These are only found if it finished.
 }
 
 // The first half of the budget goes breadth first, which finds the shortest executions and can't
@@ -101,6 +108,7 @@ pub fn explore(program: Program, budget: Size) -> Exploration {
 
   search.is_finished = true
   search.trap = state_graph.find_trap(search.edges, search.states.size, search.ends)
+  search.fresh = search.fresh_routes(program)
   proof nothing_is_missed(search, program, start)
   search
 }
@@ -288,6 +296,22 @@ fn Route.is_better_than(self, other: Route) -> Bool {
   (@length, @stale_steps) < (other.length, other.stale_steps)
 }
 
+// The best route to a state can have a stale step though a longer one has none, and the search may
+// not meet that one until the state is expanded. So this waits until all the moves are known.
+fn Exploration.fresh_routes(self, program: Program) -> FreshRoutes {
+  var walk = Walk(@edges, @states.size, :fresh)
+  walk.spread_from(0)
+  var ends = List<Size?>.filled(@outcomes.size, none)
+  for end in @ends {
+    if not walk.is_reached[end] { continue }
+    outcome = unpack(@states.key_at(end)).outcome(program) else panic("an end has an outcome")
+    position = @position_of(outcome)
+    if ends[position] is none { ends[position] = end }
+  }
+
+  FreshRoutes { last_edges: walk.reached_by, ends }
+}
+
 pub fn Exploration.state_count(self) -> Size { @states.size }
 
 // Only a finished exploration finds a hang.
@@ -313,7 +337,7 @@ pub fn Exploration.hang(self, program: Program) -> Hang? {
     loops.push(EndlessLoop { thread, line: instruction.line })
   }
 
-  moves = @route_to(nearest)
+  moves = @best_moves_to(nearest)
   Hang { moves, last_state: unpack(@states.key_at(nearest)), loops }
 }
 
@@ -327,13 +351,20 @@ pub fn Exploration.sorted_outcomes(self) -> List<Outcome> {
 
 // Returns moves that lead from the start to one of the outcomes that were found.
 pub fn Exploration.execution(self, outcome: Outcome) -> List<Move> {
-  @route_to(@final_state(outcome))
+  best = @final_state(outcome)
+  if @routes[best].stale_steps == 0 or @is_stale(outcome) { return @best_moves_to(best) }
+  end = @fresh.ends[@position_of(outcome)] else panic("the outcome isn't stale")
+  @moves_along(end, index => @fresh.last_edges[index])
 }
 
-fn Exploration.route_to(self, last: Size) -> List<Move> {
+fn Exploration.best_moves_to(self, last: Size) -> List<Move> {
+  @moves_along(last, index => @routes[index].last_edge)
+}
+
+fn Exploration.moves_along(self, last: Size, last_edge_to: fn(Size) -> u32) -> List<Move> {
   var index = last, moves = List<Move>()
   while index != 0 {
-    edge = @edges[@routes[index].last_edge]
+    edge = @edges[last_edge_to(index)]
     moves.push(edge.move)
     index = edge.from
   }
@@ -342,12 +373,20 @@ fn Exploration.route_to(self, last: Size) -> List<Move> {
 }
 
 pub fn Exploration.execution_length(self, outcome: Outcome) -> Size {
+  require not @is_finished  // A finished one may show a longer execution.
+
   @routes[@final_state(outcome)].length
 }
 
-// How many steps of that execution read a stale store, or write before a newer one.
-pub fn Exploration.stale_steps(self, outcome: Outcome) -> Size {
-  @routes[@final_state(outcome)].stale_steps
+// Whether that execution reads a stale store, or writes before a newer one. If exploration
+// finished, it only does so if every execution with that outcome does.
+pub fn Exploration.is_stale(self, outcome: Outcome) -> Bool {
+  if @is_finished { return @fresh.ends[@position_of(outcome)] is none }
+  @routes[@final_state(outcome)].stale_steps > 0
+}
+
+fn Exploration.position_of(self, outcome: Outcome) -> Size {
+  @outcomes.position(outcome) else panic("the outcome was found by this exploration")
 }
 
 fn Exploration.final_state(self, outcome: Outcome) -> Size {

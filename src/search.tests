@@ -1,5 +1,6 @@
 import random
 import ./axioms
+import ./interleavings
 import ./marks
 import ./narration
 import ./parser
@@ -52,7 +53,7 @@ test "an execution leads to its outcome, with no needless stale read" {
     }
 
     expect state.outcome(parsed) == outcome
-    expect stale_steps == exploration.stale_steps(outcome)
+    expect exploration.is_stale(outcome) == (stale_steps > 0)
     expect stale_steps == Int(outcome.values[..2] == [1, 0])
   }
 }
@@ -320,6 +321,7 @@ test "running local steps first loses no outcome and no better execution" (seed:
   parsed = parser.parse(source)
   exploration = explore(parsed, 1_000_000)
   ends = every_interleaving(parsed)
+  fresh = interleavings.of(parsed).fresh_outcomes()
 
   var fewest_stale_steps = Map<Outcome, Int>()
   for packed, (_, stale_steps) in ends {
@@ -330,9 +332,13 @@ test "running local steps first loses no outcome and no better execution" (seed:
 
   expect exploration.is_finished and exploration.outcomes.size == fewest_stale_steps.size
   for outcome, index in exploration.outcomes {
-    cost = (exploration.execution(outcome).size, exploration.stale_steps(outcome))
+    moves = exploration.best_moves_to(index)
+    cost = (moves.size, Int(exploration.routes[index].stale_steps))
     expect ends.get(exploration.states.key_at(index)) == cost
     expect fewest_stale_steps.get(outcome) == cost.1
+
+    // That's the execution shown, unless it has a stale step that the outcome doesn't need.
+    expect (exploration.execution(outcome) == moves) == (cost.1 == 0 or not fresh.has(outcome))
   }
 }
 
