@@ -13,6 +13,12 @@ pub spec fn moves_to(program: Program, state: State, move: Move, next: State) ->
   state.after(program, move) returns some((reached, _)) and reached == next
 }
 
+pub spec fn is_stale_move(program: Program, state: State, move: Move) -> Bool {
+  opaque
+
+  state.after(program, move) returns some((_, effect)) and effect.is_stale
+}
+
 pub spec fn is_reached_in(program: Program, state: State, steps: Int) -> Bool {
   decreases steps
 
@@ -42,6 +48,10 @@ pub spec fn can_end_with(program: Program, outcome: Outcome) -> Bool {
 
 pub spec fn ends_with(program: Program, state: State, outcome: Outcome) -> Bool {
   state.outcome(program) returns _ and state.outcome(program) == outcome
+}
+
+pub spec fn has_ended(program: Program, state: State) -> Bool {
+  state.outcome(program) returns _ and state.outcome(program) is not none
 }
 
 pub proof fn start_is_reachable(program: Program, start: State) {

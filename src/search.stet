@@ -1,8 +1,12 @@
 // Explores a program's states within a budget.
+part search_edges
 part search_proofs
 
 import bytes
-import ./executions { can_end_with, ends_with, is_reachable, is_reached_in, leads_to, moves_to }
+import ./executions {
+  can_end_with, ends_with, has_ended, is_reachable, is_reached_in, is_stale_move, leads_to,
+  moves_to,
+}
 import ./machine { Move, Outcome, State }
 import ./program { Program }
 import ./state_graph { Edge, Walk }
@@ -96,6 +100,12 @@ pub fn explore(program: Program, budget: Size) -> Exploration {
       if is_done { search.has_all_after(program, search.states.key_at(index)) }
     }
 
+    invariant search.holds(0, start)
+    invariant search.has_real_edges(program) and search.has_right_ends(program)
+    invariant every index, is_done in search.is_expanded {
+      if is_done { search.has_edges_from(program, index) }
+    }
+
     current = dequeue(edit waiting, oldest: search.spent < budget / 2) else break
     cost = cost_to_expand(program, search.states.key_at(current))
     if cost > budget - search.spent { return search }
@@ -159,6 +169,7 @@ spec fn Successor.is_for(self, program: Program, state: State) -> Bool {
 }
 
 fn unpack(packed: [u8]) -> State {
+  claim spells_one(packed)
   claim every state: State {
     if bytes.spells(packed, state) { result == state }
   }
@@ -197,6 +208,26 @@ fn successors(program: Program, packed: [u8]) -> List<Successor> {
     every found in result { found.is_reachable(program) }
   }
 
+  claim if succeeds and is_reachable_packed(program, packed) {
+    every found in result {
+      is_move(program, packed, found.move, found.is_stale, found.state)
+    }
+  }
+
+  claim if succeeds {
+    every found in result { tells_end(program, found.state, found.outcome is not none) }
+  }
+
+  claim if succeeds {
+    every move: Move {
+      if can_make(program, packed, move) {
+        any found in result { found.move == move }
+      }
+    }
+  }
+
+  claim spells_one(packed)
+
   current = unpack(packed)
   moves = current.moves(program)
   var all_next = List<Successor>()
@@ -204,7 +235,7 @@ fn successors(program: Program, packed: [u8]) -> List<Successor> {
     invariant every move in moves[..done] {
       every next: State {
         if moves_to(program, current, move, next) {
-          any found in all_next { found.is_for(program, next) }
+          any found in all_next { found.move == move and found.is_for(program, next) }
         }
       }
     }
@@ -231,6 +262,11 @@ fn successor(program: Program, state: State, move: Move) -> Successor? {
     }
   }
 
+  claim if succeeds and result is some(found) {
+    found.is_stale == is_stale_move(program, state, move)
+      and tells_end(program, found.state, found.outcome is not none)
+  }
+
   (next, effect) = try state.after(program, move)
   outcome = next.outcome(program)
   Successor { state: bytes.encode(next), outcome, move, is_stale: effect.is_stale }
@@ -251,6 +287,13 @@ fn Exploration.expand(edit self, program: Program, index: Size) {
 
   claim if succeeds { @has_all_after(program, (old self).states.key_at(index)) }
   claim if (old self).is_sound(program) { @is_sound(program) }
+  claim if (old self).is_sound(program) and (old self).has_real_edges(program) {
+    @has_real_edges(program)
+  }
+
+  claim if (old self).has_right_ends(program) { @has_right_ends(program) }
+  claim if succeeds { @has_edges_from(program, index) }
+  claim every edge in old @edges { @edges.has(edge) }
 
   @is_expanded[index] = true
   Route { length, stale_steps, .. } = @routes[index]
@@ -271,6 +314,16 @@ fn Exploration.reach(edit self, state: [u8], outcome: Outcome?, route: Route) ->
   proved require @is_expanded.size == @states.size
   claim @extends(old self) and @has(state, outcome) and @is_expanded.size == @states.size
   claim every other, is_done in @is_expanded { is_done == ((old @is_expanded).get(other) == true) }
+
+  claim result < @states.size and @states.key_at(result) == state and @edges == old @edges
+  claim @states.size == (old self).states.size
+    or (@states.size == (old self).states.size + 1 and result == @states.size - 1)
+  claim @ends
+    == if @states.size > (old self).states.size and outcome is not none {
+      old @ends + [result]
+    } else {
+      old @ends
+    }
 
   // Nothing else is added.
   claim every known in @states { (old self).states.has(known) or known == state }
