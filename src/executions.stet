@@ -54,6 +54,32 @@ pub spec fn has_ended(program: Program, state: State) -> Bool {
   state.outcome(program) returns _ and state.outcome(program) is not none
 }
 
+pub spec fn ends_in(program: Program, state: State, steps: Int) -> Bool {
+  decreases steps
+
+  if steps <= 0 { return has_ended(program, state) }
+  any next: State {
+    ends_in(program, next, steps - 1) and any move: Move { leads_to(program, state, move, next) }
+  }
+}
+
+pub spec fn can_end_from(program: Program, state: State) -> Bool {
+  opaque
+
+  any steps: Steps { ends_in(program, state, steps.count) }
+}
+
+// An execution reaches this state, and none ends from there.
+pub spec fn hangs_at(program: Program, state: State) -> Bool {
+  is_reachable(program, state) and not can_end_from(program, state)
+}
+
+pub spec fn can_hang(program: Program) -> Bool {
+  opaque
+
+  any state: State { hangs_at(program, state) }
+}
+
 pub proof fn start_is_reachable(program: Program, start: State) {
   require State(program) returns _ and State(program) == start
   claim is_reachable(program, start)

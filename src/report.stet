@@ -130,6 +130,8 @@ pub fn executions(
   verdicts: [Verdict],
   print: fn([u8]) fails io.Error,
 ) {
+  proved require exploration.describes(program)
+
   var steps_left = exploration.spent, omitted = 0
   for index, outcome in exploration.sorted_outcomes() {
     if not exploration.is_finished and not verdicts.has(:allowed(outcome)) {

@@ -1,15 +1,16 @@
 // Explores a program's states within a budget.
 part search_edges
+part search_hangs
 part search_proofs
 
 import bytes
 import ./executions {
-  can_end_with, ends_with, has_ended, is_reachable, is_reached_in, is_stale_move, leads_to,
-  moves_to,
+  Steps, can_end_from, can_end_with, can_hang, ends_in, hangs_at, ends_with, has_ended,
+  is_reachable, is_reached_in, is_stale_move, leads_to, moves_to,
 }
 import ./machine { Move, Outcome, State }
 import ./program { Program }
-import ./state_graph { Edge, Walk }
+import ./state_graph { Edge, Walk, connects_in, is_set }
 
 // Trying a move costs one unit of the budget for each this many bytes of the state, rounded up. A
 // loop can make a history grow without end, so counting states alone wouldn't limit time or memory.
@@ -120,14 +121,30 @@ pub fn explore(program: Program, budget: Size) -> Exploration {
   search.trap = state_graph.find_trap(search.edges, search.states.size, search.ends)
   search.fresh = search.fresh_routes(program)
   proof nothing_is_missed(search, program, start)
+  prove search.is_graph_of(program)
+  proof trap_is_hang(search, program)
   search
 }
 
-// Each outcome found is some execution's, and a finished search has those of all the executions.
 pub spec fn Exploration.describes(self, program: Program) -> Bool {
+  @describes_outcomes(program) and @describes_hangs(program)
+}
+
+// Each outcome found is some execution's, and a finished search has those of all the executions.
+spec fn Exploration.describes_outcomes(self, program: Program) -> Bool {
   (every outcome, _ in @outcomes { can_end_with(program, outcome) }) and every outcome: Outcome {
     if @is_finished and can_end_with(program, outcome) { @outcomes.has(outcome) }
   }
+}
+
+// A hang is found just if the search finished and the program can hang, as it does in all the trap.
+spec fn Exploration.describes_hangs(self, program: Program) -> Bool {
+  @found_hang() == (@is_finished and can_hang(program))
+    and if @trap is some(flags) {
+      every index, is_inside in flags {
+        if is_inside { @hangs_in(program, index) }
+      }
+    }
 }
 
 fn dequeue(edit waiting: Deque<Size>, oldest: Bool) -> Size? {
@@ -371,12 +388,18 @@ pub fn Exploration.state_count(self) -> Size { @states.size }
 pub fn Exploration.found_hang(self) -> Bool { @trap is not none }
 
 pub fn Exploration.hang(self, program: Program) -> Hang? {
+  proved require @describes(program)
+  claim (result is not none) == (@is_finished and can_hang(program))
+  claim if result is some(hang) { hangs_at(program, hang.last_state) }
+
   is_trapped = try @trap
   var nearest = is_trapped.find(true) else panic("a trap has a state")
 
   // The furthest that a thread gets in the trap is the end of the loop that it can't leave.
   var furthest = List.filled(program.threads.size, 0)
   for index, is_inside in is_trapped {
+    invariant @hangs_in(program, nearest)
+
     if not is_inside { continue }
     if @routes[index].is_better_than(@routes[nearest]) { nearest = index }
     for thread, counter in unpack(@states.key_at(index)).counters {

@@ -76,3 +76,57 @@ spec fn Exploration.has_edges_from(self, program: Program, index: Size) -> Bool 
     if can_make(program, @states.key_at(index), move) { @has_edge(index, move) }
   }
 }
+
+// It has every move from every state, and knows which states are ends.
+spec fn Exploration.is_graph_of(self, program: Program) -> Bool {
+  State(program) returns _
+    and @holds(0, State(program))
+    and @has_real_edges(program)
+    and @has_right_ends(program)
+    and every index in 0..@states.size { @has_edges_from(program, index) }
+}
+
+proof fn move_is_edge(
+  search: Exploration,
+  program: Program,
+  index: Size,
+  state: State,
+  move: Move,
+  next: State,
+) {
+  require search.is_graph_of(program)
+  require search.holds(index, state), leads_to(program, state, move, next)
+  claim any edge in search.edges {
+    edge.from == index
+      and search.holds(edge.to, next)
+      and edge.is_stale == is_stale_move(program, state, move)
+  }
+
+  prove can_make(program, search.states.key_at(index), move)
+  prove search.has_edges_from(program, index)
+  prove search.has_edge(index, move)
+}
+
+proof fn edge_is_move(search: Exploration, program: Program, edge: Edge) {
+  require search.is_graph_of(program), search.edges.has(edge)
+  claim any state: State { search.holds(edge.from, state) }
+  claim any next: State { search.holds(edge.to, next) }
+  claim every state: State {
+    every next: State {
+      if search.holds(edge.from, state) and search.holds(edge.to, next) {
+        leads_to(program, state, edge.move, next)
+          and edge.is_stale == is_stale_move(program, state, edge.move)
+      }
+    }
+  }
+
+  prove search.has_edges_from(program, edge.from) and search.has_edges_from(program, edge.to)
+}
+
+proof fn end_has_ended(search: Exploration, program: Program, index: Size, state: State) {
+  require search.is_graph_of(program), search.holds(index, state)
+  claim search.ends.has(index) == has_ended(program, state)
+
+  prove search.has_edges_from(program, index)
+  prove tells_end(program, search.states.key_at(index), search.ends.has(index))
+}

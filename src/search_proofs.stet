@@ -70,7 +70,7 @@ proof fn nothing_is_missed(search: Exploration, program: Program, start: State) 
     if can_end_with(program, outcome) { search.outcomes.has(outcome) }
   }
 
-  prove every steps: executions.Steps {
+  prove every steps: Steps {
     every state: State {
       if is_reached_in(program, state, steps.count) { search.has_state(program, state) }
     }

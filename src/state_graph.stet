@@ -126,12 +126,7 @@ pub fn find_trap(edges: [Edge], state_count: Size, ends: [Size]) -> List<Bool>? 
     every state in 0..state_count { leads_to_one(edges, state, ends) }
   }
 
-  claim if result is some(flags) {
-    flags.size == state_count
-      and flags.has(true)
-      and is_closed(edges, :forward, flags)
-      and every end in ends { not is_set(flags, end) }
-  }
+  claim if result is some(flags) { flags.size == state_count and is_trap(edges, ends, flags) }
 
   trapped = try find_trapped_state(edges, state_count, ends)
   var walk = Walk(edges, state_count, :forward)

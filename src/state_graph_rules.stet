@@ -31,6 +31,13 @@ pub spec fn is_closed(edges: [Edge], way: Way, flags: [Bool]) -> Bool {
   }
 }
 
+// Some states are flagged. None of them is an end, and no edge leads out.
+pub spec fn is_trap(edges: [Edge], ends: [Size], flags: [Bool]) -> Bool {
+  flags.has(true)
+    and is_closed(edges, :forward, flags)
+    and every end in ends { not is_set(flags, end) }
+}
+
 // Of the edges from `low` on, a state's chain has only its own, and skips none of them.
 spec fn are_chains(edges: [Edge], way: Way, first: [u32], next: [u32], low: Int) -> Bool {
   next.size == edges.size
