@@ -1,7 +1,7 @@
 // Finds what a program's ordering marks prevent, by exploring it again without them.
 part marks_rules
 
-import ./executions { can_end_with }
+import ./executions { can_end_with, can_hang }
 import ./machine { Fault, Outcome }
 import ./program { Access, Action, Program }
 import ./search { Exploration }
@@ -85,6 +85,13 @@ pub fn prevention(program: Program, marked: Exploration, budget: Size) -> Preven
           == (outcomes.has(outcome)
             and all_sites[..done].has(other)
             and is_possible_without(program, [other], outcome))
+      }
+    }
+
+    invariant (hang is not none) == (not can_hang(program) and can_hang_without(program, all_sites))
+    invariant if hang is some(listed) {
+      every other: Site {
+        listed.has(other) == (all_sites[..done].has(other) and can_hang_without(program, [other]))
       }
     }
 

@@ -1,9 +1,13 @@
 // What may be said about a program's marks, for the claims in marks.stet.
 part of marks
 
+pub spec fn Prevention.is_true_of(self, program: Program) -> Bool {
+  @has_true_outcomes(program) and @has_true_hang(program)
+}
+
 // Each outcome is forbidden, but is possible without the marks, and without any one that it needs.
 // If the list is complete, no such outcome or mark is left out.
-pub spec fn Prevention.is_true_of(self, program: Program) -> Bool {
+spec fn Prevention.has_true_outcomes(self, program: Program) -> Bool {
   all_sites = sites(program)
   (every outcome in @outcomes {
     not can_end_with(program, outcome)
@@ -20,12 +24,28 @@ pub spec fn Prevention.is_true_of(self, program: Program) -> Bool {
     }
 }
 
+// A hang is listed only if it's possible just without the marks, and without each one that's
+// listed. If the list is complete, no such hang or mark is left out.
+spec fn Prevention.has_true_hang(self, program: Program) -> Bool {
+  all_sites = sites(program)
+  is_prevented = not can_hang(program) and can_hang_without(program, all_sites)
+  listed = @hang else return not (@is_complete and is_prevented)
+  is_prevented and every site: Site {
+    is_needed = all_sites.has(site) and can_hang_without(program, [site])
+    if listed.has(site) { is_needed } else { not (@is_complete and is_needed) }
+  }
+}
+
 spec fn lists(needed: Map<Outcome, List<Site>>, outcome: Outcome, site: Site) -> Bool {
   needed.get(outcome) is some(listed) and listed.has(site)
 }
 
 spec fn is_possible_without(program: Program, removed: [Site], outcome: Outcome) -> Bool {
   without(program, removed) returns _ and can_end_with(without(program, removed), outcome)
+}
+
+spec fn can_hang_without(program: Program, removed: [Site]) -> Bool {
+  without(program, removed) returns _ and can_hang(without(program, removed))
 }
 
 spec fn has_mark(program: Program, site: Site) -> Bool {
