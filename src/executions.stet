@@ -13,6 +13,7 @@ pub spec fn moves_to(program: Program, state: State, move: Move, next: State) ->
   state.after(program, move) returns some((reached, _)) and reached == next
 }
 
+// It reads or follows a store that isn't the newest.
 pub spec fn is_stale_move(program: Program, state: State, move: Move) -> Bool {
   opaque
 
@@ -48,6 +49,32 @@ pub spec fn can_end_with(program: Program, outcome: Outcome) -> Bool {
 
 pub spec fn ends_with(program: Program, state: State, outcome: Outcome) -> Bool {
   state.outcome(program) returns _ and state.outcome(program) == outcome
+}
+
+// The same as `is_reached_in`, but with no stale step.
+pub spec fn is_freshly_reached_in(program: Program, state: State, steps: Int) -> Bool {
+  decreases steps
+
+  if steps <= 0 { return State(program) returns _ and State(program) == state }
+  any previous: State {
+    is_freshly_reached_in(program, previous, steps - 1) and any move: Move {
+      leads_to(program, previous, move, state) and not is_stale_move(program, previous, move)
+    }
+  }
+}
+
+pub spec fn is_freshly_reachable(program: Program, state: State) -> Bool {
+  opaque
+
+  any steps: Steps { is_freshly_reached_in(program, state, steps.count) }
+}
+
+pub spec fn can_end_freshly_with(program: Program, outcome: Outcome) -> Bool {
+  opaque
+
+  any state: State {
+    is_freshly_reachable(program, state) and ends_with(program, state, outcome)
+  }
 }
 
 pub spec fn has_ended(program: Program, state: State) -> Bool {

@@ -2,11 +2,13 @@
 part search_edges
 part search_hangs
 part search_proofs
+part search_staleness
 
 import bytes
 import ./executions {
-  Steps, can_end_from, can_end_with, can_hang, ends_in, hangs_at, ends_with, has_ended,
-  is_reachable, is_reached_in, is_stale_move, leads_to, moves_to,
+  Steps, can_end_from, can_end_freshly_with, can_end_with, can_hang, ends_in, hangs_at, ends_with,
+  has_ended, is_freshly_reachable, is_freshly_reached_in, is_reachable, is_reached_in,
+  is_stale_move, leads_to, moves_to,
 }
 import ./machine { Move, Outcome, State }
 import ./program { Program }
@@ -119,6 +121,7 @@ pub fn explore(program: Program, budget: Size) -> Exploration {
 
   search.is_finished = true
   search.trap = state_graph.find_trap(search.edges, search.states.size, search.ends)
+  prove search.is_graph_of(program)
   search.fresh = search.fresh_routes(program)
   proof nothing_is_missed(search, program, start)
   prove search.is_graph_of(program)
@@ -127,7 +130,7 @@ pub fn explore(program: Program, budget: Size) -> Exploration {
 }
 
 pub spec fn Exploration.describes(self, program: Program) -> Bool {
-  @describes_outcomes(program) and @describes_hangs(program)
+  @describes_outcomes(program) and @describes_hangs(program) and @describes_staleness(program)
 }
 
 // Each outcome found is some execution's, and a finished search has those of all the executions.
@@ -145,6 +148,15 @@ spec fn Exploration.describes_hangs(self, program: Program) -> Bool {
         if is_inside { @hangs_in(program, index) }
       }
     }
+}
+
+// If it finished, an outcome is stale just if it can't happen without a stale step.
+spec fn Exploration.describes_staleness(self, program: Program) -> Bool {
+  every outcome, _ in @outcomes {
+    if @is_finished and @is_stale(outcome) returns is_stale {
+      is_stale == not can_end_freshly_with(program, outcome)
+    }
+  }
 }
 
 fn dequeue(edit waiting: Deque<Size>, oldest: Bool) -> Size? {
@@ -369,16 +381,29 @@ fn Route.is_better_than(self, other: Route) -> Bool {
 // The best route to a state can have a stale step though a longer one has none, and the search may
 // not meet that one until the state is expanded. So this waits until all the moves are known.
 fn Exploration.fresh_routes(self, program: Program) -> FreshRoutes {
+  proved require @is_graph_of(program)
+  claim result.ends.size == @outcomes.size
+  claim every position, end in result.ends {
+    (end is not none) == can_end_freshly_with(program, @outcomes.key_at(position))
+  }
+
   var walk = Walk(@edges, @states.size, :fresh)
   walk.spread_from(0)
   var ends = List<Size?>.filled(@outcomes.size, none)
-  for end in @ends {
+  for done, end in @ends {
+    invariant every position, found in ends {
+      (found is not none)
+        == @flags_outcome(program, @ends[..done], walk.is_reached, @outcomes.key_at(position))
+    }
+
     if not walk.is_reached[end] { continue }
     outcome = unpack(@states.key_at(end)).outcome(program) else panic("an end has an outcome")
     position = @position_of(outcome)
     if ends[position] is none { ends[position] = end }
   }
 
+  proof fresh_outcomes_are_flagged(self, program, walk.is_reached)
+  proof flagged_outcomes_are_fresh(self, program, walk.is_reached)
   FreshRoutes { last_edges: walk.reached_by, ends }
 }
 
