@@ -6,7 +6,7 @@ part search_staleness
 
 import bytes
 import ./executions {
-  Steps, can_end_from, can_end_freshly_with, can_end_with, can_hang, ends_in, hangs_at, ends_with,
+  Steps, can_end_from, can_end_freshly_with, can_end_with, can_hang, ends_in, ends_with, hangs_at,
   has_ended, is_freshly_reachable, is_freshly_reached_in, is_reachable, is_reached_in,
   is_stale_move, leads_to, moves_to,
 }
@@ -83,9 +83,7 @@ pub fn explore(program: Program, budget: Size) -> Exploration {
   start = State(program)
   _ = search.reach(bytes.encode(start), start.outcome(program), Route {})
 
-  prove search.has_state(program, start)
   proof executions.start_is_reachable(program, start)
-  prove search.is_sound(program)
 
   var waiting = Deque<Size>.of([0])
   loop {
@@ -103,7 +101,7 @@ pub fn explore(program: Program, budget: Size) -> Exploration {
       if is_done { search.has_all_after(program, search.states.key_at(index)) }
     }
 
-    invariant search.holds(0, start)
+    // Once every state is expanded, these make the edges a full map of the program's moves.
     invariant search.has_real_edges(program) and search.has_right_ends(program)
     invariant every index, is_done in search.is_expanded {
       if is_done { search.has_edges_from(program, index) }
@@ -121,10 +119,8 @@ pub fn explore(program: Program, budget: Size) -> Exploration {
 
   search.is_finished = true
   search.trap = state_graph.find_trap(search.edges, search.states.size, search.ends)
-  prove search.is_graph_of(program)
   search.fresh = search.fresh_routes(program)
   proof nothing_is_missed(search, program, start)
-  prove search.is_graph_of(program)
   proof trap_is_hang(search, program)
   search
 }
@@ -140,7 +136,7 @@ spec fn Exploration.describes_outcomes(self, program: Program) -> Bool {
   }
 }
 
-// A hang is found just if the search finished and the program can hang, as it does in all the trap.
+// A hang is found just if it finished and the program can hang. No state in the trap can end.
 spec fn Exploration.describes_hangs(self, program: Program) -> Bool {
   @found_hang() == (@is_finished and can_hang(program))
     and if @trap is some(flags) {
@@ -344,6 +340,7 @@ fn Exploration.reach(edit self, state: [u8], outcome: Outcome?, route: Route) ->
   claim @extends(old self) and @has(state, outcome) and @is_expanded.size == @states.size
   claim every other, is_done in @is_expanded { is_done == ((old @is_expanded).get(other) == true) }
 
+  // A new state takes the next number, and is an end if it has an outcome.
   claim result < @states.size and @states.key_at(result) == state and @edges == old @edges
   claim @states.size == (old self).states.size
     or (@states.size == (old self).states.size + 1 and result == @states.size - 1)

@@ -102,31 +102,10 @@ proof fn move_is_edge(
       and edge.is_stale == is_stale_move(program, state, move)
   }
 
-  prove can_make(program, search.states.key_at(index), move)
   prove search.has_edges_from(program, index)
-  prove search.has_edge(index, move)
-}
-
-proof fn edge_is_move(search: Exploration, program: Program, edge: Edge) {
-  require search.is_graph_of(program), search.edges.has(edge)
-  claim any state: State { search.holds(edge.from, state) }
-  claim any next: State { search.holds(edge.to, next) }
-  claim every state: State {
-    every next: State {
-      if search.holds(edge.from, state) and search.holds(edge.to, next) {
-        leads_to(program, state, edge.move, next)
-          and edge.is_stale == is_stale_move(program, state, edge.move)
-      }
-    }
-  }
-
-  prove search.has_edges_from(program, edge.from) and search.has_edges_from(program, edge.to)
 }
 
 proof fn end_has_ended(search: Exploration, program: Program, index: Size, state: State) {
   require search.is_graph_of(program), search.holds(index, state)
   claim search.ends.has(index) == has_ended(program, state)
-
-  prove search.has_edges_from(program, index)
-  prove tells_end(program, search.states.key_at(index), search.ends.has(index))
 }

@@ -49,7 +49,6 @@ proof fn trap_hangs(search: Exploration, program: Program, flags: [Bool]) {
   prove every index, is_inside in flags {
     if is_inside { search.hangs_in(program, index) }
   } by {
-    prove is_set(flags, index)
     prove is_reachable_packed(program, search.states.key_at(index))
   }
 }
@@ -67,14 +66,14 @@ proof fn trap_never_ends(
   decreases steps
   claim not ends_in(program, state, steps)
 
-  end_has_ended(search, program, index, state)
+  end_has_ended(search, program, index, state)  // The trap has no end.
   if steps <= 0 { return }
   prove every move: Move {
     every next: State {
       if leads_to(program, state, move, next) { not ends_in(program, next, steps - 1) }
     }
   } by {
-    move_is_edge(search, program, index, state, move, next)
+    move_is_edge(search, program, index, state, move, next)  // So the move stays in the trap.
     prove every edge in search.edges {
       if edge.from == index and search.holds(edge.to, next) {
         not ends_in(program, next, steps - 1)
@@ -140,7 +139,6 @@ proof fn way_back_ends(
       ends_in(program, state, steps)
     }
   } by {
-    edge_is_move(search, program, edge)
     prove every next: State {
       if search.holds(edge.to, next) { ends_in(program, next, steps - 1) }
     } by {

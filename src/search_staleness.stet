@@ -33,14 +33,6 @@ proof fn fresh_outcomes_are_flagged(search: Exploration, program: Program, flags
   } by {
     fresh_state_is_flagged(search, program, flags, state, steps.count)
   }
-
-  prove every index: Size {
-    every state: State {
-      if search.holds(index, state) and has_ended(program, state) { search.ends.has(index) }
-    }
-  } by {
-    end_has_ended(search, program, index, state)
-  }
 }
 
 proof fn fresh_state_is_flagged(
@@ -113,8 +105,6 @@ proof fn fresh_way_is_real(
   decreases steps
   claim is_freshly_reached_in(program, state, steps)
 
-  prove search.has_edges_from(program, index)
-
   if steps <= 0 { return }
   prove every edge in search.edges {
     if edge.to == index
@@ -123,7 +113,6 @@ proof fn fresh_way_is_real(
       is_freshly_reached_in(program, state, steps)
     }
   } by {
-    edge_is_move(search, program, edge)
     prove every previous: State {
       if search.holds(edge.from, previous) { is_freshly_reached_in(program, previous, steps - 1) }
     } by {

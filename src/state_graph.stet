@@ -46,6 +46,7 @@ pub fn Walk.new(edges: [Edge], state_count: Size, way: Way) -> Walk {
   var first_edge = List.filled(state_count, u32(edges.size))
   var next_edge = List.filled(edges.size, u32(edges.size))
   for index, edge in reverse edges {
+    // Each edge goes on the front of its chain, so the chains are in order.
     invariant are_chains(edges, way, first_edge, next_edge, index)
 
     next_edge[index] = first_edge[edge.source(way)]
@@ -78,7 +79,6 @@ pub fn Walk.spread_from(edit self, start: Size) {
 
   if @is_reached[start] { return }
   @is_reached[start] = true
-  proof start_is_connected(@edges, @way, start)
   var waiting = Deque<Size>.of([start])
   while waiting.pop_front() is some(state) {
     invariant every other: Size {
@@ -94,10 +94,6 @@ pub fn Walk.spread_from(edit self, start: Size) {
     var index = @first_edge[state]
     while @edges.get(index) is some(edge) {
       invariant if index < @edges.size { @edges[index].source(@way) == state }
-      invariant every other: Size {
-        if waiting.has(other) { connects(@edges, @way, start, other) }
-      }
-
       invariant every at, each in @edges {
         if each.is_followed(@way) and is_set(@is_reached, each.source(@way)) {
           is_set(@is_reached, each.target(@way))

@@ -56,12 +56,6 @@ spec fn are_chains(edges: [Edge], way: Way, first: [u32], next: [u32], low: Int)
     }
 }
 
-proof fn start_is_connected(edges: [Edge], way: Way, start: Size) {
-  claim connects(edges, way, start, start)
-
-  is_connected(edges, way, start, start, Steps { count: 0 })
-}
-
 proof fn target_is_connected(edges: [Edge], way: Way, start: Size, edge: Edge) {
   require edges.has(edge), edge.is_followed(way), connects(edges, way, start, edge.source(way))
   claim connects(edges, way, start, edge.target(way))
