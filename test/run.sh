@@ -58,3 +58,17 @@ done
 echo 'expect forbidden count != 4' >> in
 expect_exit 0 "$PROGRAM" in
 expect_text out 'found 24 outcomes'
+
+# Finding a hang and an outcome's fresh execution costs none of the budget, though these searches
+# take nearly all of it.
+echo 'shared x thread a { i = 0 do { i = i + 1 } while i < 499000 while 1 {} }' > in
+expect_exit 0 "$PROGRAM" in
+expect_text out 'finished after 998,003 states'
+expect_text out '  a loops forever at line 1'
+
+echo 'shared x thread a { i = 0 do { i = i + 1 } while i < 199000 r = load(x) while r == 0 {} }
+  thread b { store(x, 1) }' > in
+expect_exit 0 "$PROGRAM" in
+expect_text out 'Some executions hang'
+expect_text out 'Outcome 1: a.i=199000 a.r=1 x=1'
+expect_text out '  a loops forever at line 1'
