@@ -149,14 +149,26 @@ Proved of the answers, where an execution is any series of those steps (src/exec
 - An outcome is listed as forbidden by the marks only if exploration finished, no execution reaches
   it, and one does without the marks. A mark is listed under it only if removing that mark alone
   allows it. If that list is reported as complete, no such outcome or mark is left out.
+- A hang is found exactly when exploration finished, and some execution reaches a state from which
+  none ends. The hang that's shown stops in such a state.
+- If exploration finished, an outcome is "stale" exactly when no execution reaches it without a stale
+  step.
+- The marks are said to prevent a hang only if the program can't hang with them and can without. A
+  mark is listed under it only if removing that mark alone allows a hang. If the report on marks is
+  complete, no such hang or mark is left out.
 - The steps charged to an exploration never exceed its budget.
 
-Checked on every run: each execution that's printed is replayed, and has to end in its outcome.
+Checked on every run: each execution that's printed is replayed. It has to end in its outcome, with a
+stale step just if that's marked "stale". For a hang, it has to stop in the state that's proved to
+have no way to end.
 
 Only tested:
-- **That running local steps first loses nothing,** which "forbidden" also rests on. On generated
-  programs, a search of every interleaving has to find the same outcomes, no better execution, and
-  an arithmetic failure in just the same programs.
+- **That running local steps first loses nothing,** which "forbidden", "stale" and hangs also rest
+  on. On generated programs, a search of every interleaving has to find the same outcomes, the same
+  ones stale, and no better way to a final state. It has to find a hang or an arithmetic failure in
+  just the same programs.
+- That a hang goes on until every thread has ended or can only repeat a loop, and that it names the
+  stuck threads with a line that each repeats.
 - **That the rules are the right ones, and that branches and loops become the right jumps.**
   A second definition of the model has axioms in place of views (src/axioms.tests). It has to give
   exactly the same outcomes for generated programs with branches and a loop, and for the spinlock,
