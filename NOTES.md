@@ -9,8 +9,8 @@ None.
 3. An outcome is called forbidden only if exploration finished, and no execution reaches it.
 4. Every outcome listed comes with a real execution, which names the store that supplied each load.
 5. An atomic update is never lost: nothing comes between it and the store that it read.
-6. Exploration stays within its budget, even if the program loops forever. The budget covers the
-   search, and not the report.
+6. Exploration stays within its budget, even if the program loops forever. The search for marks
+   stays within what exploration left. The budget covers those searches, and not the report.
 7. A store may go into the middle of a history: anywhere after the newest store that its thread has
    seen, unless that would break rule 5.
 8. A load never reads a store that hasn't run.
@@ -20,6 +20,13 @@ None.
 11. The marks are said to prevent a hang only if the program can't hang with them and can without.
 12. After a finished exploration, an outcome is marked "stale" exactly when it can't happen without a
     stale step. Finished or not, the execution shown has a stale step just if its outcome is marked.
+13. The *problems* are each contradicted `expect forbidden`, and a hang. With the changes that
+    `--suggest` prints, every problem is gone but those that it says no marks can cure, and there's
+    no new one. That holds even if the budget ran out.
+14. Unless it says that the budget ran out, no cheaper changes would do that.
+15. It says that no marks can cure a problem only if none can.
+16. A suggestion never weakens a written mark. It changes no exit code, and nothing in the report but
+    the part on marks.
 
 ## Other rules that a user would notice
 - A register has to be set above any use of it. If the branch that sets it is skipped, it's 0.
@@ -48,3 +55,9 @@ None.
   runs share what's left of the budget. If it runs out there, the report says so, and the exit code
   isn't affected. A run that's cut short may add to the outcomes listed, but says nothing of hangs.
 - If the marks prevent a failure, that's all that's said of them.
+- No marks can prevent a hang just if an execution with no stale step reaches one.
+- The "No marks can" lines cost none of the budget, so they're all printed however little is left.
+- The search for marks is charged for each program that it explores, each step that it replays and
+  each set of changes that it weighs. Trying the questions on the outcomes is free, as in the report.
+- With `--no-marks`, a fence that was removed can't be strengthened, so it costs as much as a new one,
+  and can only come back directly before an access.
