@@ -15,6 +15,16 @@ pub table Mark | acquires: Bool | releases: Bool {
   full         | true           | true  // Only a fence can have this mark.
 }
 
+// Whether this mark orders all that the other one does.
+pub table covers(mark: Mark, other: Mark) -> Bool {
+  :full    | _                                => true
+  :acq_rel | :acquire or :release or :acq_rel => true
+  :acquire | :acquire                         => true
+  :release | :release                         => true
+  _        | :relaxed                         => true
+  _        | _                                => false
+}
+
 pub data Store {
   value: Int,
   published: View,  // What an acquiring read of this store inherits.

@@ -2,16 +2,8 @@
 import scan { Scanner }
 import ./expression { Expression, Scope, name_bytes }
 import ./memory { Mark }
-import ./program { Access, Action, Expectation, Instruction, Operation, Program, Question, Thread }
-
-type Verb = load | store | add | swap | cas | fence
-
-table accepts(verb: Verb, mark: Mark) -> Bool {
-  :load                 | :relaxed or :acquire                      => true
-  :store                | :relaxed or :release                      => true
-  :add or :swap or :cas | :relaxed or :acquire or :release or :acq_rel => true
-  :fence                | :acquire or :release or :acq_rel or :full => true
-  _                     | _                                         => false
+import ./program {
+  Access, Action, Expectation, Instruction, Operation, Program, Question, Thread, Verb, accepts,
 }
 
 const keywords: List<Text> = ["shared", "thread", "if", "else", "while", "do", "and", "or", "not"]

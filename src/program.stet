@@ -42,6 +42,36 @@ pub fn Instruction.remove_mark(edit self) {
   }
 }
 
+// Gives an access or a fence this mark, in place of any that's written.
+pub fn Instruction.set_mark(edit self, mark: Mark) {
+  match edit @action {
+    :access(access) => {
+      access.mark = mark
+
+      // A register may be named like a mark, so only the commas tell whether one is written.
+      is_written = @text.count(",") > access.operation.operand_count()
+      unmarked = if is_written { @text.cut_last(',').0 } else { @text.cut_last(')').0 }
+      @text = "{unmarked.trim_end()}, {mark.name})"
+    }
+    :fence(_) => self = new_fence(@line, mark)
+    :set(_, _) | :jump_unless(_, _) => panic("only an access or a fence has a mark")
+  }
+}
+
+pub fn new_fence(line: Int, mark: Mark) -> Instruction {
+  Instruction { line, text: "fence({mark.name})", action: :fence(mark) }
+}
+
+pub type Verb = load | store | add | swap | cas | fence
+
+pub table accepts(verb: Verb, mark: Mark) -> Bool {
+  :load                 | :relaxed or :acquire                      => true
+  :store                | :relaxed or :release                      => true
+  :add or :swap or :cas | :relaxed or :acquire or :release or :acq_rel => true
+  :fence                | :acquire or :release or :acq_rel or :full => true
+  _                     | _                                         => false
+}
+
 pub type Action =
   | set(register: Size, value: Expression)
   | access(Access)
@@ -74,6 +104,25 @@ pub type Operation =
   | add(Expression)
   | swap(Expression)
   | cas(expected: Expression, replacement: Expression)
+
+pub fn Operation.verb(self) -> Verb {
+  match self {
+    :load => :load
+    :store(_) => :store
+    :add(_) => :add
+    :swap(_) => :swap
+    :cas(_, _) => :cas
+  }
+}
+
+// How many values follow its location.
+fn Operation.operand_count(self) -> Int {
+  match self {
+    :load => 0
+    :store(_) | :add(_) | :swap(_) => 1
+    :cas(_, _) => 2
+  }
+}
 
 // Whether the operation writes, given the value that it finds. A `cas` that fails is only a load.
 pub fn Operation.writes(self, found: Int, registers: [Int]) -> Bool {

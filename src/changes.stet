@@ -1,0 +1,83 @@
+// The changes that may be suggested: where they can go, what they cost and what they do.
+import ./memory { Mark, covers }
+import ./program { Instruction, Program, Verb, accepts, new_fence }
+
+// An instruction of the program without the changes, or the gap before it where a fence could go.
+// Places are ordered as the program is.
+pub data Place { thread: Size, index: Size, is_statement: Bool }
+
+pub Place is Ordered
+
+pub data Change { place: Place, mark: Mark, cost: Int }
+
+// The mark that each changed place gets.
+pub type NewMarks = Map<Place, Mark>
+
+pub fn marks_of(changes: [Change]) -> NewMarks {
+  Map.of(changes, change => (change.place, change.mark))
+}
+
+table price(verb: Verb, mark: Mark) -> Int {
+  _      | :relaxed             => 0
+  :fence | :acquire or :release => 2
+  :fence | :acq_rel             => 3
+  _      | :full                => 4
+  _      | :acquire or :release => 1
+  _      | :acq_rel             => 2
+}
+
+// The changes that can be made at a place. Each comes before any that's stronger.
+pub fn choices(program: Program, place: Place) -> List<Change> {
+  (verb, written) = match program.threads[place.thread].code[place.index].action {
+    :access(access) if place.is_statement => (access.operation.verb(), access.mark)
+    :access(_) => (Verb.fence, Mark.relaxed)
+
+    // A relaxed fence is one that --no-marks removed.
+    :fence(mark) if place.is_statement and mark != :relaxed => (Verb.fence, mark)
+    :fence(_) | :set(_, _) | :jump_unless(_, _) => return []
+  }
+
+  Mark.all
+    .filter(mark => accepts(verb, mark) and covers(mark, written) and mark != written)
+    .map(mark => Change { place, mark, cost: price(verb, mark) - price(verb, written) })
+}
+
+// The place of each instruction that the thread has after the changes.
+pub fn layout(program: Program, marks: NewMarks, thread: Size) -> List<Place> {
+  var places = List<Place>()
+  for index in 0..program.threads[thread].code.size {
+    gap = Place { thread, index, is_statement: false }
+    if marks.has(gap) { places.push(gap) }
+    places.push(Place { thread, index, is_statement: true })
+  }
+
+  places
+}
+
+pub fn apply(program: Program, marks: NewMarks) -> Program {
+  var changed = copy program
+  for thread in 0..program.threads.size {
+    places = layout(program, marks, thread)
+    changed.threads[thread].code = places.map(place => {
+      var instruction = instruction_at(program, place, marks.get(place))
+
+      // A new fence is in its access's block, so a jump to that access now lands on the fence.
+      if edit instruction.action is :jump_unless(_, target) {
+        target = places.partition_point(other => other.index < target)
+      }
+
+      instruction
+    })
+  }
+
+  changed
+}
+
+// What's at a place once it has this mark, or as it's written if there's none.
+pub fn instruction_at(program: Program, place: Place, new_mark: Mark?) -> Instruction {
+  var instruction = copy program.threads[place.thread].code[place.index]
+  mark = new_mark else return instruction
+  if not place.is_statement { return new_fence(instruction.line, mark) }
+  instruction.set_mark(mark)
+  instruction
+}
