@@ -16,7 +16,7 @@ import ./state_graph { Edge, Walk, connects_in, is_set }
 
 // Trying a move costs one unit of the budget for each this many bytes of the state, rounded up. A
 // loop can make a history grow without end, so counting states alone wouldn't limit time or memory.
-const bytes_per_unit = 256
+pub const bytes_per_unit = 256
 
 // It costs one more for each this many terms in its instruction, rounded down.
 const terms_per_unit = 256
