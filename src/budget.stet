@@ -1,5 +1,5 @@
 // What the search for marks has left to spend, in the units of an exploration's budget.
-import ./search { bytes_per_unit }
+import ./search
 
 pub type Budget { pub readonly left: Size }
 
@@ -13,4 +13,4 @@ pub fn Budget.spend(edit self, units: Size) {
 }
 
 // Pays for going through, or keeping, about this much data.
-pub fn Budget.spend_on_bytes(edit self, size: Size) { @spend(size.ceil_div(bytes_per_unit)) }
+pub fn Budget.spend_on_bytes(edit self, size: Size) { @spend(search.size_cost(size)) }

@@ -17,6 +17,12 @@ pub fn marks_of(changes: [Change]) -> NewMarks {
   Map.of(changes, change => (change.place, change.mark))
 }
 
+pub fn mark_at(program: Program, marks: NewMarks, place: Place) -> Mark {
+  if marks.get(place) is some(mark) { return mark }
+  if not place.is_statement { return :relaxed }
+  program.threads[place.thread].code[place.index].mark()
+}
+
 table price(verb: Verb, mark: Mark) -> Int {
   _      | :relaxed             => 0
   :fence | :acquire or :release => 2
@@ -42,22 +48,25 @@ pub fn choices(program: Program, place: Place) -> List<Change> {
     .map(mark => Change { place, mark, cost: price(verb, mark) - price(verb, written) })
 }
 
-// The place of each instruction that the thread has after the changes.
-pub fn layout(program: Program, marks: NewMarks, thread: Size) -> List<Place> {
-  var places = List<Place>()
-  for index in 0..program.threads[thread].code.size {
-    gap = Place { thread, index, is_statement: false }
-    if marks.has(gap) { places.push(gap) }
-    places.push(Place { thread, index, is_statement: true })
-  }
+// For each thread, the place of each instruction that it has after the changes.
+pub type Layout = List<List<Place>>
 
-  places
+pub fn layout(program: Program, marks: NewMarks) -> Layout {
+  List.filled_by(program.threads.size, thread => {
+    var places = List<Place>()
+    for index in 0..program.threads[thread].code.size {
+      gap = Place { thread, index, is_statement: false }
+      if marks.has(gap) { places.push(gap) }
+      places.push(Place { thread, index, is_statement: true })
+    }
+
+    places
+  })
 }
 
 pub fn apply(program: Program, marks: NewMarks) -> Program {
   var changed = copy program
-  for thread in 0..program.threads.size {
-    places = layout(program, marks, thread)
+  for thread, places in layout(program, marks) {
     changed.threads[thread].code = places.map(place => {
       var instruction = instruction_at(program, place, marks.get(place))
 

@@ -25,6 +25,11 @@ pub table covers(mark: Mark, other: Mark) -> Bool {
   _        | _                                => false
 }
 
+// The weakest mark that covers both.
+pub fn combined(mark: Mark, other: Mark) -> Mark {
+  if covers(mark, other) { mark } else if covers(other, mark) { other } else { :acq_rel }
+}
+
 pub data Store {
   value: Int,
   published: View,  // What an acquiring read of this store inherits.

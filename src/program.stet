@@ -22,13 +22,15 @@ pub data Thread { name: Text, code: List<Instruction> }
 
 pub data Instruction { line: Int, text: Text, action: Action }
 
-pub fn Instruction.is_marked(self) -> Bool {
+pub fn Instruction.mark(self) -> Mark {
   match @action {
-    :access(access) => access.mark != :relaxed
-    :fence(mark) => mark != :relaxed
-    :set(_, _) | :jump_unless(_, _) => false
+    :access(access) => access.mark
+    :fence(mark) => mark
+    :set(_, _) | :jump_unless(_, _) => :relaxed
   }
 }
+
+pub fn Instruction.is_marked(self) -> Bool { @mark() != :relaxed }
 
 // A relaxed fence does nothing.
 pub fn Instruction.remove_mark(edit self) {

@@ -11,12 +11,12 @@ import ./executions {
   is_stale_move, leads_to, moves_to,
 }
 import ./machine { Move, Outcome, State }
-import ./program { Program }
+import ./program { Action, Program }
 import ./state_graph { Edge, Walk, connects_in, is_set }
 
 // Trying a move costs one unit of the budget for each this many bytes of the state, rounded up. A
 // loop can make a history grow without end, so counting states alone wouldn't limit time or memory.
-pub const bytes_per_unit = 256
+const bytes_per_unit = 256
 
 // It costs one more for each this many terms in its instruction, rounded down.
 const terms_per_unit = 256
@@ -206,9 +206,13 @@ fn cost_to_expand(program: Program, packed: [u8]) -> Size {
   state = unpack(packed)
   state.moves(program).sum(move => {
     instruction = state.next_instruction(program, move.thread) else panic("it has a move")
-    packed.size.ceil_div(bytes_per_unit) + instruction.action.term_count() / terms_per_unit
+    size_cost(packed.size) + term_cost(instruction.action)
   })
 }
+
+pub fn size_cost(byte_count: Size) -> Size { byte_count.ceil_div(bytes_per_unit) }
+
+pub fn term_cost(action: Action) -> Size { action.term_count() / terms_per_unit }
 
 fn successors(program: Program, packed: [u8]) -> List<Successor> {
   claim if succeeds {
