@@ -413,6 +413,18 @@ pub fn Exploration.state_count(self) -> Size { @states.size }
 // Only a finished exploration finds a hang.
 pub fn Exploration.found_hang(self) -> Bool { @trap is not none }
 
+// Whether an execution with no stale step reaches a state from which none ends.
+pub fn Exploration.found_fresh_hang(self) -> Bool {
+  if not @found_hang() { return false }
+  can_end = state_graph.reached_from(@edges, @states.size, :backward, @ends)
+  is_fresh = state_graph.reached_from(@edges, @states.size, :fresh, [0])
+  for index, is_reached in is_fresh {
+    if is_reached and not can_end[index] { return true }
+  }
+
+  false
+}
+
 pub fn Exploration.hang(self, program: Program) -> Hang? {
   proved require @describes(program)
   claim (result is not none) == (@is_finished and can_hang(program))

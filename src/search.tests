@@ -1,5 +1,6 @@
 import random
 import ./axioms
+import ./changes
 import ./interleavings
 import ./marks
 import ./narration
@@ -409,4 +410,25 @@ test "a finished search has an edge for every move, and knows which states are e
       (exploration.states.key_at(from), move, exploration.states.key_at(to), is_stale)
     )
   }
+}
+
+// The program with the strongest change at every place.
+fn strongest(program: Program) -> Program {
+  places = changes.layout(program, Map())
+    .join([])
+    .flat_map(place => [changes.Place { ..place, is_statement: false }, place])
+  all_changes = places.filter_map(place => changes.choices(program, place).last())
+  changes.apply(program, changes.marks_of(all_changes))
+}
+
+test "the strongest marks leave just the outcomes and hangs that need no stale step" (seed: u64) {
+  set_time_limit(120s)
+  var rng = random.new(seed)
+  source = samples.random_waiting_source(edit rng)
+  trace(source)
+  parsed = parser.parse(source)
+  (weak, strong) = (explore(parsed, 1_000_000), explore(strongest(parsed), 10_000_000))
+  expect weak.is_finished and strong.is_finished
+  expect strong.sorted_outcomes() == weak.sorted_outcomes().filter(each => not weak.is_stale(each))
+  expect strong.found_hang() == weak.found_fresh_hang()
 }

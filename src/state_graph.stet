@@ -115,6 +115,13 @@ pub fn Walk.spread_from(edit self, start: Size) {
   }
 }
 
+// Flags the starts, and all that they lead to.
+pub fn reached_from(edges: [Edge], state_count: Size, way: Way, starts: [Size]) -> List<Bool> {
+  var walk = Walk(edges, state_count, way)
+  for start in starts { walk.spread_from(start) }
+  take walk.is_reached
+}
+
 // A trap is a group of states that all lead to each other and to no other, and has none of `ends`.
 // Returns a flag for each state, which is set for those of one trap, or none if there's no trap.
 pub fn find_trap(edges: [Edge], state_count: Size, ends: [Size]) -> List<Bool>? {
