@@ -1,6 +1,7 @@
 // Finds the cheapest changes that meet a list of needs. It knows nothing of programs.
 import ./budget { Budget }
 import ./changes { Change, Place }
+import ./memory { covers }
 
 // At least one of these changes has to be made. They're in the program's order.
 pub type Need = List<Change>
@@ -15,6 +16,16 @@ pub fn Plan.is_better_than(self, other: Plan) -> Bool { @rank() < other.rank() }
 
 fn Plan.rank(self) -> (Int, Int, List<(Place, Int)>) {
   (@cost(), @changes.size, @changes.map(change => (change.place, Int(change.mark))))
+}
+
+// Makes the change that meets the need for the least extra cost, and weakens nothing.
+pub fn Plan.meet(edit self, need: Need) {
+  made = Map.of(@changes, change => (change.place, change))
+  stronger = need.filter(change => covers(change.mark, made.get(change.place)?.mark else :relaxed))
+  chosen = stronger.min_by(change => change.cost - (made.get(change.place)?.cost else 0))
+    else panic("a need has the strongest change at each of its places")
+  @changes.retain(change => change.place != chosen.place)
+  @changes.insert(@changes.partition_point(change => change.place < chosen.place), chosen)
 }
 
 // For each set of needs that's still unmet, the best plan so far that leaves just those.

@@ -13,6 +13,13 @@ pub data Program {
 // The names of an outcome's values, in order.
 pub fn Program.variable_names(self) -> List<Text> { @registers + @locations }
 
+// The bytes of its names, statements and questions, as a measure of the work to copy it.
+pub fn Program.text_size(self) -> Size {
+  @variable_names().sum(name => name.size)
+    + @threads.sum(thread => thread.name.size + thread.code.sum(each => each.text.size + 1))
+    + @questions.sum(question => question.text.size)
+}
+
 // Asks whether any outcome meets a condition, whose variables are the outcome's values.
 pub data Question { line: Int, text: Text, condition: Expression, expectation: Expectation? }
 

@@ -499,6 +499,11 @@ pub fn Exploration.is_stale(self, outcome: Outcome) -> Bool {
   @routes[@final_state(outcome)].stale_steps > 0
 }
 
+// How many stale steps there are on the best way that was found to the outcome.
+pub fn Exploration.stale_step_count(self, outcome: Outcome) -> Size {
+  @routes[@final_state(outcome)].stale_steps
+}
+
 fn Exploration.position_of(self, outcome: Outcome) -> Size {
   @outcomes.position(outcome) else panic("the outcome was found by this exploration")
 }

@@ -75,7 +75,7 @@ pub fn answer(question: Question, exploration: Exploration) -> Verdict {
   if exploration.is_finished { :forbidden } else { :unknown }
 }
 
-fn holds(question: Question, outcome: Outcome) -> Bool {
+pub fn holds(question: Question, outcome: Outcome) -> Bool {
   claim if succeeds { comes_out(question, outcome, result) }
 
   value = question.condition.evaluate(outcome.values) catch e {

@@ -1,0 +1,53 @@
+import ./changes { Change, Place }
+import ./parser
+
+fn suggestion_for(source: Str, budget: Size = 100_000) -> Suggestion? {
+  parsed = parser.parse(source)
+  suggest(parsed, search.explore(parsed, budget), budget)
+}
+
+const message_passing = `
+  shared data, flag
+  thread a { store(data, 1) store(flag, 1) }
+  thread b { f = load(flag) d = load(data) }
+  `
+
+const release_and_acquire = Plan {
+  changes: [
+    Change { place: Place { thread: 0, index: 1, is_statement: true }, mark: :release, cost: 1 },
+    Change { place: Place { thread: 1, index: 0, is_statement: true }, mark: :acquire, cost: 1 },
+  ],
+}
+
+test "only an `expect forbidden` that's contradicted is a problem" {
+  question = each("ask b.f > b.d", "expect allowed data == 2", "expect forbidden data == 2")
+  expect suggestion_for(message_passing + question) == Suggestion {}
+}
+
+test "the problems that can be cured are, whatever else that forbids" {
+  questions = `
+    expect forbidden b.f != b.d
+    expect allowed b.f > b.d
+    expect forbidden b.f > b.d
+    expect allowed data == 2
+    expect allowed b.f == b.d
+    `
+  cure = Cure { plan: release_and_acquire, also_forbidden: [1] }
+  expect suggestion_for(message_passing + questions) == Suggestion { incurable: [0], cure }
+}
+
+test "a hang is cured just if it needs a stale step" {
+  waits = message_passing.replace("load(data)", `load(data) while f > d { }`)
+  cure = Cure { plan: release_and_acquire, also_forbidden: [] }
+  expect suggestion_for(waits) == Suggestion { cure }
+
+  always = waits.replace("f > d", "f != d")
+  expect suggestion_for(always) == Suggestion { has_incurable_hang: true }
+}
+
+test "a hang that can't be cured doesn't keep an outcome from being forbidden" {
+  source = message_passing.replace("load(data)", `load(data) while f < d { }`)
+  cure = Cure { plan: release_and_acquire, also_forbidden: [] }
+  expect suggestion_for(source + "expect forbidden b.f > b.d")
+    == Suggestion { has_incurable_hang: true, cure }
+}
