@@ -8,6 +8,7 @@ import ./marks
 import ./parser
 import ./report
 import ./search
+import ./suggestion
 import ./verdict
 
 // Lists the outcomes of a small concurrent program under a weak memory model.
@@ -16,6 +17,7 @@ data Options {
   // try at most N steps, where a large state or expression counts as several
   budget: Size = 1_000_000,
   no_marks: Bool,  // run the program without its marks and fences
+  suggest: Bool,   // find the cheapest marks that cure each failed `expect forbidden` and any hang
   quiet: Bool,     // leave out the executions
 }
 
@@ -40,10 +42,22 @@ fn run(options: Options) -> Status {
   program = if options.no_marks { marks.without(written, marks.sites(written)) } else { written }
   exploration = search.explore(program, options.budget)
   verdicts = verdict.answer_all(program, exploration)
-  prevention = marks.prevention(program, exploration, options.budget)
+  prevention = if options.suggest {
+    none
+  } else {
+    marks.prevention(program, exploration, options.budget)
+  }
+
+  suggested = if options.suggest {
+    suggestion.suggest(program, exploration, options.budget)
+  } else {
+    none
+  }
+
   io.with_stdout(print => {
     report.outcomes(program, exploration, print)
     if prevention is some(found) { report.prevention(program, found, print) }
+    if options.suggest { report.suggestion(program, suggested, print) }
     print(report.answers(program, exploration, verdicts))
     if not options.quiet { report.executions(program, exploration, verdicts, print) }
   }) catch e {

@@ -1,11 +1,13 @@
 // Writes what an exploration found, as plain text.
 import io
 import unicode
+import ./changes { Change }
 import ./machine { Move, Outcome }
 import ./marks { Prevention, Site }
 import ./narration { Narration }
 import ./program { Program }
 import ./search { Exploration, Hang }
+import ./suggestion { Suggestion }
 import ./verdict { Verdict }
 
 pub fn outcomes(program: Program, exploration: Exploration, print: fn([u8]) fails io.Error) {
@@ -89,6 +91,40 @@ pub fn prevention(program: Program, found: Prevention, print: fn([u8]) fails io.
 fn mark_at(program: Program, site: Site) -> Text {
   instruction = program.threads[site.thread].code[site.index]
   "the mark on line {instruction.line}: {instruction.text}"
+}
+
+pub fn suggestion(program: Program, suggested: Suggestion?, print: fn([u8]) fails io.Error) {
+  print("\n")
+  found = suggested else return print("No marks are suggested, as exploration didn't finish.\n")
+  if found == Suggestion {} { return print("No more marks are needed.\n") }
+
+  for index in found.incurable {
+    print("No marks can forbid line {program.questions[index].line}: it needs no stale step.\n")
+  }
+
+  if found.has_incurable_hang { print("No marks can prevent a hang.\n") }
+  if found.cure is some(cure) {
+    print("Suggested marks:\n")
+    for change in cure.plan.changes { print("  {describe_change(program, change)}\n") }
+    for index in cure.also_forbidden {
+      line = program.questions[index].line
+      print("They would also forbid line {line}, which is expected to be allowed.\n")
+    }
+  }
+
+  if not found.is_complete {
+    print("The budget ran out before the cheapest marks were found.\n")
+  }
+}
+
+fn describe_change(program: Program, change: Change) -> Text {
+  written = program.threads[change.place.thread].code[change.place.index]
+  changed = changes.instruction_at(program, change.place, change.mark)
+  if change.place.is_statement {
+    "line {written.line}: {written.text} becomes {changed.text}"
+  } else {
+    "line {written.line}: add {changed.text} before {written.text}"
+  }
 }
 
 pub fn answers(program: Program, exploration: Exploration, verdicts: [Verdict]) -> Text {
