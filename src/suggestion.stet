@@ -150,26 +150,34 @@ fn is_met(question: Question, exploration: Exploration) -> Bool {
 fn Seeker.learn(edit self, edit plan: Plan, changed: Program, exploration: Exploration) {
   layout = changes.layout(@program, changes.marks_of(plan.changes))
   if not @may_hang and exploration.hang(changed) is some(hang) {
-    @learn_from(edit plan, changed, layout, hang.moves)
+    _ = @learn_from(edit plan, changed, layout, hang.moves)
   }
 
-  // The fewer stale steps an execution has, the fewer changes stop it, so the more it tells. After
-  // as many steps as the exploration took, it's cheaper to explore again than to replay the rest.
+  // The fewer stale steps an execution has, the fewer changes stop it, so the more it tells. Most
+  // of the rest tell nothing new, so they only get a part of what it costs to explore again.
   wrong = exploration.outcomes.keys().filter(outcome => @unwanted.has(outcome))
-  var steps = 0
+  var wasted = 0
   for outcome in wrong.sorted_by(each => exploration.stale_step_count(each)) {
-    if steps > exploration.spent { break }
-    moves = exploration.execution(outcome)
-    steps += moves.size
-    @learn_from(edit plan, changed, layout, moves)
+    left = @budget.left
+    if @learn_from(edit plan, changed, layout, exploration.execution(outcome)) { continue }
+    wasted += left - @budget.left
+    if wasted > exploration.spent / 4 { break }
   }
 }
 
-fn Seeker.learn_from(edit self, edit plan: Plan, changed: Program, layout: Layout, moves: [Move]) {
-  @counterexamples.push(counterexamples.record(changed, layout, moves, edit @budget))
-  need_count = @needs.size
+// Returns false if the plan already stops that execution.
+fn Seeker.learn_from(
+  edit self,
+  edit plan: Plan,
+  changed: Program,
+  layout: Layout,
+  moves: [Move],
+) -> Bool {
+  found = counterexamples.record(changed, layout, moves, edit @budget)
+  if not found.survives(@program, changes.marks_of(plan.changes), edit @budget) { return false }
+  @counterexamples.push(found)
   @stop(edit plan, @counterexamples.size - 1)
-  if @needs.size == need_count { _ = @counterexamples.pop() }  // It told nothing new.
+  true
 }
 
 // Patches the plan until that counterexample doesn't survive it.

@@ -51,3 +51,17 @@ test "a hang that can't be cured doesn't keep an outcome from being forbidden" {
   expect suggestion_for(source + "expect forbidden b.f > b.d")
     == Suggestion { has_incurable_hang: true, cure }
 }
+
+test "many wrong outcomes with one cause aren't all replayed" {
+  fields = List.filled_by(8, index => "v{index}")
+  source = """
+    shared flag, {fields.join(", ")}
+    thread a \{ {fields.map(name => "store({name}, 1)").join(" ")} store(flag, 1) }
+    thread b \{ f = load(flag) {fields.map(name => "r{name} = load({name})").join(" ")} }
+    expect forbidden b.f and not ({fields.map(name => "b.r{name}").join(" and ")})
+    """
+
+  // One wrong outcome would take over three times the exploration, and all 255 about ten times.
+  explored = search.explore(parser.parse(source), 100_000).spent
+  expect suggestion_for(source, explored * 4)?.is_complete == true
+}
