@@ -2,6 +2,7 @@
 import random
 import server/scenarios { CommandResult, run_command, write_file }
 import ./axioms { Event }
+import ./edits
 import ./interleavings
 import ./machine { Outcome }
 import ./program { Program }
@@ -1057,5 +1058,74 @@ test "no marks are suggested if exploration didn't finish" with scenarios {
   with_tool(() => {
     expect run_command("- --suggest -q -b 5", input: relaxed_flag)
       == CommandResult { exit_code: 3, stdout: expected }
+  })
+}
+
+// A program with a statement on each line. It may hang, and its questions are mostly about outcomes
+// that are stale.
+fn random_troubled_source(edit rng: random.Rng) -> Text {
+  var source = samples.random_waiting_source(edit rng)
+    .replace("; ", "\n")
+    .replace("\{ ", "\{\n")
+    .replace(" }", "\n}")
+  if rng.below(2) == 0 { source = without_marks(source) }
+  parsed = parser.parse(source)
+  exploration = search.explore(parsed, 1_000_000)
+  found = exploration.sorted_outcomes()
+  stale = found.filter(outcome => exploration.is_stale(outcome))
+  if found.is_empty() { return source }
+  for kind in ["expect forbidden", "expect allowed", "ask", "expect forbidden"] {
+    if rng.below(4) == 0 { continue }
+    outcome =
+      samples.pick(edit rng, if stale.is_empty() or rng.below(5) == 0 { found } else { stale })
+    tests = List.filled_by(outcome.values.size, index => {
+      "{parsed.variable_names()[index]} == {outcome.values[index]}"
+    })
+
+    source.add("\n{kind} {tests.join(" and ")}")
+  }
+
+  source
+}
+
+fn without_marks(take source: Text) -> Text {
+  for mark in ["acquire", "release", "acq_rel", "full"] {
+    source = source.replace("fence({mark})", "").replace(", {mark})", ")")
+  }
+
+  source
+}
+
+// The part of the report that --suggest adds.
+fn suggested(source: Str, options: Str = "") -> Text {
+  output = run_command("- --suggest -q {options}", input: source).stdout
+  parts = output.split_text("\n\n").list()
+  part = parts.first_where(
+    part => part.starts_with("No m")
+      or part.starts_with("Suggested")
+      or part.starts_with("The budget ran out before")
+  ) else panic("it always says something")
+  part.trim_end() + "\n"
+}
+
+// Exploring every cheaper set of edits can take minutes, so this many of the nearest are tried.
+const rival_count = 100
+
+test "the suggested edits leave just the problems that the strongest do, and no cheaper ones would" (
+  seed: u64,
+) with scenarios {
+  set_time_limit(120s)
+  var rng = random.new(seed)
+  source = random_troubled_source(edit rng)
+  trace(source)
+  left = edits.troubles_after(source, edits.strongest(source))
+  with_tool(() => {
+    report = suggested(source)
+    chosen = edits.shown_in(report, source)
+    expect report == edits.report(source, chosen).join("\n") + "\n"
+    expect edits.troubles_after(source, chosen).has_problems_of(left)
+    for rival in edits.rivals(source, chosen).last_items(rival_count) {
+      expect not edits.troubles_after(source, rival).has_problems_of(left)
+    }
   })
 }
