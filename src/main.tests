@@ -1129,3 +1129,71 @@ test "the suggested edits leave just the problems that the strongest do, and no 
     }
   })
 }
+
+test "with --no-marks, the suggestion is that for the source with no marks and no fences" (
+  seed: u64,
+) with scenarios {
+  set_time_limit(120s)
+  var rng = random.new(seed)
+  source = random_troubled_source(edit rng)
+  trace(source)
+  with_tool(() => {
+    expect suggested(source, "--no-marks") == suggested(without_marks(source))
+  })
+}
+
+const out_of_budget = "The budget ran out before the cheapest marks were found.\n"
+
+test "whatever is suggested when the budget runs out is true too" (seed: u64) with scenarios {
+  set_time_limit(120s)
+  var rng = random.new(seed)
+  source = random_troubled_source(edit rng)
+  trace(source)
+  left = edits.troubles_after(source, edits.strongest(source))
+  explored = search.explore(parser.parse(source), 1_000_000).spent
+  with_tool(() => {
+    complete = suggested(source)
+    var spare = 0, reports = Set<Text>()
+    while not reports.has(complete) {
+      reports.add(suggested(source, "-b {explored + spare}"))
+      spare += 100 + rng.below(2 * spare + 1)
+    }
+
+    for report in reports {
+      if report == complete { continue }
+      chosen = edits.shown_in(report, source)
+      known = edits.report(source, chosen).map(line => "{line}\n")
+      expect report == known.join("") + out_of_budget
+      expect chosen.is_empty() or edits.troubles_after(source, chosen).has_problems_of(left)
+    }
+  })
+}
+
+test "marks that work are shown even if the budget runs out before the cheapest" with scenarios {
+  with_tool(() => {
+    report = suggested(peterson, "-b 16000")
+    expect report.starts_with("Suggested marks:\n") and report.ends_with(out_of_budget)
+    expect suggested(peterson, "-b 2000") == out_of_budget
+  })
+}
+
+test "--suggest changes nothing else in the report, nor the exit code" (seed: u64) with scenarios {
+  set_time_limit(120s)
+  var rng = random.new(seed)
+  source = random_troubled_source(edit rng)
+  trace(source)
+  options = samples.pick(edit rng, ["-b 30", "-b 300", "-b 100000", "-b 100000 --no-marks"])
+  with_tool(() => {
+    var expected = run_command("- {options}", input: source)
+    whole = copy expected.stdout
+    for part in whole.split_text("\n\n") {
+      if part.starts_with("The marks ") or part.starts_with("The budget ran out before") {
+        expected.stdout = expected.stdout.replace("\n{part.trim_end()}\n", "")
+      }
+    }
+
+    result = run_command("- --suggest {options}", input: source)
+    rest = result.stdout.replace("\n{suggested(source, options)}", "")
+    expect CommandResult { ..result, stdout: rest } == expected
+  })
+}
