@@ -107,6 +107,15 @@ pub spec fn can_hang(program: Program) -> Bool {
   any state: State { hangs_at(program, state) }
 }
 
+// The same as `can_hang`, but the way to that state has no stale step.
+pub spec fn can_hang_freshly(program: Program) -> Bool {
+  opaque
+
+  any state: State {
+    is_freshly_reachable(program, state) and not can_end_from(program, state)
+  }
+}
+
 pub proof fn start_is_reachable(program: Program, start: State) {
   require State(program) returns _ and State(program) == start
   claim is_reachable(program, start)

@@ -1,14 +1,15 @@
 // Explores a program's states within a budget.
 part search_edges
+part search_fresh_hangs
 part search_hangs
 part search_proofs
 part search_staleness
 
 import bytes
 import ./executions {
-  Steps, can_end_from, can_end_freshly_with, can_end_with, can_hang, ends_in, ends_with, hangs_at,
-  has_ended, is_freshly_reachable, is_freshly_reached_in, is_reachable, is_reached_in,
-  is_stale_move, leads_to, moves_to,
+  Steps, can_end_from, can_end_freshly_with, can_end_with, can_hang, can_hang_freshly, ends_in,
+  ends_with, hangs_at, has_ended, is_freshly_reachable, is_freshly_reached_in, is_reachable,
+  is_reached_in, is_stale_move, leads_to, moves_to,
 }
 import ./machine { Move, Outcome, State }
 import ./program { Action, Program }
@@ -126,7 +127,10 @@ pub fn explore(program: Program, budget: Size) -> Exploration {
 }
 
 pub spec fn Exploration.describes(self, program: Program) -> Bool {
-  @describes_outcomes(program) and @describes_hangs(program) and @describes_staleness(program)
+  @describes_outcomes(program)
+    and @describes_hangs(program)
+    and @describes_staleness(program)
+    and if @is_finished { @maps(program) }
 }
 
 // Each outcome found is some execution's, and a finished search has those of all the executions.
@@ -414,10 +418,14 @@ pub fn Exploration.state_count(self) -> Size { @states.size }
 pub fn Exploration.found_hang(self) -> Bool { @trap is not none }
 
 // Whether an execution with no stale step reaches a state from which none ends.
-pub fn Exploration.found_fresh_hang(self) -> Bool {
-  if not @found_hang() { return false }
+pub fn Exploration.found_fresh_hang(self, program: Program) -> Bool {
+  proved require @is_finished and @describes(program)
+  claim result == can_hang_freshly(program)
+
   can_end = state_graph.reached_from(@edges, @states.size, :backward, @ends)
   is_fresh = state_graph.reached_from(@edges, @states.size, :fresh, [0])
+  proof fresh_states_are_flagged(self, program, is_fresh)
+  proof ending_states_are_flagged(self, program, can_end)
   for index, is_reached in is_fresh {
     if is_reached and not can_end[index] { return true }
   }

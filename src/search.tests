@@ -430,5 +430,5 @@ test "the strongest marks leave just the outcomes and hangs that need no stale s
   (weak, strong) = (explore(parsed, 1_000_000), explore(strongest(parsed), 10_000_000))
   expect weak.is_finished and strong.is_finished
   expect strong.sorted_outcomes() == weak.sorted_outcomes().filter(each => not weak.is_stale(each))
-  expect strong.found_hang() == weak.found_fresh_hang()
+  expect strong.found_hang() == weak.found_fresh_hang(parsed)
 }

@@ -117,8 +117,26 @@ pub fn Walk.spread_from(edit self, start: Size) {
 
 // Flags the starts, and all that they lead to.
 pub fn reached_from(edges: [Edge], state_count: Size, way: Way, starts: [Size]) -> List<Bool> {
+  claim result.size == state_count and is_closed(edges, way, result)
+  claim every start in starts { is_set(result, start) }
+  claim every state: Size {
+    if is_set(result, state) {
+      any start in starts { connects(edges, way, start, state) }
+    }
+  }
+
   var walk = Walk(edges, state_count, way)
-  for start in starts { walk.spread_from(start) }
+  for done, start in starts {
+    invariant every earlier in starts[..done] { is_set(walk.is_reached, earlier) }
+    invariant every state: Size {
+      if is_set(walk.is_reached, state) {
+        any each in starts { connects(edges, way, each, state) }
+      }
+    }
+
+    walk.spread_from(start)
+  }
+
   take walk.is_reached
 }
 

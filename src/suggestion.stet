@@ -40,13 +40,14 @@ type Seeker {
 // none if it didn't finish.
 pub fn suggest(program: Program, original: Exploration, budget: Size) -> Suggestion? {
   require original.spent <= budget
+  proved require original.describes(program)
 
   if not original.is_finished { return none }
 
   // Marks can't stop an execution that has no stale step, and the strongest stop all the others.
   incurable = freshly_contradicted(program, original)
   unwanted = unwanted_outcomes(program, original, incurable)
-  has_incurable_hang = original.found_fresh_hang()
+  has_incurable_hang = original.found_fresh_hang(program)
   var seeker = Seeker {
     program,
     original,
@@ -98,6 +99,8 @@ fn Seeker.accepts(self, exploration: Exploration) -> Bool {
 // A plan is patched until it works or is no better than the best, and only then is the cheapest
 // worked out afresh. So there's soon a cure to show, in case the budget runs out.
 fn Seeker.seek(edit self) {
+  proved require @original.describes(@program)
+
   var plan = Plan {}
   @learn(edit plan, @program, @original)
   loop {
@@ -148,6 +151,8 @@ fn is_met(question: Question, exploration: Exploration) -> Bool {
 
 // Patches the plan to stop executions that went wrong when it was explored.
 fn Seeker.learn(edit self, edit plan: Plan, changed: Program, exploration: Exploration) {
+  proved require exploration.describes(changed)
+
   layout = changes.layout(@program, changes.marks_of(plan.changes))
   if not @may_hang and exploration.hang(changed) is some(hang) {
     _ = @learn_from(edit plan, changed, layout, hang.moves)
