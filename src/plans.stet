@@ -1,7 +1,8 @@
-// Finds the cheapest changes that meet a list of needs. It knows nothing of programs.
+// Finds the cheapest changes that meet a list of needs.
 import ./budget { Budget }
 import ./changes { Change, Place }
 import ./memory { covers }
+import ./program { Program }
 
 // At least one of these changes has to be made. They're in the program's order.
 pub type Need = List<Change>
@@ -10,6 +11,10 @@ pub type Need = List<Change>
 pub data Plan { changes: List<Change> = [] }
 
 pub fn Plan.cost(self) -> Int { @changes.sum(change => change.cost) }
+
+pub fn Plan.applied_to(self, program: Program) -> Program {
+  changes.apply(program, changes.marks_of(@changes))
+}
 
 // The lower cost wins, then the fewer changes, and then the earlier place or mark.
 pub fn Plan.is_better_than(self, other: Plan) -> Bool { @rank() < other.rank() }

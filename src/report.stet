@@ -94,6 +94,8 @@ fn mark_at(program: Program, site: Site) -> Text {
 }
 
 pub fn suggestion(program: Program, suggested: Suggestion?, print: fn([u8]) fails io.Error) {
+  proved require if suggested is some(found) { found.is_true_of(program) }
+
   print("\n")
   found = suggested else return print("No marks are suggested, as exploration didn't finish.\n")
   if found == Suggestion {} { return print("No more marks are needed.\n") }

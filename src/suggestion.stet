@@ -3,14 +3,17 @@
 // There are far too many sets of marks to explore each. But every execution that goes wrong yields
 // a need: some changes of which any cure has to make one. Once the cheapest plan that meets the
 // known needs is found to work, there's no cheaper cure.
+part suggestion_rules
+
 import ./budget { Budget, OutOfBudget }
 import ./changes { Layout }
 import ./counterexamples { Counterexample }
+import ./executions { can_end_freshly_with, can_end_with, can_hang, can_hang_freshly }
 import ./machine { Move, Outcome }
 import ./plans { Need, Plan }
 import ./program { Program, Question }
 import ./search { Exploration }
-import ./verdict
+import ./verdict { comes_out }
 
 // Questions are named by their indexes.
 pub data Suggestion {
@@ -41,17 +44,18 @@ type Seeker {
 pub fn suggest(program: Program, original: Exploration, budget: Size) -> Suggestion? {
   require original.spent <= budget
   proved require original.describes(program)
+  claim if succeeds { (result is none) == not original.is_finished }
+  claim if succeeds and result is some(found) { found.is_true_of(program) }
 
   if not original.is_finished { return none }
 
   // Marks can't stop an execution that has no stale step, and the strongest stop all the others.
-  incurable = freshly_contradicted(program, original)
-  unwanted = unwanted_outcomes(program, original, incurable)
+  (incurable, enforced) = split_questions(program, original)
   has_incurable_hang = original.found_fresh_hang(program)
   var seeker = Seeker {
     program,
     original,
-    unwanted,
+    unwanted: outcomes_meeting(enforced, original),
     may_hang: has_incurable_hang,
     budget: Budget(budget - original.spent),
   }
@@ -64,29 +68,92 @@ pub fn suggest(program: Program, original: Exploration, budget: Size) -> Suggest
   Suggestion { incurable, has_incurable_hang, cure: seeker.best, is_complete }
 }
 
-fn freshly_contradicted(program: Program, original: Exploration) -> List<Size> {
-  fresh = original.outcomes.keys().filter(outcome => not original.is_stale(outcome))
-  var found = List<Size>()
-  for index, question in program.questions {
-    if question.expectation != :forbidden { continue }
-    if fresh.any(outcome => verdict.holds(question, outcome)) { found.push(index) }
+fn fresh_outcomes(program: Program, original: Exploration) -> List<Outcome> {
+  proved require original.is_finished and original.describes(program)
+  claim every outcome: Outcome {
+    result.has(outcome)
+      == (can_end_with(program, outcome) and can_end_freshly_with(program, outcome))
+  }
+
+  var found = List<Outcome>()
+  for outcome, _ in original.outcomes {
+    if not original.is_stale(outcome) { found.push(outcome) }
   }
 
   found
 }
 
-// The outcomes that contradict an `expect forbidden`, other than those that are let off.
-fn unwanted_outcomes(program: Program, original: Exploration, let_off: [Size]) -> Set<Outcome> {
-  skipped = Set.of(let_off)
-  var found = Set<Outcome>()
-  for index, question in program.questions {
-    if question.expectation != :forbidden or skipped.has(index) { continue }
-    for outcome, _ in original.outcomes {
-      if verdict.holds(question, outcome) { found.add(outcome) }
+// Returns the index of each `expect forbidden` that's met without a stale step, and all the others.
+fn split_questions(program: Program, original: Exploration) -> (List<Size>, List<Question>) {
+  proved require original.is_finished and original.describes(program)
+  claim if succeeds { lists_fresh_failures(result.0, program) }
+  claim if succeeds {
+    every question in program.questions {
+      if question.expectation == :forbidden {
+        is_freshly_met(program, question) or result.1.has(question)
+      }
     }
   }
 
+  fresh = fresh_outcomes(program, original)
+  var incurable = List<Size>(), enforced = List<Question>()
+  for index, question in program.questions {
+    invariant every other: Size {
+      incurable.has(other)
+        == (other < index
+          and program.questions[other].expectation == :forbidden
+          and is_freshly_met(program, program.questions[other]))
+    }
+
+    invariant every other in program.questions[..index] {
+      if other.expectation == :forbidden { is_freshly_met(program, other) or enforced.has(other) }
+    }
+
+    if question.expectation != :forbidden { continue }
+    if is_met_by(question, fresh) { incurable.push(index) } else { enforced.push(question) }
+  }
+
+  (incurable, enforced)
+}
+
+fn is_met_by(question: Question, outcomes: [Outcome]) -> Bool {
+  claim if succeeds {
+    result == any outcome in outcomes { comes_out(question, outcome, true) }
+  }
+
+  for outcome in outcomes {
+    if verdict.holds(question, outcome) { return true }
+  }
+
+  false
+}
+
+// The outcomes that meet one of the questions.
+fn outcomes_meeting(questions: [Question], original: Exploration) -> Set<Outcome> {
+  claim if succeeds {
+    every outcome, _ in original.outcomes {
+      result.has(outcome) or every question in questions { comes_out(question, outcome, false) }
+    }
+  }
+
+  var found = Set<Outcome>()
+  for outcome, _ in original.outcomes {
+    if meets_any(questions, outcome) { found.add(outcome) }
+  }
+
   found
+}
+
+fn meets_any(questions: [Question], outcome: Outcome) -> Bool {
+  claim if succeeds and not result {
+    every question in questions { comes_out(question, outcome, false) }
+  }
+
+  for question in questions {
+    if verdict.holds(question, outcome) { return true }
+  }
+
+  false
 }
 
 fn Seeker.accepts(self, exploration: Exploration) -> Bool {
@@ -99,7 +166,9 @@ fn Seeker.accepts(self, exploration: Exploration) -> Bool {
 // A plan is patched until it works or is no better than the best, and only then is the cheapest
 // worked out afresh. So there's soon a cure to show, in case the budget runs out.
 fn Seeker.seek(edit self) {
-  proved require @original.describes(@program)
+  proved require @is_sound()
+  claim @is_sound() and @program == old @program
+  claim if succeeds { @best is not none }
 
   var plan = Plan {}
   @learn(edit plan, @program, @original)
@@ -123,8 +192,11 @@ fn Seeker.is_improvement(self, plan: Plan) -> Bool {
 // Explores the program with these changes. If they work they're the best so far, and if not,
 // they're patched.
 fn Seeker.try_out(edit self, edit plan: Plan) {
+  proved require @is_sound()
+  claim @is_sound() and @program == old @program
+
   @budget.spend_on_bytes(@program.text_size())
-  changed = changes.apply(@program, changes.marks_of(plan.changes))
+  changed = plan.applied_to(@program)
   exploration = search.explore(changed, @budget.left) catch _ {
     panic("a program can do nothing with more marks that it can't do with fewer")
   }
@@ -133,19 +205,35 @@ fn Seeker.try_out(edit self, edit plan: Plan) {
   @budget.spend(exploration.spent)
   if not @accepts(exploration) { return @learn(edit plan, changed, exploration) }
 
-  var also_forbidden = List<Size>()
-  for index, question in @program.questions {
-    if question.expectation == :allowed
-        and is_met(question, @original)
-        and not is_met(question, exploration) {
-      also_forbidden.push(index)
-    }
-  }
-
+  also_forbidden = lost_expectations(@program, @original, changed, exploration)
   @best = Cure { plan, also_forbidden }
 }
 
-fn is_met(question: Question, exploration: Exploration) -> Bool {
+fn lost_expectations(
+  program: Program,
+  before: Exploration,
+  changed: Program,
+  after: Exploration,
+) -> List<Size> {
+  proved require before.is_finished and before.describes(program)
+  proved require after.is_finished and after.describes(changed)
+  claim if succeeds { lists_lost_expectations(result, program, changed) }
+
+  var found = List<Size>()
+  for index, question in program.questions {
+    if question.expectation != :allowed { continue }
+    if is_met(program, question, before) and not is_met(changed, question, after) {
+      found.push(index)
+    }
+  }
+
+  found
+}
+
+fn is_met(program: Program, question: Question, exploration: Exploration) -> Bool {
+  proved require exploration.is_finished and exploration.describes(program)
+  claim if succeeds { result == can_meet(program, question) }
+
   verdict.answer(question, exploration) is :allowed(_)
 }
 

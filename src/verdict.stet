@@ -26,7 +26,7 @@ spec fn is_true(program: Program, question: Question, verdict: Verdict) -> Bool 
 }
 
 // The condition has a value in this outcome, and is true or false as given.
-spec fn comes_out(question: Question, outcome: Outcome, truth: Bool) -> Bool {
+pub spec fn comes_out(question: Question, outcome: Outcome, truth: Bool) -> Bool {
   opaque
 
   question.condition.evaluate(outcome.values) returns value and (value != 0) == truth
@@ -77,6 +77,7 @@ pub fn answer(question: Question, exploration: Exploration) -> Verdict {
 
 pub fn holds(question: Question, outcome: Outcome) -> Bool {
   claim if succeeds { comes_out(question, outcome, result) }
+  claim if succeeds { not comes_out(question, outcome, not result) }
 
   value = question.condition.evaluate(outcome.values) catch e {
     fail Fault { line: question.line, message: e.message }
