@@ -57,7 +57,8 @@ None.
 - If the marks prevent a failure, that's all that's said of them.
 - No marks can prevent a hang just if an execution with no stale step reaches one.
 - The "No marks can" lines cost none of the budget, so they're all printed however little is left.
-- The search for marks is charged for each program that it explores, each step that it replays and
-  each set of changes that it weighs. Trying the questions on the outcomes is free, as in the report.
+- The search for marks is charged for each program that it explores, each execution that it replays
+  and each set of changes that it weighs. A step that's replayed under other marks costs a sixteenth
+  of one that's explored. Trying the questions on the outcomes is free, as in the report.
 - With `--no-marks`, a fence that was removed can't be strengthened, so it costs as much as a new one,
   and can only come back directly before an access.

@@ -12,6 +12,10 @@ import ./plans { Need }
 import ./program { Program }
 import ./search
 
+// A replay copies and keeps no states, so this many of its steps cost as much as an exploration's
+// one.
+const steps_per_unit = 16
+
 data Step {
   place: Place,
   location: Size? = none,  // A fence has none.
@@ -70,7 +74,7 @@ pub fn Counterexample.survives(
   marks: NewMarks,
   edit budget: Budget,
 ) -> Bool {
-  budget.spend((@steps.size + 1) * @step_cost)
+  budget.spend((@steps.size / steps_per_unit + 1) * @step_cost)
   var memory = Memory(program.initial_values, program.threads.size)
   for step in @steps {
     (thread, mark) = (step.place.thread, changes.mark_at(program, marks, step.place))

@@ -1171,7 +1171,7 @@ test "whatever is suggested when the budget runs out is true too" (seed: u64) wi
 
 test "marks that work are shown even if the budget runs out before the cheapest" with scenarios {
   with_tool(() => {
-    report = suggested(peterson, "-b 16000")
+    report = suggested(peterson, "-b 10000")
     expect report.starts_with("Suggested marks:\n") and report.ends_with(out_of_budget)
     expect suggested(peterson, "-b 2000") == out_of_budget
   })
