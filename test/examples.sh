@@ -13,3 +13,11 @@ for example in "$(dirname "$0")"/../examples/*.stale; do
     [ "$code" = 1 ] || { echo "$example: exit code $code without its marks"; exit 1; }
   fi
 done
+
+# The default budget is enough to find each one's marks afresh.
+for example in "$(dirname "$0")"/../examples/*.stale; do
+  "$PROGRAM" --suggest --no-marks "$example" > out || true
+  if grep -q '^expect forbidden' "$example"; then heading='Suggested marks:'; else heading='No more marks'; fi
+  grep -q "^$heading" out || { echo "$example: expected '$heading'"; cat out; exit 1; }
+  if grep -q 'budget ran out' out; then echo "$example: the budget ran out"; exit 1; fi
+done

@@ -72,3 +72,29 @@ expect_exit 0 "$PROGRAM" in
 expect_text out 'Some executions hang'
 expect_text out 'Outcome 1: a.i=199000 a.r=1 x=1'
 expect_text out '  a loops forever at line 1'
+
+# The search for marks uses up what's left of the default budget: by replaying a very long
+# execution, and by exploring a ring of threads that each need a full fence.
+echo 'shared x, y thread a { store(x, 1) store(y, 1) } thread b { f = load(y) d = load(x)
+  if f > d { i = 0 do { load(y) load(y) load(y) i = i + 1 } while i < 80000 } }
+  expect forbidden b.f > b.d' > in
+expect_exit 1 "$PROGRAM" --suggest -q in
+expect_text out 'The budget ran out before the cheapest marks were found.'
+
+echo 'shared x0, x1, x2, x3, x4, x5' > in
+for n in 0 1 2 3 4 5; do echo "thread t$n { store(x$n, 1) r = load(x$(((n + 1) % 6))) }" >> in; done
+echo 'expect forbidden t0.r + t1.r + t2.r + t3.r + t4.r + t5.r == 0' >> in
+expect_exit 1 "$PROGRAM" --suggest -q in
+expect_text out 'The budget ran out before the cheapest marks were found.'
+
+# Four threads that take a lock each need an acquire and a release.
+echo 'shared lock, count' > in
+for n in 1 2 3 4; do
+  echo "thread t$n { do { held = cas(lock, 0, 1) } while held
+    n = load(count) store(count, n + 1) store(lock, 0) }" >> in
+done
+echo 'expect forbidden count != 4' >> in
+expect_exit 1 "$PROGRAM" --suggest -q in
+[ "$(grep -c 'becomes held = cas(lock, 0, 1, acquire)$' out)" = 4 ]
+[ "$(grep -c 'becomes store(lock, 0, release)$' out)" = 4 ]
+[ "$(grep -c '^  line [0-9]*:\|budget ran out' out)" = 8 ]
