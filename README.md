@@ -47,6 +47,7 @@ disagree.
 |-|-|
 | `-b N`, `--budget N` | Try at most N steps, 1,000,000 by default. The search then takes a few seconds and up to about 300 MB, plus about 20 bytes for each value of each outcome |
 | `--no-marks` | Run the program without its marks and fences, to see how what they prevent would happen |
+| `--suggest` | Find the cheapest marks that make the program right, in place of saying what its marks prevent |
 | `-q`, `--quiet` | Leave out the executions |
 
 **The budget covers the search, and not the report.** A finished search prints every execution, which
@@ -104,6 +105,48 @@ that:
 A hang isn't an outcome, so **it changes no answer and no exit code.** To `expect` something about a
 lost wakeup, leave out the wait, as examples/lost-wakeup.stale does.
 
+## Suggesting marks
+A program's *problems* are each `expect forbidden` that's contradicted, and a hang. `--suggest` finds
+the cheapest changes that cure all the problems that marks can cure. With `--no-marks`, it starts
+afresh, from the program with no marks and no fences:
+
+    out/stale --suggest --no-marks -q examples/seqlock.stale
+
+    Suggested marks:
+      line 7: add fence(release) before store(low, 7)
+      line 9: store(sequence, 2) becomes store(sequence, 2, release)
+      line 14: before = load(sequence) becomes before = load(sequence, acquire)
+      line 18: add fence(acquire) before after = load(sequence)
+
+A change strengthens the mark of a fence or of an *access*, which is a load, a store or an update. Or
+it adds one fence **directly before an access, in the same block.** No fence is added anywhere else,
+and no written mark is weakened. `acq_rel` is stronger than `acquire` and `release`, and `full` is
+strongest.
+
+| Cost | `acquire` or `release` | `acq_rel` | `full` |
+|-|-|-|-|
+| On an access | 1 | 2 | |
+| As a fence | 2 | 3 | 4 |
+
+Strengthening costs the difference, and a change counts once, even in a loop. The lowest total wins,
+and then the fewest changes. After that, the first change that differs decides: the earlier place
+wins, with a new fence ahead of its access, and then the earlier mark in the table.
+
+| It may also say | When |
+|-|-|
+| `No marks can forbid line 14: it needs no stale step.` | An outcome that isn't stale contradicts that `expect forbidden` |
+| `No marks can prevent a hang.` | The program can hang without a stale step |
+| `They would also forbid line 15, which is expected to be allowed.` | That `expect allowed` holds now, and wouldn't after the changes |
+| `No more marks are needed.` | There's no problem |
+| `No marks are suggested, as exploration didn't finish.` | The problems aren't known |
+| `The budget ran out before the cheapest marks were found.` | The search for marks used up what exploration left. Any changes that are shown work, but there may be cheaper ones |
+
+The rest of the report and the exit code describe the program without the changes.
+
+Peterson's lock takes about 14,000 of the budget. But changes are only shown once the program has been
+explored with them, and full fences can multiply its states. Six threads in a ring that each need one
+take more than the default.
+
 ## The model
 Each location has a history of stores. Each thread has a view: the newest store that it has seen in
 each history.
@@ -158,6 +201,14 @@ Proved of the answers, where an execution is any series of those steps (src/exec
   complete, no such hang or mark is left out.
 - The steps charged to an exploration never exceed its budget.
 
+Proved of `--suggest` (src/suggestion_rules.stet):
+- With the suggested changes, the program has no new outcome, and no problem but those that it says
+  no marks can cure. That holds even if the budget ran out. If it finishes and suggests nothing, the
+  same is true without changes.
+- It says that no marks can cure a problem exactly when that problem happens without a stale step.
+- The `expect allowed` lines that it names are exactly those that the changes would contradict, of
+  those that hold now.
+
 Checked on every run: each execution that's printed is replayed. It has to end in its outcome, with a
 stale step just if that's marked "stale". For a hang, it has to stop in the state that's proved to
 have no way to end.
@@ -178,7 +229,13 @@ Only tested:
   executions is compared with a second account that has no positions (src/retelling.tests). For
   generated programs without branches, so is the whole report, with its outcomes and marks taken
   from the axioms.
-- That an exploration, or the list of what the marks prevent, is cut short only when the budget runs
-  out, that the runs without marks share one budget, and that it limits the search's time and memory.
+- **That no cheaper changes would do, and that no marks can cure what needs no stale step.** The
+  source of generated programs is edited as a user would, and explored (src/edits.tests). The printed
+  changes have to leave just the problems that the strongest marks do, and each of the 100 sets of
+  changes that rank just ahead of them has to fail. That also tests the costs, the ties, and that the
+  printed changes are allowed and are the ones that the proof is about.
+- That an exploration, the list of what the marks prevent or the search for marks is cut short only
+  when the budget runs out, that their runs share one budget, and that it limits their time and
+  memory.
 - The rest of parsing, the value of an expression, the report that marks prevent a failure, and the
   exit codes.
