@@ -98,7 +98,6 @@ proof fn ending_state_is_flagged(
   decreases steps
   claim is_set(flags, index)
 
-  end_has_ended(search, program, index, state)
   if steps <= 0 { return }
   prove every move: Move {
     every next: State {

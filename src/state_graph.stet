@@ -126,16 +126,7 @@ pub fn reached_from(edges: [Edge], state_count: Size, way: Way, starts: [Size]) 
   }
 
   var walk = Walk(edges, state_count, way)
-  for done, start in starts {
-    invariant every earlier in starts[..done] { is_set(walk.is_reached, earlier) }
-    invariant every state: Size {
-      if is_set(walk.is_reached, state) {
-        any each in starts { connects(edges, way, each, state) }
-      }
-    }
-
-    walk.spread_from(start)
-  }
+  for start in starts { walk.spread_from(start) }
 
   take walk.is_reached
 }

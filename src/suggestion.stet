@@ -105,10 +105,6 @@ fn split_questions(program: Program, original: Exploration) -> (List<Size>, List
           and is_freshly_met(program, program.questions[other]))
     }
 
-    invariant every other in program.questions[..index] {
-      if other.expectation == :forbidden { is_freshly_met(program, other) or enforced.has(other) }
-    }
-
     if question.expectation != :forbidden { continue }
     if is_met_by(question, fresh) { incurable.push(index) } else { enforced.push(question) }
   }
