@@ -16,17 +16,23 @@ None.
 8. A load never reads a store that hasn't run.
 9. A `cas` that's marked to acquire does so even if it fails.
 10. After a finished exploration, a hang is reported exactly when the program can hang, and the
-    execution shown for it is real and can never end. If the budget ran out, nothing is said of hangs.
+    execution shown for it is real and can never end. If the budget ran out, nothing is said of hangs,
+    and a question about one is answered "unknown".
 11. The marks are said to prevent a hang only if the program can't hang with them and can without.
 12. After a finished exploration, an outcome is marked "stale" exactly when it can't happen without a
     stale step. Finished or not, the execution shown has a stale step just if its outcome is marked.
-13. The *problems* are each contradicted `expect forbidden`, and a hang. With the changes that
-    `--suggest` prints, every problem is gone but those that it says no marks can cure, and there's
-    no new one. That holds even if the budget ran out.
+13. The *problems* are each `expect forbidden` that an outcome contradicts, and a hang, which is one
+    problem whatever is asked or expected of it. With the changes that `--suggest` prints, every
+    problem is gone but those that it says no marks can cure, and there's no new one. That holds even
+    if the budget ran out.
 14. Unless it says that the budget ran out, no cheaper changes would do that.
 15. It says that no marks can cure a problem only if none can.
 16. A suggestion never weakens a written mark. It changes no exit code, and nothing in the report but
     the part on marks.
+17. If a program says `expect forbidden hang` and can hang, the exit code is never 0.
+18. Questions about a hang change no report or exit code of a program that was accepted before them.
+    So if a location is named `hang`, a question's `hang` means that location, and rule 17 isn't
+    about it.
 
 ## Other rules that a user would notice
 - A register has to be set above any use of it. If the branch that sets it is skipped, it's 0.
@@ -37,7 +43,7 @@ None.
 - A `cas` that fails is only a load, so it may read a stale value, and it releases nothing.
 - A later relaxed store by the releasing thread doesn't carry the release, as in C++20.
 - If no execution ends, the report says that in place of "Some executions hang", and every question
-  is answered "forbidden".
+  about outcomes is answered "forbidden". One about a hang is answered "allowed".
 - If there are several hangs, one of the nearer ones is shown. It stops as soon as the whole program
   can only repeat itself, so a stuck thread's loop may have no step in the table. The line named is
   that of the `while` of the loop that the thread can't leave.
@@ -56,6 +62,8 @@ None.
   isn't affected. A run that's cut short may add to the outcomes listed, but says nothing of hangs.
 - If the marks prevent a failure, that's all that's said of them.
 - No marks can prevent a hang just if an execution with no stale step reaches one.
+- `--suggest` cures a hang even if the program says `expect allowed hang`, and then names that line as
+  one that its changes would also forbid.
 - The "No marks can" lines cost none of the budget, so they're all printed however little is left.
 - The search for marks is charged for each program that it explores, each execution that it replays
   and each set of changes that it weighs. A step that's replayed under other marks costs a sixteenth
