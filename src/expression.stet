@@ -78,12 +78,28 @@ pub fn Operator.apply(self, left: Int, right: Int) -> Int {
 }
 
 // The variables that an expression may name, and the advice to give about any other name.
-pub data Scope { variables: Map<Text, Size>, advice: Str }
+pub data Scope {
+  variables: Map<Text, Size>,
+  advice: Str,
+  lone_word: Str? = none,  // Unless it's a variable, it can only be used in place of an expression.
+}
 
 // A name may have a dot, as `reader.flag` does.
 pub const name_bytes = ascii_set_where(c => c is 'a'..='z' | 'A'..='Z' | '0'..='9' | '_' | '.')
 
 pub fn parse(edit input: Scanner, scope: Scope) -> Expression { parse_level(edit input, scope, 1) }
+
+// Takes the scope's lone word, if that's next and isn't the start of an expression.
+pub fn eat_lone_word(edit input: Scanner, scope: Scope) -> Bool {
+  word = scope.lone_word else return false
+  var ahead = copy input
+  if scope.variables.has(word) or not ahead.eat_keyword(word, name_bytes) { return false }
+  for level in 1..=highest_level {
+    if eat_operator(edit ahead, level) is not none { return false }
+  }
+
+  input.eat_keyword(word, name_bytes)
+}
 
 // Parses an expression that has no operators below this level, outside parentheses.
 fn parse_level(edit input: Scanner, scope: Scope, level: Int) -> Expression {
@@ -151,7 +167,10 @@ fn parse_variable(edit input: Scanner, scope: Scope) -> Expression {
   start = input.offset()
   name = input.eat_word(name_bytes)
   if name.is_empty() { fail input.error("expected a value") }
-  index = scope.variables.get(name)
-    else fail input.error_at(start, "`{name}` has no value here: {scope.advice}")
-  :variable(index)
+  if scope.variables.get(name) is some(index) { return :variable(index) }
+  if name == scope.lone_word {
+    fail input.error_at(start, "`{name}` has to stand alone, as the whole condition")
+  }
+
+  fail input.error_at(start, "`{name}` has no value here: {scope.advice}")
 }

@@ -215,6 +215,7 @@ const every_feature = `
   thread a { r = swap(x, 2 * (3 - 1), acq_rel); if r < 0 { add(y, 1) } else { r = 7 / r } }
   thread b { do { s = cas(y, 1, 0, acquire) } while not s fence(full) while s % 2 == 0 { load(x) } }
   expect forbidden a.r == 1 or b.s > y and x != 4
+  expect allowed hang
   `
 
 test "damaged input never causes a panic or a hang" (position: u16, new_byte: u8?) with scenarios {
@@ -665,6 +666,182 @@ test "the marks are said to prevent a hang exactly when the interleavings show t
         expect output.ends_with("\n{expected.join("\n")}\n")
         expect not output.contains("prevent no outcome")
       }
+    }
+  })
+}
+
+test "a lost wakeup contradicts `expect forbidden hang`" with scenarios {
+  expected = """
+    Exploration finished after 42 states, and found 3 outcomes.
+    Some executions hang: a thread can loop forever.
+
+      outcome  sleeper.w  sleeper.k  waker.s  sleeping  work  woken
+            1          0          1        1         1     1      1
+            2          1          0        0         1     1      0
+            3          1          0        1         1     1      1
+
+      line  question                       answer
+        12  not sleeper.w and not waker.s  forbidden, as expected
+        13  hang                           allowed, but EXPECTED forbidden
+
+    """
+  with_tool(() => {
+    expect run_command("- -q", input: "{lost_wakeup}\nexpect forbidden hang")
+      == CommandResult { exit_code: 1, stdout: expected }
+  })
+}
+
+const mended_wakeup = `
+  shared sleeping, work, woken
+  thread sleeper {
+    store(sleeping, 1)
+    fence(full)
+    w = load(work)
+    if not w { do { k = load(woken) } while not k }
+  }
+  thread waker {
+    store(work, 1)
+    fence(full)
+    s = load(sleeping)
+    if s { store(woken, 1) }
+  }
+  expect forbidden hang
+  `
+
+test "questions about a hang mix with the others" with scenarios {
+  expected = """
+    Exploration finished after 63 states, and found 3 outcomes.
+
+      outcome  sleeper.w  sleeper.k  waker.s  sleeping  work  woken
+            1          0          1        1         1     1      1
+            2          1          0        0         1     1      0
+            3          1          0        1         1     1      1
+
+    The marks prevent a hang:
+      possible without the mark on line 4: fence(full)
+      possible without the mark on line 10: fence(full)
+
+      line  question   answer
+        14  hang       forbidden, as expected
+        15  sleeper.k  allowed (outcome 1)
+        16  hang       forbidden
+
+    """
+  with_tool(() => {
+    expect run_command("- -q", input: "{mended_wakeup}\nask sleeper.k\nask hang")
+      == CommandResult { stdout: expected }
+  })
+}
+
+const spinning_reader = `
+  shared flag
+  thread writer { store(flag, 1) }
+  thread reader { do { f = load(flag) } while not f }
+  `
+
+test "a loop that can always get out contradicts `expect allowed hang`" with scenarios {
+  expected = """
+    Exploration finished after 6 states, and found 1 outcome.
+
+      outcome  reader.f  flag
+            1         1     1
+
+      line  question  answer
+         4  hang      forbidden, but EXPECTED allowed
+
+    """
+  with_tool(() => {
+    expect run_command("- -q", input: "{spinning_reader}\nexpect allowed hang")
+      == CommandResult { exit_code: 1, stdout: expected }
+  })
+}
+
+test "if no execution ends, a hang is all that's allowed" with scenarios {
+  source = `
+    shared flag
+    thread reader { do { f = load(flag) } while not f }
+    expect allowed hang
+    ask flag == 0
+    ask hang
+    `
+  expected = """
+    Exploration finished after 2 states, and found 0 outcomes.
+    No execution ends: some thread always loops forever.
+
+      line  question   answer
+         3  hang       allowed, as expected
+         4  flag == 0  forbidden
+         5  hang       allowed
+
+    Hang:
+      step  line  thread  statement  effect
+      reader loops forever at line 2
+
+    """
+  with_tool(() => {
+    expect run_command("-", input: source) == CommandResult { stdout: expected }
+  })
+}
+
+test "a question's `hang` means the location, if one has that name" with scenarios {
+  source = `
+    shared hang
+    thread t { store(hang, 1) }
+    expect allowed hang
+    expect forbidden not hang
+    `
+  expected = """
+    Exploration finished after 2 states, and found 1 outcome.
+
+      outcome  hang
+            1     1
+
+      line  question  answer
+         3  hang      allowed (outcome 1), as expected
+         4  not hang  forbidden, as expected
+
+    """
+  with_tool(() => {
+    expect run_command("- -q", input: source) == CommandResult { stdout: expected }
+  })
+}
+
+test "`hang` in a longer condition is bad input" with scenarios {
+  with_tool(() => {
+    expect run_command("- -q", input: "{spinning_reader}\nexpect forbidden hang and flag == 1")
+      == refusal("-:4:18: `hang` has to stand alone, as the whole condition")
+  })
+}
+
+test "a question about a hang is answered as the interleavings say, and only adds its row" (
+  seed: u64,
+) with scenarios {
+  set_time_limit(120s)
+  var rng = random.new(seed)
+  source = samples.random_waiting_source(edit rng).trim_end()
+  trace(source)
+  has_marks = rng.below(2) == 0
+  written = parser.parse(source)
+  parsed = if has_marks { written } else { marks.without(written, marks.sites(written)) }
+  answer = if interleavings.of(parsed).can_hang() { "allowed" } else { "forbidden" }
+  other = if answer == "allowed" { "forbidden" } else { "allowed" }
+  needed = search.explore(parsed, 1_000_000).spent
+  cases: List<(Text, Int, Text, u8)> = [
+    ("ask", needed, answer, 0),
+    ("expect {answer}", needed, "{answer}, as expected", 0),
+    ("expect {other}", needed, "{answer}, but EXPECTED {other}", 1),
+    ("expect {answer}", needed - 1, "unknown", 3),
+    ("expect {other}", needed - 1, "unknown", 3),
+  ]
+
+  line = "{source.lines().size + 1}".pad_start(4)
+  with_tool(() => {
+    for (kind, budget, shown, exit_code) in cases {
+      command = "- -b {budget}" + if has_marks { "" } else { " --no-marks" }
+      result = run_command(command, input: "{source}\n{kind} hang")
+      answers = "\n  line  question  answer\n  {line}  hang      {shown}\n"
+      expect result.exit_code == exit_code and result.stdout.count(answers) == 1
+      expect result.stdout.replace(answers, "") == run_command(command, input: source).stdout
     }
   })
 }

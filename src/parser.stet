@@ -3,7 +3,8 @@ import scan { Scanner }
 import ./expression { Expression, Scope, name_bytes }
 import ./memory { Mark }
 import ./program {
-  Access, Action, Expectation, Instruction, Operation, Program, Question, Thread, Verb, accepts,
+  Access, Action, Condition, Expectation, Instruction, Operation, Program, Question, Thread, Verb,
+  accepts,
 }
 
 const keywords: List<Text> = ["shared", "thread", "if", "else", "while", "do", "and", "or", "not"]
@@ -51,6 +52,7 @@ fn Parser.whole_program(edit self) {
   var scope = Scope {
     variables: Map(),
     advice: "name a location, or a register as `thread.register`",
+    lone_word: "hang",
   }
 
   for index, name in @program.variable_names() { scope.variables[name] = index }
@@ -79,7 +81,12 @@ fn Parser.question(edit self, scope: Scope) {
   }
 
   start = @token_start()
-  condition = expression.parse(edit @input, scope)
+  condition: Condition = if expression.eat_lone_word(edit @input, scope) {
+    :hang
+  } else {
+    :outcome(expression.parse(edit @input, scope))
+  }
+
   line = @lines.line_at(start)
   @program.questions.push(Question { line, text: @text_since(start), condition, expectation })
 }

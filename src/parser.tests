@@ -70,6 +70,34 @@ test "a `;` may follow a declaration, a thread or a question" {
     == parse(`shared x thread a { store(x, 1) } expect allowed x == 1`)
 }
 
+fn conditions(source: Str) -> List<Condition> {
+  parse(source).questions.map(question => question.condition)
+}
+
+test "`hang` is a question's condition, whatever ends it" {
+  gap = each(" ", ";", "\n", " // and x\n", "// and x\r\n;")
+  source = `shared x thread a {} ask hang` + "{gap}expect allowed x{gap}expect forbidden hang{gap}"
+  expect conditions(source) == [:hang, :outcome(:variable(0)), :hang]
+  expect parse(source).questions.map(question => question.text) == ["hang", "x", "hang"]
+}
+
+test "`hang` has to stand alone" {
+  before = each("", "not ", "-", "(", "x or ", "1 + (")
+  after = each(" and x == 1", " or hang", "==1", " < 1", " -1", "*2", " // comment\n and x")
+  refusal = "{before.size + 1}: `hang` has to stand alone, as the whole condition"
+  start = `shared x thread a {} ask` + "\n"
+  expect mistake("{start}{before}hang{after}") == refusal
+  if before != "" { expect mistake("{start}{before}hang") == refusal }
+}
+
+test "`hang` isn't a reserved word, and only a location takes its place in a question" {
+  expect conditions(`shared hang thread a {} ask hang ask (hang)`)
+    == [:outcome(:variable(0)), :outcome(:variable(0))]
+  expect conditions(`shared hangs thread hang { hang = 1 } ask hang.hang ask hangs ask hang`)
+    == [:outcome(:variable(0)), :outcome(:variable(1)), :hang]
+  expect mistake_in_thread("r = hang") == "5: `hang` has no value here: {register_advice}"
+}
+
 // A loop's jump keeps the source of the whole loop as its text, which is never shown.
 fn without_jump_texts(take parsed: Program) -> Program {
   for edit thread in parsed.threads {

@@ -20,8 +20,12 @@ pub fn Program.text_size(self) -> Size {
     + @questions.sum(question => question.text.size)
 }
 
-// Asks whether any outcome meets a condition, whose variables are the outcome's values.
-pub data Question { line: Int, text: Text, condition: Expression, expectation: Expectation? }
+// Asks whether the program can meet a condition.
+pub data Question { line: Int, text: Text, condition: Condition, expectation: Expectation? }
+
+pub type Condition =
+  | outcome(Expression)  // Its variables are the outcome's values.
+  | hang
 
 pub type Expectation = allowed | forbidden
 

@@ -137,10 +137,11 @@ pub fn answers(program: Program, exploration: Exploration, verdicts: [Verdict]) 
   var rows: List<List<Text>> = [["line", "question", "answer"]]
   for index, question in program.questions {
     var answer: Text = match verdicts[index] {
-      :allowed(example) => {
+      :allowed(some(example)) => {
         position = found.find(example) else panic("an example is one of the outcomes")
         "allowed (outcome {position + 1})"
       }
+      :allowed(none) => "allowed"
       :forbidden => "forbidden"
       :unknown => "unknown"
     }

@@ -45,6 +45,7 @@ spec fn is_freshly_met(program: Program, question: Question) -> Bool {
 }
 
 spec fn can_meet(program: Program, question: Question) -> Bool {
+  if question.condition is :hang { return can_hang(program) }
   any outcome: Outcome {
     can_end_with(program, outcome) and comes_out(question, outcome, true)
   }

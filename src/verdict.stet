@@ -1,11 +1,11 @@
 // Decides what may be called allowed or forbidden.
-import ./executions { can_end_with }
+import ./executions { can_end_with, can_hang }
 import ./machine { Fault, Outcome }
 import ./program { Expectation, Program, Question }
 import ./search { Exploration }
 
 pub type Verdict =
-  | allowed(example: Outcome)
+  | allowed(example: Outcome?)  // A hang has no outcome to show.
   | forbidden
   | unknown  // It wasn't found, but the budget ran out.
 
@@ -17,7 +17,9 @@ pub spec fn are_true(program: Program, verdicts: [Verdict]) -> Bool {
 
 spec fn is_true(program: Program, question: Question, verdict: Verdict) -> Bool {
   match verdict {
-    :allowed(example) => can_end_with(program, example) and comes_out(question, example, true)
+    :allowed(some(example)) => can_end_with(program, example) and comes_out(question, example, true)
+    :allowed(none) => question.condition is :hang and can_hang(program)
+    :forbidden if question.condition is :hang => not can_hang(program)
     :forbidden => every outcome: Outcome {
       if can_end_with(program, outcome) { comes_out(question, outcome, false) }
     }
@@ -25,11 +27,15 @@ spec fn is_true(program: Program, question: Question, verdict: Verdict) -> Bool 
   }
 }
 
-// The condition has a value in this outcome, and is true or false as given.
+// The condition has a value in this outcome, and is true or false as given. No outcome is a hang.
 pub spec fn comes_out(question: Question, outcome: Outcome, truth: Bool) -> Bool {
   opaque
 
-  question.condition.evaluate(outcome.values) returns value and (value != 0) == truth
+  match question.condition {
+    :outcome(condition) =>
+      condition.evaluate(outcome.values) returns value and (value != 0) == truth
+    :hang => not truth
+  }
 }
 
 pub fn answer_all(program: Program, exploration: Exploration) -> List<Verdict> {
@@ -47,7 +53,7 @@ pub fn answer(question: Question, exploration: Exploration) -> Verdict {
       and every outcome, _ in exploration.outcomes { not holds(question, outcome) }
   }
 
-  claim if succeeds and result is :allowed(example) {
+  claim if succeeds and result is :allowed(some(example)) {
     exploration.outcomes.has(example) and holds(question, example)
   }
 
@@ -56,7 +62,10 @@ pub fn answer(question: Question, exploration: Exploration) -> Verdict {
       and every outcome, _ in exploration.outcomes { not holds(question, outcome) }
   }
 
-  claim if succeeds and result is :allowed(example) { comes_out(question, example, true) }
+  claim if succeeds and result is :allowed(some(example)) { comes_out(question, example, true) }
+  claim if succeeds {
+    (result is :allowed(none)) == (question.condition is :hang and exploration.found_hang())
+  }
 
   // Every outcome is tried, so that a fault doesn't depend on the order that they were found in.
   claim if succeeds {
@@ -65,6 +74,8 @@ pub fn answer(question: Question, exploration: Exploration) -> Verdict {
         or (result is :allowed(_) and comes_out(question, outcome, true))
     }
   }
+
+  if question.condition is :hang and exploration.found_hang() { return :allowed(none) }
 
   var first: Outcome? = none
   for outcome, _ in exploration.outcomes {
@@ -79,7 +90,8 @@ pub fn holds(question: Question, outcome: Outcome) -> Bool {
   claim if succeeds { comes_out(question, outcome, result) }
   claim if succeeds { not comes_out(question, outcome, not result) }
 
-  value = question.condition.evaluate(outcome.values) catch e {
+  :outcome(condition) = question.condition else return false
+  value = condition.evaluate(outcome.values) catch e {
     fail Fault { line: question.line, message: e.message }
   }
 
