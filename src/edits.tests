@@ -85,7 +85,8 @@ pub fn rivals(source: Str, chosen: [Edit]) -> List<List<Edit>> {
   all.filter(set => rank(set) < limit).sorted_by(set => rank(set))
 }
 
-// Whether it can hang, and the lines of the contradicted expectations of each kind.
+// Whether it can hang, and the lines of the contradicted expectations of each kind. A hang is one
+// problem whatever is expected of it, so `allowed` has no line for it.
 pub data Troubles { can_hang: Bool, allowed: List<Int>, forbidden: List<Int> }
 
 pub fn troubles_after(source: Str, edits: [Edit]) -> Troubles {
@@ -99,6 +100,14 @@ pub fn troubles_after(source: Str, edits: [Edit]) -> Troubles {
   expect exploration.is_finished
   var found = Troubles { can_hang: exploration.found_hang(), allowed: [], forbidden: [] }
   for question in parsed.questions {
+    if question.text == "hang" {
+      if not found.can_hang and question.expectation == :allowed {
+        found.forbidden.push(question.line)
+      }
+
+      continue
+    }
+
     is_met = verdict.answer(question, exploration) != :forbidden
     if is_met and question.expectation == :forbidden { found.allowed.push(question.line) }
     if not is_met and question.expectation == :allowed { found.forbidden.push(question.line) }

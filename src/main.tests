@@ -1182,6 +1182,65 @@ test "no marks can prevent a deadlock" with scenarios {
   })
 }
 
+test "a deadlock is one problem, though it contradicts `expect forbidden hang`" with scenarios {
+  expected = """
+    Exploration finished after 69 states, and found 1 outcome.
+    Some executions hang: a thread can loop forever.
+
+      outcome  one.r  two.r  a  b
+            1      0      0  0  0
+
+    No marks can prevent a hang.
+
+      line  question  answer
+        14  hang      allowed, but EXPECTED forbidden
+
+    """
+  with_tool(() => {
+    expect run_command("- --suggest -q", input: "{two_locks}\nexpect forbidden hang")
+      == CommandResult { exit_code: 1, stdout: expected }
+    expect suggested("{two_locks}\nexpect allowed hang") == "No marks can prevent a hang.\n"
+  })
+}
+
+test "with --no-marks, a question is about the hang that --suggest cures" with scenarios {
+  expected = """
+    Exploration finished after 49 states, and found 3 outcomes.
+    Some executions hang: a thread can loop forever.
+
+      outcome  sleeper.w  sleeper.k  waker.s  sleeping  work  woken
+            1          0          1        1         1     1      1
+            2          1          0        0         1     1      0
+            3          1          0        1         1     1      1
+
+    Suggested marks:
+      line 5: add fence(full) before w = load(work)
+      line 11: add fence(full) before s = load(sleeping)
+
+      line  question  answer
+        14  hang      allowed, but EXPECTED forbidden
+
+    """
+  with_tool(() => {
+    expect run_command("- --suggest --no-marks -q", input: mended_wakeup)
+      == CommandResult { exit_code: 1, stdout: expected }
+  })
+}
+
+test "a hang that's expected is cured too, and its line is named" with scenarios {
+  expected = """
+    Suggested marks:
+      line 4: add fence(full) before w = load(work)
+      line 9: add fence(full) before s = load(sleeping)
+    They would also forbid line 13, which is expected to be allowed.
+
+    """
+  with_tool(() => {
+    expect suggested("{lost_wakeup}\nexpect allowed hang\nask hang") == expected
+    expect suggested("{spinning_reader}\nexpect allowed hang") == "No more marks are needed.\n"
+  })
+}
+
 test "a program with no problem needs no more marks" with scenarios {
   source = `
     // A lock needs its marks, or its next holder can read a stale count.
@@ -1238,8 +1297,8 @@ test "no marks are suggested if exploration didn't finish" with scenarios {
   })
 }
 
-// A program with a statement on each line. It may hang, and its questions are mostly about outcomes
-// that are stale.
+// A program with a statement on each line. It may hang, and may ask about that. Its other questions
+// are mostly about outcomes that are stale.
 fn random_troubled_source(edit rng: random.Rng) -> Text {
   var source = samples.random_waiting_source(edit rng)
     .replace("; ", "\n")
@@ -1250,9 +1309,9 @@ fn random_troubled_source(edit rng: random.Rng) -> Text {
   exploration = search.explore(parsed, 1_000_000)
   found = exploration.sorted_outcomes()
   stale = found.filter(outcome => exploration.is_stale(outcome))
-  if found.is_empty() { return source }
   for kind in ["expect forbidden", "expect allowed", "ask", "expect forbidden"] {
-    if rng.below(4) == 0 { continue }
+    if rng.below(3) == 0 { source.add("\n{kind} hang") }
+    if found.is_empty() or rng.below(4) == 0 { continue }
     outcome =
       samples.pick(edit rng, if stale.is_empty() or rng.below(5) == 0 { found } else { stale })
     tests = List.filled_by(outcome.values.size, index => {
