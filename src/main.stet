@@ -3,13 +3,15 @@ import cli
 import io
 import scan
 import system
+import ./executions { can_hang }
 import ./machine
 import ./marks
 import ./parser
+import ./program { Program }
 import ./report
 import ./search
 import ./suggestion
-import ./verdict
+import ./verdict { Verdict }
 
 // Lists the outcomes of a small concurrent program under a weak memory model.
 data Options {
@@ -64,11 +66,25 @@ fn run(options: Options) -> Status {
     return complain(:output_lost, "the output is incomplete: {e}")
   }
 
+  status_of(program, verdicts, exploration.is_finished)
+}
+
+fn status_of(program: Program, verdicts: [Verdict], is_finished: Bool) -> Status {
+  proved require verdict.are_true(program, verdicts)
+  proved require if verdicts.has(:unknown) { not is_finished }
+
+  // A script that looks only at the exit code never misses a hang that's expected to be forbidden.
+  claim every question in program.questions {
+    if question.condition is :hang and question.expectation == :forbidden and can_hang(program) {
+      result.exit_code != 0
+    }
+  }
+
   for index, question in program.questions {
     if verdict.contradicts(verdicts[index], question.expectation) { return :contradicted }
   }
 
-  if exploration.is_finished { :done } else { :out_of_budget }
+  if is_finished { :done } else { :out_of_budget }
 }
 
 fn complain(status: Status, message: Str) -> Status {
