@@ -73,6 +73,13 @@ expect_text out 'Some executions hang'
 expect_text out 'Outcome 1: a.i=199000 a.r=1 x=1'
 expect_text out '  a loops forever at line 1'
 
+# A script never gets 0 for that hang if it's expected to be forbidden, even if the budget runs out.
+echo 'expect forbidden hang' >> in
+expect_exit 1 "$PROGRAM" -q in
+expect_text out 'hang      allowed, but EXPECTED forbidden'
+expect_exit 3 "$PROGRAM" -q -b 900000 in
+expect_text out 'hang      unknown'
+
 # The search for marks uses up what's left of the default budget: by replaying a very long
 # execution, and by exploring a ring of threads that each need a full fence.
 echo 'shared x, y thread a { store(x, 1) store(y, 1) } thread b { f = load(y) d = load(x)
