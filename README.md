@@ -77,12 +77,12 @@ thread. Values are 64-bit integers, made from registers and numbers with `+ - * 
 An outcome is the final value of every register and location. A question is `ask c`,
 `expect allowed c` or `expect forbidden c`, where `c` can name locations and `thread.register`. The
 answer is *allowed* if an outcome meets it, *forbidden* if none does and exploration finished, and
-otherwise *unknown*.
+otherwise *unknown*. A question can also ask about a hang, as the next section shows.
 
 ## Hangs
 A program can *hang* if some execution reaches a point from which no execution ends. A loop that could
 keep reading an old value, but can always still get out, isn't a hang. If exploration finished and
-the program can hang, the report's second line says so. If the budget ran out, nothing is said.
+the program can hang, the report's second line says so. If the budget ran out, it doesn't.
 
 One hanging execution is printed last. It goes on until every thread has ended or can only repeat a
 loop, and then names the threads that are stuck:
@@ -102,13 +102,28 @@ that:
     The marks prevent a hang:
       possible without the mark on line 4: fence(full)
 
-A hang isn't an outcome, so **it changes no answer and no exit code.** To `expect` something about a
-lost wakeup, leave out the wait, as examples/lost-wakeup.stale does.
+A hang isn't an outcome, so **it changes no exit code unless a question names it.** To say that a
+program mustn't deadlock or lose a wakeup, end it with:
+
+    expect forbidden hang
+
+If it can hang, the exit code is then 1, and the question's row is:
+
+    line  question  answer
+      12  hang      allowed, but EXPECTED forbidden
+
+`ask hang` and `expect allowed hang` work too. The answer is *allowed* if the program can hang, as it
+can if no execution ends, and *forbidden* if it can't. It's *unknown* if the budget ran out. With
+`--no-marks`, the question is about the program without its marks.
+
+`hang` has to be the whole condition, so `not hang`, `(hang)` and `hang and x == 1` are bad input. It
+isn't a reserved word: **if a location is named `hang`, a question's `hang` means that location.**
 
 ## Suggesting marks
-A program's *problems* are each `expect forbidden` that's contradicted, and a hang. `--suggest` finds
-the cheapest changes that cure all the problems that marks can cure. With `--no-marks`, it starts
-afresh, from the program with no marks and no fences:
+A program's *problems* are each `expect forbidden` that an outcome contradicts, and a hang, which is
+one problem whatever is asked or expected of it. `--suggest` finds the cheapest changes that cure all
+the problems that marks can cure. With `--no-marks`, it starts afresh, from the program with no marks
+and no fences:
 
     out/stale --suggest --no-marks -q examples/seqlock.stale
 
@@ -188,7 +203,10 @@ Proved of a step (src/machine_rules.stet):
 Proved of the answers, where an execution is any series of those steps (src/executions.stet):
 - Every outcome found is some execution's, and a finished exploration has the outcomes of them all.
 - A question is "allowed" only if an execution meets it, and "forbidden" only if exploration
-  finished and none does. It's "unknown" only if exploration didn't finish.
+  finished and none does. It's "unknown" only if exploration didn't finish. For a question about a
+  hang, "allowed" means that the program can hang, and "forbidden" that it can't.
+- If a program can hang and a question expects that to be forbidden, the exit code that's chosen from
+  the answers isn't 0, whatever the budget (src/main.stet).
 - An outcome is listed as forbidden by the marks only if exploration finished, no execution reaches
   it, and one does without the marks. A mark is listed under it only if removing that mark alone
   allows it. If that list is reported as complete, no such outcome or mark is left out.
@@ -237,5 +255,5 @@ Only tested:
 - That an exploration, the list of what the marks prevent or the search for marks is cut short only
   when the budget runs out, that their runs share one budget, and that it limits their time and
   memory.
-- The rest of parsing, the value of an expression, the report that marks prevent a failure, and the
-  exit codes.
+- The rest of parsing, including when `hang` asks about a hang. The value of an expression, the report
+  that marks prevent a failure, and the rest of the exit codes.
