@@ -181,8 +181,9 @@ though Arm and Power allow it. And **a failed acquiring `cas` still acquires her
 `cmpxchg` orders nothing,** so code that relies on that can pass here and be wrong in the kernel.
 
 ## What's proved, and what's tested
-The proofs start from the parsed program and end at the values that are handed to the report. They
-cover the runs that don't stop with an error or a panic.
+The proofs cover the work between reading a program and printing its report, in runs that don't stop
+with an error or a panic. Reading the program and the options, working out an expression's value and
+printing are only tested.
 
 Proved of the memory (src/memory_rules.stet and src/memory_runs.stet):
 - A load, a store, an update and a fence each change the histories and views exactly as "The model"
@@ -195,34 +196,41 @@ Proved of the memory (src/memory_rules.stet and src/memory_runs.stet):
 
 Proved of a step (src/machine_rules.stet):
 - It runs its thread's next instruction, with that instruction's location and mark, and changes
-  nothing else. It's refused only if it would write where an update already is.
+  nothing else. It's refused only if it would come between an update and the store that it read.
 - Every thread is tried with every store that it may read or follow, unless some thread has a
   *local step* next: an assignment, a forward branch or a fence that isn't full. Then only the first
   such thread moves.
 
-Proved of the answers, where an execution is any series of those steps (src/executions.stet):
-- Every outcome found is some execution's, and a finished exploration has the outcomes of them all.
+The proofs below count only executions that run their local steps first. **That this loses nothing is
+only tested,** and "forbidden", "stale", hangs, the report on marks and suggestions all rest on it.
+
+Proved of the answers (src/executions.stet):
+- Every outcome found can happen, and a finished exploration finds every one that can.
 - A question is "allowed" only if an execution meets it, and "forbidden" only if exploration
   finished and none does. It's "unknown" only if exploration didn't finish. For a question about a
   hang, "allowed" means that the program can hang, and "forbidden" that it can't.
-- If a program can hang and a question expects that to be forbidden, the exit code that's chosen from
-  the answers isn't 0, whatever the budget (src/main.stet).
+- If a program can hang and expects a hang to be forbidden, its answers never give exit code 0,
+  whatever the budget (src/main.stet).
 - An outcome is listed as forbidden by the marks only if exploration finished, no execution reaches
   it, and one does without the marks. A mark is listed under it only if removing that mark alone
-  allows it. If that list is reported as complete, no such outcome or mark is left out.
+  allows it.
 - A hang is found exactly when exploration finished, and some execution reaches a state from which
   none ends. The hang that's shown stops in such a state.
 - If exploration finished, an outcome is "stale" exactly when no execution reaches it without a stale
   step.
 - The marks are said to prevent a hang only if the program can't hang with them and can without. A
-  mark is listed under it only if removing that mark alone allows a hang. If the report on marks is
-  complete, no such hang or mark is left out.
-- The steps charged to an exploration never exceed its budget.
+  mark is listed under it only if removing that mark alone allows a hang.
+- The report on marks leaves out no such outcome, hang or mark, unless it says that the budget ran out
+  or that the marks prevent a failure.
+- An exploration is never charged more than its budget. That it's charged for all its work is only
+  tested.
 
-Proved of `--suggest` (src/suggestion_rules.stet):
-- With the suggested changes, the program has no new outcome, and no problem but those that it says
-  no marks can cure. That holds even if the budget ran out. If it finishes and suggests nothing, the
-  same is true without changes.
+Proved of `--suggest`, once exploration has finished (src/suggestion_rules.stet):
+- The changed program that it finds has no new outcome, and no problem but those that it says no marks
+  can cure. That holds even if the search for marks ran out of budget. **That making the printed
+  changes gives you that program is only tested.**
+- If it suggests no changes, and doesn't say that the budget ran out, the program has no problem but
+  those that it says no marks can cure.
 - It says that no marks can cure a problem exactly when that problem happens without a stale step.
 - The `expect allowed` lines that it names are exactly those that the changes would contradict, of
   those that hold now.
@@ -232,10 +240,9 @@ stale step just if that's marked "stale". For a hang, it has to stop in the stat
 have no way to end.
 
 Only tested:
-- **That running local steps first loses nothing,** which "forbidden", "stale" and hangs also rest
-  on. On generated programs, a search of every interleaving has to find the same outcomes, the same
-  ones stale, and no better way to a final state. It has to find a hang or an arithmetic failure in
-  just the same programs.
+- **That running local steps first loses nothing.** On generated programs, a search of every
+  interleaving has to find the same outcomes, the same ones stale, and no better way to a final state.
+  It has to find a hang or an arithmetic failure in just the same programs.
 - That a hang goes on until every thread has ended or can only repeat a loop, and that it names the
   stuck threads with a line that each repeats.
 - **That the rules are the right ones, and that branches and loops become the right jumps.**
@@ -255,5 +262,6 @@ Only tested:
 - That an exploration, the list of what the marks prevent or the search for marks is cut short only
   when the budget runs out, that their runs share one budget, and that it limits their time and
   memory.
-- The rest of parsing, including when `hang` asks about a hang. The value of an expression, the report
-  that marks prevent a failure, and the rest of the exit codes.
+- That a question's `hang` is read as a hang, unless a location has that name.
+- The exit codes, such as 1 for a contradicted `expect`. Only the rule about a hang is proved.
+- That the marks prevent a failure when the report says so.
