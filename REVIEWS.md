@@ -68,3 +68,60 @@ Each of these follows a ticket or a written rule, but could hurt a user. The wor
    10,000 clauses print 1.1 GB, and take 2 GB of memory.
 7. **`--suggest` finds nothing within the default budget for a ring of six threads** that each need a
    full fence. It says so, and `-b 10000000` finds the six fences in 3 s.
+
+## 2027-01-09, a second review, of commit 75d710c
+No new bug was found. The code is the same as in the review above, so its bug and its gaps still stand.
+
+### What was tried
+- The printed executions of 93,000 random programs with nested loops and `else if`, each at four
+  budgets. A throwaway checker read 827,000 executions and 125,000 hangs from the text, and replayed
+  them by README.md's model. Every source of a load, "could have read", "inherits", BEFORE, history and
+  stuck line was right, in unfinished searches too. Each `while` was on the same line as its condition.
+- 1,500 suggestions for a hang, edited into the source and run again. All worked. For 1,330 of them,
+  every set of changes that ranks ahead was run too, and failed. 25,000 hangs that "no marks can
+  prevent" were still there with a full fence before every access.
+- Those 1,500 at rising budgets. All 3,500 suggestions that were cut short worked, and a report on
+  marks that was cut short never listed an outcome, a hang or a mark that the whole one didn't.
+- 60,000 expressions against Python, with and without spaces, and with names like `order` and `notify`.
+- 30,000 runs against the build from before questions about a hang, many with something named `hang`.
+  The reports and exit codes were the same.
+- Odd budgets and options, links, a FIFO, a slow pipe, closed streams, UTF-16 and odd file names.
+- By hand, an MCS lock, a test-and-test-and-set lock, RCU, a work-stealing deque and `cas` retry loops.
+
+### For the owner to decide
+Each of these follows a written rule, but could hurt a user. The worst is first.
+
+1. **A larger budget can lose a failure that a smaller one found,** though the report says "Try a
+   larger --budget". Take `shared lock, count`, five threads that each run
+
+       do { h = swap(lock, 1) } while h  n = load(count) store(count, n + 1) store(lock, 0)
+
+   and `expect forbidden count != 5`. The default budget finds 8 outcomes and the lost increment, and
+   exits with 1. Budgets of 2, 4 and 10 million find no outcome at all, and exit with 3.
+
+   The order of the threads matters as much. This finds no outcome, but finds 26,432 if `r` is first:
+
+       shared p
+       thread w { i = 0 while i < 100 { i = i + 1 store(p, i) } }
+       thread r { n = 0 do { v = load(p) n = n + 1 } while v != 100 }
+
+2. **If a program only counts its retries without its marks, the report on marks floods the output.**
+
+       shared d, f
+       thread w { store(d, 1) store(f, 1, release) }
+       thread r { do { a = load(f, acquire) } while not a
+         n = 0 do { b = load(d) n = n + 1 } while not b }
+
+   It has 12 states and one outcome, but prints 166,667 lines, even with `-q`. The heading says "The
+   marks forbid 166,660 other outcomes", where there are endlessly many, and only the last line says
+   that the budget ran out. With `-b 10000000` it takes 16 s and 2.3 GB. No option just leaves that
+   report out, though `--suggest` replaces it.
+3. **A finished search that took over half the budget can bury the stale read in idle steps.**
+
+       shared data, flag
+       thread w { i = 0 while i < 100000 { i = i + 1 } store(data, 42) store(flag, 1) }
+       thread r { do { f = load(flag) } while not f  d = load(data) }
+
+   Each execution has 18,755 steps, nearly all `f = load(flag)`. With `-b 2000000` each has 4. NOTES.md
+   allows "a worse one", but the report doesn't say that a larger budget would shorten it. With 12
+   data locations and a delay of 50,000, the default prints 2.2 GB, and `-b 2000000` prints 11 MB.
