@@ -1433,3 +1433,25 @@ test "--suggest changes nothing else in the report, nor the exit code" (seed: u6
     expect CommandResult { ..result, stdout: rest } == expected
   })
 }
+
+test "a CR alone ends a comment and a line" with scenarios {
+  source = "shared x\rthread t \{ store(x, 1) }\r// c\rexpect forbidden x == 1\r"
+  expected = """
+    Exploration finished after 2 states, and found 1 outcome.
+
+      outcome  x
+            1  1
+
+      line  question  answer
+         4  x == 1    allowed (outcome 1), but EXPECTED forbidden
+
+    Outcome 1: x=1
+      step  line  thread  statement    effect
+         1     2  t       store(x, 1)  writes x=1
+
+    """
+  with_tool(() => {
+    expect run_command("-", input: source) == CommandResult { exit_code: 1, stdout: expected }
+    expect run_command("-", input: "\r\r\nthread 1") == refusal("-:3:8: expected a name")
+  })
+}
