@@ -1455,3 +1455,41 @@ test "a CR alone ends a comment and a line" with scenarios {
     expect run_command("-", input: "\r\r\nthread 1") == refusal("-:3:8: expected a name")
   })
 }
+
+// Turns some of the spaces into line breaks, which may come with a comment or a blank line.
+fn scattered(source: Str, edit rng: random.Rng) -> Text {
+  gaps: List<Text> = [" ", " ", " ", " ", " ", "\n", "\n\n  ", " // naïve\n"]
+  var text = ""
+  for word in source.words() { text.add(word + samples.pick(edit rng, gaps)) }
+  text
+}
+
+test "the report, the errors and the exit code don't depend on how the lines end" (seed: u64)
+    with scenarios {
+  set_time_limit(120s)
+  var rng = random.new(seed)
+  written = samples.pick(edit rng, [every_feature, mended_wakeup, relaxed_flag, two_fields])
+  var source = scattered(written, edit rng)
+  match rng.below(4) {
+    0 => source = "{source.first_bytes(rng.below(source.size))}\n"
+    1 => source.add("ask 1 / 0")
+    else => {}
+  }
+
+  var mixed = ""
+  for line in source.split('\n') {
+    // An LF right after a CR would be a part of the same line break.
+    endings: List<Text> = if line == "" { ["\r\n", "\r"] } else { ["\r\n", "\r", "\n"] }
+    mixed.add(line + samples.pick(edit rng, endings))
+  }
+
+  source.add("\n")
+  trace(source)
+  command = samples.pick(edit rng, ["- -b 2000", "- -b 2000 --suggest --no-marks"])
+  with_tool(() => {
+    expected = run_command(command, input: source)
+    for other in [source.replace("\n", "\r\n"), source.replace("\n", "\r"), mixed] {
+      expect run_command(command, input: other) == expected
+    }
+  })
+}
