@@ -33,12 +33,12 @@ None.
 18. Questions about a hang change no report or exit code of a program that was accepted before them.
     So if a location is named `hang`, a question's `hang` means that location, and rule 17 isn't
     about it.
+19. The report, the errors and the exit code don't depend on how the program's lines end.
 
 ## Other rules that a user would notice
 - A register has to be set above any use of it. If the branch that sets it is skipped, it's 0.
 - An overflow or a division by zero, in any execution that's explored or in a question, stops the
   run with its line and exit code 2. `/` rounds toward 0, and `and` and `or` skip what they can.
-- A comment runs to the next LF. A CR alone doesn't end it.
 - Blocks and parentheses can each nest about 100 deep. Anything deeper is a parse error.
 - A `cas` that fails is only a load, so it may read a stale value, and it releases nothing.
 - A later relaxed store by the releasing thread doesn't carry the release, as in C++20.

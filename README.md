@@ -60,6 +60,7 @@ if the budget ran out, or else 0. It's 2 for bad input, and 4 if the output was 
 ## The language
 A program has its `shared` locations, then its threads, and then any questions. A location starts at
 0 unless it's given a value, as in `shared count = 2`. Comments begin with `//`, and `;` is optional.
+A line ends with LF, CRLF or a CR alone.
 
 | Statement | Marks, besides the default `relaxed` |
 |-|-|

@@ -25,7 +25,9 @@ type Parser {
   registers: Scope = Scope { variables: Map(), advice: register_advice },
 }
 
-pub fn parse(source: Str) -> Program {
+pub fn parse(written: Str) -> Program {
+  // A CR alone ends a line too, but the scanner only knows LF.
+  source = written.replace("\r\n", "\n").replace("\r", "\n")
   var parser = Parser {
     input: scan.new(source, scan.Comments { line: "//" }),
     lines: scan.LineIndex(source),
