@@ -1493,3 +1493,26 @@ test "the report, the errors and the exit code don't depend on how the lines end
     }
   })
 }
+
+test "a stuck `do` loop is named by the line of its `while`" with scenarios {
+  source = `
+    shared x
+    thread t { do { r = load(x) } while
+      r == 0 }
+    `
+  expected = """
+    Exploration finished after 2 states, and found 0 outcomes.
+    No execution ends: some thread always loops forever.
+
+    Hang:
+      step  line  thread  statement  effect
+      t loops forever at line 2
+
+    """
+  with_tool(() => {
+    // Arithmetic that fails is still named by its own line.
+    expect run_command("-", input: source.replace("r == 0", "1 / r"))
+      == refusal("-:3: in one execution, a value is divided by zero")
+    expect run_command("-", input: source) == CommandResult { stdout: expected }
+  })
+}
