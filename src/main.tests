@@ -1516,3 +1516,31 @@ test "a stuck `do` loop is named by the line of its `while`" with scenarios {
     expect run_command("-", input: source) == CommandResult { stdout: expected }
   })
 }
+
+fn stuck_lines(source: Str) -> List<Int> {
+  run_command("-", input: source).stdout
+    .lines()
+    .filter_map(line => line.cut_text(" loops forever at line ").1?.to_int())
+}
+
+test "a stuck thread is named by the same `while`, wherever the lines are broken" (seed: u64)
+    with scenarios {
+  set_time_limit(120s)
+  var rng = random.new(seed)
+  source = samples.random_waiting_source(edit rng)
+  trace(source)
+  var words = List<Str>(), first_lines = List<Int>()
+  for index, line in source.lines() {
+    for word in line.words() {
+      words.push(word)
+      first_lines.push(index + 1)
+    }
+  }
+
+  with_tool(() => {
+    // With a word on each line, a line names just one word.
+    named = stuck_lines(words.join("\n"))
+    for line in named { expect words[line - 1] == "while" }
+    expect named.map(line => first_lines[line - 1]) == stuck_lines(source)
+  })
+}
