@@ -130,13 +130,14 @@ fn Parser.statement(edit self) {
   } else if @eat("while") {
     exit = @condition()
     @block()
-    @emit(start, :jump_unless(always_jump, top))
+    @emit(start, :jump_unless(always_jump, top), while_line: @lines.line_at(start))
     @land(exit)
   } else if @eat("do") {
     @block()
+    while_line = @lines.line_at(@token_start())
     if not @eat("while") { fail @input.error("expected `while`") }
     condition_start = @token_start()
-    @emit(condition_start, :jump_unless(@value().negated(), top))
+    @emit(condition_start, :jump_unless(@value().negated(), top), while_line)
   } else {
     @emit(start, if @eat_verb() is some(verb) { @call(verb) } else { @assignment() })
   }
@@ -291,8 +292,9 @@ fn Parser.token_start(edit self) -> Size {
   @input.offset()
 }
 
-fn Parser.emit(edit self, start: Size, take action: Action) {
-  @thread.code.push(Instruction { line: @lines.line_at(start), text: @text_since(start), action })
+fn Parser.emit(edit self, start: Size, take action: Action, while_line: Int? = none) {
+  line = @lines.line_at(start)
+  @thread.code.push(Instruction { line, text: @text_since(start), action, while_line })
 }
 
 // Returns the source on one line, without its comments.

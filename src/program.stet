@@ -31,7 +31,12 @@ pub type Expectation = allowed | forbidden
 
 pub data Thread { name: Text, code: List<Instruction> }
 
-pub data Instruction { line: Int, text: Text, action: Action }
+pub data Instruction {
+  line: Int,
+  text: Text,
+  action: Action,
+  while_line: Int? = none,  // If it's the jump that repeats a loop, where that loop's `while` is.
+}
 
 pub fn Instruction.mark(self) -> Mark {
   match @action {

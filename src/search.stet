@@ -456,7 +456,9 @@ pub fn Exploration.hang(self, program: Program) -> Hang? {
   var loops = List<EndlessLoop>()
   for thread, counter in furthest {
     instruction = program.threads[thread].code.get(counter) else continue
-    loops.push(EndlessLoop { thread, line: instruction.line })
+    line =
+      instruction.while_line else panic("a thread in a trap jumps back from its furthest point")
+    loops.push(EndlessLoop { thread, line })
   }
 
   moves = @best_moves_to(nearest)
