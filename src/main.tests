@@ -1544,3 +1544,34 @@ test "a stuck thread is named by the same `while`, wherever the lines are broken
     expect named.map(line => first_lines[line - 1]) == stuck_lines(source)
   })
 }
+
+const hangs_anyway =
+  "The program can hang even with its marks, so they may prevent other hangs that aren't listed.\n"
+
+test "marks aren't called useless without a warning if the program can hang anyway" with scenarios {
+  source = `
+    shared d, f
+    thread w { store(d, 1) store(f, 1, release) }
+    thread r { a = load(f, acquire) b = load(d)
+      while a > b {}
+      while a < b {} }
+    `
+  expected = """
+    Exploration finished after 25 states, and found 2 outcomes.
+    Some executions hang: a thread can loop forever.
+
+      outcome  r.a  r.b  d  f
+            1    0    0  1  1
+            2    1    1  1  1
+
+    The marks prevent no outcome.
+
+    """
+  with_tool(() => {
+    expect run_command("- -q", input: source) == CommandResult { stdout: expected + hangs_anyway }
+    expect run_command("- -q -b 40", input: source).stdout
+      .ends_with("before all that the marks prevent was found.\n{hangs_anyway}")
+    expect run_command("- -q", input: source.replace(`a > b {}`, `a > b { q = 1 / b }`)).stdout
+      .ends_with("\nThe marks prevent a failure on line 4, where a value is divided by zero.\n")
+  })
+}
