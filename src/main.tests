@@ -1575,3 +1575,26 @@ test "marks aren't called useless without a warning if the program can hang anyw
       .ends_with("\nThe marks prevent a failure on line 4, where a value is divided by zero.\n")
   })
 }
+
+test "the report on marks ends with a warning exactly when the interleavings show a hang" (
+  seed: u64,
+) with scenarios {
+  set_time_limit(120s)
+  var rng = random.new(seed)
+  source = samples.random_waiting_source(edit rng)
+  trace(source)
+  parsed = parser.parse(source)
+  is_due = not marks.sites(parsed).is_empty() and interleavings.of(parsed).can_hang()
+  needed = search.explore(parsed, 1_000_000).spent
+  with_tool(() => {
+    // The smaller budgets cut the report on marks short.
+    for budget in [1_000_000, needed, needed + rng.below(4 * needed)] {
+      output = run_command("- -q -b {budget}", input: source).stdout
+      expect output.count(hangs_anyway) == Int(is_due) and output.ends_with(hangs_anyway) == is_due
+    }
+
+    for options in ["-b {needed - 1}", "--no-marks", "--suggest"] {
+      expect not run_command("- -q {options}", input: source).stdout.contains(hangs_anyway)
+    }
+  })
+}
