@@ -34,6 +34,8 @@ None.
     So if a location is named `hang`, a question's `hang` means that location, and rule 17 isn't
     about it.
 19. The report, the errors and the exit code don't depend on how the program's lines end.
+20. If the program can hang with its marks, the report on marks ends by warning that they may prevent
+    other hangs, unless it's the report that they prevent a failure.
 
 ## Other rules that a user would notice
 - A register has to be set above any use of it. If the branch that sets it is skipped, it's 0.

@@ -103,6 +103,11 @@ that:
     The marks prevent a hang:
       possible without the mark on line 4: fence(full)
 
+If it can hang with them, the report can't tell whether they prevent some other hang. So unless they
+prevent a failure, the report on marks then ends with:
+
+    The program can hang even with its marks, so they may prevent other hangs that aren't listed.
+
 A hang isn't an outcome, so **it changes no exit code unless a question names it.** To say that a
 program mustn't deadlock or lose a wakeup, end it with:
 
@@ -156,6 +161,10 @@ wins, with a new fence ahead of its access, and then the earlier mark in the tab
 | `No more marks are needed.` | There's no problem |
 | `No marks are suggested, as exploration didn't finish.` | The problems aren't known |
 | `The budget ran out before the cheapest marks were found.` | The search for marks used up what exploration left. Any changes that are shown work, but there may be cheaper ones |
+
+**A problem is cured whole or not at all.** All hangs are one problem, and so is
+`expect forbidden A or B`. If marks can't cure one of those hangs, or can't forbid B, nothing is
+suggested for the part that they could cure. To get marks for A, give it an `expect` of its own.
 
 The rest of the report and the exit code describe the program without the changes.
 

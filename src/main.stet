@@ -58,7 +58,7 @@ fn run(options: Options) -> Status {
 
   io.with_stdout(print => {
     report.outcomes(program, exploration, print)
-    if prevention is some(found) { report.prevention(program, found, print) }
+    if prevention is some(found) { report.prevention(program, exploration, found, print) }
     if options.suggest { report.suggestion(program, suggested, print) }
     print(report.answers(program, exploration, verdicts))
     if not options.quiet { report.executions(program, exploration, verdicts, print) }

@@ -47,20 +47,24 @@ pub fn outcomes(program: Program, exploration: Exploration, print: fn([u8]) fail
   }
 }
 
-pub fn prevention(program: Program, found: Prevention, print: fn([u8]) fails io.Error) {
-  proved require found.is_true_of(program)
+pub fn prevention(
+  program: Program,
+  exploration: Exploration,
+  found: Prevention,
+  print: fn([u8]) fails io.Error,
+) {
+  proved require exploration.describes(program) and found.is_true_of(program)
 
   if found.fault is some(fault) {
     print("\nThe marks prevent a failure on line {fault.line}, where {fault.message}.\n")
     return
   }
 
+  print("\n")
   if found.outcomes.is_empty() and found.hang is none and found.is_complete {
-    print("\nThe marks prevent no outcome.\n")
-    return
+    print("The marks prevent no outcome.\n")
   }
 
-  print("\n")
   if not found.outcomes.is_empty() {
     print("The marks forbid {found.outcomes.size.with_noun("other outcome", "other outcomes")}:\n")
   }
@@ -85,6 +89,11 @@ pub fn prevention(program: Program, found: Prevention, print: fn([u8]) fails io.
 
   if not found.is_complete {
     print("The budget ran out before all that the marks prevent was found.\n")
+  }
+
+  if exploration.found_hang() {
+    print("The program can hang even with its marks, ")
+    print("so they may prevent other hangs that aren't listed.\n")
   }
 }
 

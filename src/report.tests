@@ -27,7 +27,12 @@ test "each list that grows with the outcomes is printed a line at a time" (count
   var line_counts = List<Int>()
   outcomes(parsed, exploration, piece => line_counts.push(piece.trim().split('\n').count()))
   if marks.prevention(parsed, exploration, 100_000) is some(found) {
-    prevention(parsed, found, piece => line_counts.push(piece.trim().split('\n').count()))
+    prevention(
+      parsed,
+      exploration,
+      found,
+      piece => line_counts.push(piece.trim().split('\n').count()),
+    )
   }
 
   expect line_counts.max() == 1 and line_counts.size > 2.pow(count)
