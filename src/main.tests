@@ -1598,3 +1598,66 @@ test "the report on marks ends with a warning exactly when the interleavings sho
     }
   })
 }
+
+test "a suggestion gives the column of a statement that has a twin on its line" with scenarios {
+  twice = `
+    shared d, f
+    thread w { store(f, 1); store(d, 1); store(f, 1) }
+    thread r { a = add(f, 1, acquire) b = load(d) }
+    expect forbidden r.a == 1 and r.b == 0 and f == 2
+    `
+  alike_without_marks = `
+    shared x, y
+    thread a { r = load(y, acquire); store(x, 1); r = load(y) }
+    thread b { store(y, 1); r = load(x) }
+    expect forbidden a.r == 0 and b.r == 0
+    `
+  fences = """
+    Suggested marks:
+      line 2, column 47: add fence(full) before r = load(y)
+      line 3: add fence(full) before r = load(x)
+
+    """
+  with_tool(() => {
+    expect suggested(twice)
+      == "Suggested marks:\n  line 2, column 38: store(f, 1) becomes store(f, 1, release)\n"
+    expect suggested(alike_without_marks, "--no-marks") == fences
+    expect suggested(alike_without_marks) == fences.replace(", column 47", "")
+
+    // A parse error doesn't count a byte-order mark either.
+    expect suggested("\u{feff}" + twice.replace("f\nthread", "f thread"))
+      .contains("  line 1, column 50: ")
+  })
+}
+
+test "the report on marks gives the column of a statement that has a twin on its line"
+    with scenarios {
+  source = `
+    shared d, f
+    thread w { store(f, 1, release); store(d, 1); store(f, 1, release) }
+    thread r { a = add(f, 1, acquire) b = load(d) while a < b {} }
+    ask hang
+    `
+  expected = """
+    Exploration finished after 36 states, and found 4 outcomes.
+    Some executions hang: a thread can loop forever.
+
+      outcome  r.a  r.b  d  f
+            1    0    0  1  1
+            2    1    0  1  1
+            3    1    1  1  1
+            4    1    1  1  2
+
+    The marks forbid 1 other outcome:
+      r.a=1 r.b=0 d=1 f=2
+        allowed without the mark on line 2, column 47: store(f, 1, release)
+        allowed without the mark on line 3: a = add(f, 1, acquire)
+    {hangs_anyway}
+      line  question  answer
+         4  hang      allowed
+
+    """
+  with_tool(() => {
+    expect run_command("- -q", input: source) == CommandResult { stdout: expected }
+  })
+}
