@@ -1661,3 +1661,71 @@ test "the report on marks gives the column of a statement that has a twin on its
     expect run_command("- -q", input: source) == CommandResult { stdout: expected }
   })
 }
+
+// Gives some statements a copy that never runs, with or without its mark.
+fn with_twins(source: Str, edit rng: random.Rng) -> List<Text> {
+  var lines = List<Text>()
+  for line in source.lines() {
+    var group: List<Text> = [line]
+    if line.has('(') and rng.below(2) == 0 {
+      twin: List<Text> = [`if 0 {`, samples.pick(edit rng, ["{line}", without_marks(line)]), "}"]
+      group = if rng.below(2) == 0 { twin + group } else { group + twin }
+    }
+
+    lines += group
+  }
+
+  lines
+}
+
+// Puts several statements on a line. Also returns what each should now be called.
+fn crowded(statements: [Text], has_marks: Bool, edit rng: random.Rng) -> (Text, List<Text>) {
+  var source = "", starts = List<scan.Position>()
+  for statement in statements {
+    starts.push(scan.position(source, source.size))
+    gaps: List<Text> = if rng.below(8) == 0 { ["\n", " // naïve\r\n\t"] } else { [" ", "\t "] }
+    source.add(statement + samples.pick(edit rng, gaps))
+  }
+
+  shown = List.filled_by(statements.size, index => {
+    (
+      starts[index].line,
+      if has_marks { statements[index] } else { without_marks(statements[index]) },
+    )
+  })
+
+  names = List.filled_by(statements.size, index => {
+    scan.Position { line, column } = starts[index]
+    is_alone = shown.count(other => other == shown[index]) == 1
+    if is_alone { "line {line}" } else { "line {line}, column {column}" }
+  })
+
+  (source, names)
+}
+
+// The lines of the report that name a statement.
+fn naming_lines(source: Str, options: Str) -> List<Text> {
+  output = run_command("- -q {options}", input: source).stdout
+  output.lines().filter(line => line.starts_with("  ") and line.has(':')).map(line => "{line}")
+}
+
+test "a name fits just the statement that's meant, however many share its line" (seed: u64)
+    with scenarios {
+  set_time_limit(120s)
+  var rng = random.new(seed)
+  statements = with_twins(random_troubled_source(edit rng), edit rng)
+  with_tool(() => {
+    for options in ["", "--suggest", "--suggest --no-marks"] {
+      (source, names) = crowded(statements, not options.contains("--no-marks"), edit rng)
+      trace(source)
+
+      // With a statement on each line, the line tells which is meant.
+      expected = naming_lines(statements.join("\n"), options).map(text => {
+        line = text.cut(':').0.words().last()?.to_int() else panic("it names a line")
+        text.replace("line {line}:", "{names[line - 1]}:")
+      })
+
+      expect naming_lines(source, options) == expected
+    }
+  })
+}
