@@ -36,6 +36,7 @@ None.
 19. The report, the errors and the exit code don't depend on how the program's lines end.
 20. If the program can hang with its marks, the report on marks ends by warning that they may prevent
     other hangs, unless it's the report that they prevent a failure.
+21. The name that a suggestion or the report on marks gives a statement fits no other statement.
 
 ## Other rules that a user would notice
 - A register has to be set above any use of it. If the branch that sets it is skipped, it's 0.
@@ -63,6 +64,9 @@ None.
   runs share what's left of the budget. If it runs out there, the report says so, and the exit code
   isn't affected. A run that's cut short may add to the outcomes listed, but says nothing of hangs.
 - If the marks prevent a failure, that's all that's said of them.
+- A statement's column is counted as in a parse error: from 1, with a tab as one character and without
+  a byte-order mark. A twin in another thread counts, and with `--no-marks` so does one that differs
+  only in a mark that was removed.
 - No marks can prevent a hang just if an execution with no stale step reaches one.
 - `--suggest` cures a hang even if the program says `expect allowed hang`, and then names that line as
   one that its changes would also forbid.

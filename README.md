@@ -139,6 +139,9 @@ and no fences:
       line 14: before = load(sequence) becomes before = load(sequence, acquire)
       line 18: add fence(acquire) before after = load(sequence)
 
+If another statement that begins on the same line is printed exactly alike, the column is given too,
+as in `line 2, column 38`. The report on marks does the same.
+
 A change strengthens the mark of a fence or of an *access*, which is a load, a store or an update. Or
 it adds one fence **directly before an access, in the same block.** No fence is added anywhere else,
 and no written mark is weakened. `acq_rel` is stronger than `acquire` and `release`, and `full` is

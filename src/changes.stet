@@ -86,7 +86,7 @@ pub fn apply(program: Program, marks: NewMarks) -> Program {
 pub fn instruction_at(program: Program, place: Place, new_mark: Mark?) -> Instruction {
   var instruction = copy program.threads[place.thread].code[place.index]
   mark = new_mark else return instruction
-  if not place.is_statement { return new_fence(instruction.line, mark) }
+  if not place.is_statement { return new_fence(instruction.line, instruction.column, mark) }
   instruction.set_mark(mark)
   instruction
 }

@@ -15,7 +15,7 @@ const always_jump = Expression.number(0)
 
 type Parser {
   input: Scanner,
-  lines: scan.LineIndex,
+  line_starts: List<Size>,
   program: Program = Program {},
   locations: Set<Text> = Set(),
   thread_names: Set<Text> = Set(),
@@ -30,11 +30,25 @@ pub fn parse(written: Str) -> Program {
   source = written.replace("\r\n", "\n").replace("\r", "\n")
   var parser = Parser {
     input: scan.new(source, scan.Comments { line: "//" }),
-    lines: scan.LineIndex(source),
+    line_starts: line_starts(source),
   }
 
   parser.whole_program() catch TooDeep(_) { fail parser.input.error("this is nested too deeply") }
   parser.program
+}
+
+// scan.LineIndex would count along the whole line for the column of each statement on it.
+fn line_starts(source: Str) -> List<Size> {
+  var starts: List<Size> = [0]
+  for offset, byte in source.bytes {
+    if byte == '\n' { starts.push(offset + 1) }
+  }
+
+  starts
+}
+
+fn Parser.line_at(self, offset: Size) -> Int {
+  @line_starts.partition_point(start => start <= offset)
 }
 
 fn Parser.whole_program(edit self) {
@@ -89,7 +103,7 @@ fn Parser.question(edit self, scope: Scope) {
     :outcome(expression.parse(edit @input, scope))
   }
 
-  line = @lines.line_at(start)
+  line = @line_at(start)
   @program.questions.push(Question { line, text: @text_since(start), condition, expectation })
 }
 
@@ -130,11 +144,11 @@ fn Parser.statement(edit self) {
   } else if @eat("while") {
     exit = @condition()
     @block()
-    @emit(start, :jump_unless(always_jump, top), while_line: @lines.line_at(start))
+    @emit(start, :jump_unless(always_jump, top), while_line: @line_at(start))
     @land(exit)
   } else if @eat("do") {
     @block()
-    while_line = @lines.line_at(@token_start())
+    while_line = @line_at(@token_start())
     if not @eat("while") { fail @input.error("expected `while`") }
     condition_start = @token_start()
     @emit(condition_start, :jump_unless(@value().negated(), top), while_line)
@@ -293,8 +307,9 @@ fn Parser.token_start(edit self) -> Size {
 }
 
 fn Parser.emit(edit self, start: Size, take action: Action, while_line: Int? = none) {
-  line = @lines.line_at(start)
-  @thread.code.push(Instruction { line, text: @text_since(start), action, while_line })
+  line = @line_at(start)
+  column = start - @line_starts[line - 1] + 1  // Outside a comment, a character is one byte.
+  @thread.code.push(Instruction { line, column, text: @text_since(start), action, while_line })
 }
 
 // Returns the source on one line, without its comments.

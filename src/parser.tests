@@ -20,8 +20,8 @@ test "names are resolved, and each thread has its own registers" {
 
   cas = Access { operation: :cas(:number(0), :number(1)), location: 0, mark: :relaxed, register: 1 }
   expect parsed.threads[1].code == [
-    Instruction { line: 4, text: "fence(full)", action: :fence(:full) },
-    Instruction { line: 5, text: "r = cas(x, 0, 1)", action: :access(cas) },
+    Instruction { line: 4, column: 3, text: "fence(full)", action: :fence(:full) },
+    Instruction { line: 5, column: 3, text: "r = cas(x, 0, 1)", action: :access(cas) },
   ]
 }
 
@@ -67,7 +67,7 @@ test "deep nesting is a parse error" {
 
 test "a `;` may follow a declaration, a thread or a question" {
   expect parse(`shared x; thread a { store(x, 1); }; expect allowed x == 1;`)
-    == parse(`shared x thread a { store(x, 1) } expect allowed x == 1`)
+    == parse(`shared x  thread a { store(x, 1)  }  expect allowed x == 1`)
 }
 
 fn conditions(source: Str) -> List<Condition> {

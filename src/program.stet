@@ -33,6 +33,7 @@ pub data Thread { name: Text, code: List<Instruction> }
 
 pub data Instruction {
   line: Int,
+  column: Int,
   text: Text,
   action: Action,
   while_line: Int? = none,  // If it's the jump that repeats a loop, where that loop's `while` is.
@@ -71,13 +72,13 @@ pub fn Instruction.set_mark(edit self, mark: Mark) {
       unmarked = if is_written { @text.cut_last(',').0 } else { @text.cut_last(')').0 }
       @text = "{unmarked.trim_end()}, {mark.name})"
     }
-    :fence(_) => self = new_fence(@line, mark)
+    :fence(_) => self = new_fence(@line, @column, mark)
     :set(_, _) | :jump_unless(_, _) => panic("only an access or a fence has a mark")
   }
 }
 
-pub fn new_fence(line: Int, mark: Mark) -> Instruction {
-  Instruction { line, text: "fence({mark.name})", action: :fence(mark) }
+pub fn new_fence(line: Int, column: Int, mark: Mark) -> Instruction {
+  Instruction { line, column, text: "fence({mark.name})", action: :fence(mark) }
 }
 
 pub type Verb = load | store | add | swap | cas | fence

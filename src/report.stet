@@ -5,7 +5,7 @@ import ./changes { Change }
 import ./machine { Move, Outcome }
 import ./marks { Prevention, Site }
 import ./narration { Narration }
-import ./program { Program }
+import ./program { Instruction, Program }
 import ./search { Exploration, Hang }
 import ./suggestion { Suggestion }
 import ./verdict { Verdict }
@@ -60,6 +60,7 @@ pub fn prevention(
     return
   }
 
+  twins = Twins(program)
   print("\n")
   if found.outcomes.is_empty() and found.hang is none and found.is_complete {
     print("The marks prevent no outcome.\n")
@@ -76,12 +77,17 @@ pub fn prevention(
       continue
     }
 
-    for site in sites { print("    allowed without {mark_at(program, site)}\n") }
+    for site in sites {
+      print("    allowed without {mark_at(program, twins, site)}\n")
+    }
   }
 
   if found.hang is some(sites) {
     print("The marks prevent a hang:\n")
-    for site in sites { print("  possible without {mark_at(program, site)}\n") }
+    for site in sites {
+      print("  possible without {mark_at(program, twins, site)}\n")
+    }
+
     if sites.is_empty() and found.is_complete {
       print("  stays prevented if any one mark is removed\n")
     }
@@ -97,9 +103,27 @@ pub fn prevention(
   }
 }
 
-fn mark_at(program: Program, site: Site) -> Text {
+// How many statements begin on each line and are printed with each text.
+type Twins { counts: Map<(Int, Text), Int> }
+
+fn Twins.new(program: Program) -> Twins {
+  var counts = Map<(Int, Text), Int>()
+  for thread in program.threads {
+    for instruction in thread.code { counts.increment((instruction.line, instruction.text)) }
+  }
+
+  Twins { counts }
+}
+
+// Where a statement is, with its column if the line and the text would fit another.
+fn Twins.locate(self, statement: Instruction) -> Text {
+  Instruction { line, column, text, .. } = statement
+  if @counts[(line, text)] == 1 { "line {line}" } else { "line {line}, column {column}" }
+}
+
+fn mark_at(program: Program, twins: Twins, site: Site) -> Text {
   instruction = program.threads[site.thread].code[site.index]
-  "the mark on line {instruction.line}: {instruction.text}"
+  "the mark on {twins.locate(instruction)}: {instruction.text}"
 }
 
 pub fn suggestion(program: Program, suggested: Suggestion?, print: fn([u8]) fails io.Error) {
@@ -115,8 +139,9 @@ pub fn suggestion(program: Program, suggested: Suggestion?, print: fn([u8]) fail
 
   if found.has_incurable_hang { print("No marks can prevent a hang.\n") }
   if found.cure is some(cure) {
+    twins = Twins(program)
     print("Suggested marks:\n")
-    for change in cure.plan.changes { print("  {describe_change(program, change)}\n") }
+    for change in cure.plan.changes { print("  {describe_change(program, twins, change)}\n") }
     for index in cure.also_forbidden {
       line = program.questions[index].line
       print("They would also forbid line {line}, which is expected to be allowed.\n")
@@ -128,13 +153,13 @@ pub fn suggestion(program: Program, suggested: Suggestion?, print: fn([u8]) fail
   }
 }
 
-fn describe_change(program: Program, change: Change) -> Text {
+fn describe_change(program: Program, twins: Twins, change: Change) -> Text {
   written = program.threads[change.place.thread].code[change.place.index]
   changed = changes.instruction_at(program, change.place, change.mark)
   if change.place.is_statement {
-    "line {written.line}: {written.text} becomes {changed.text}"
+    "{twins.locate(written)}: {written.text} becomes {changed.text}"
   } else {
-    "line {written.line}: add {changed.text} before {written.text}"
+    "{twins.locate(written)}: add {changed.text} before {written.text}"
   }
 }
 

@@ -105,3 +105,13 @@ expect_exit 1 "$PROGRAM" --suggest -q in
 [ "$(grep -c 'becomes held = cas(lock, 0, 1, acquire)$' out)" = 4 ]
 [ "$(grep -c 'becomes store(lock, 0, release)$' out)" = 4 ]
 [ "$(grep -c '^  line [0-9]*:\|budget ran out' out)" = 8 ]
+
+# Columns take no longer to find on a very long line.
+awk 'BEGIN {
+  printf "shared d, f thread w { if 0 {"
+  for (n = 0; n < 200000; n++) printf " store(f, 1)"
+  print " } store(d, 1) store(f, 1) }"
+}' > in
+echo 'thread r { a = load(f) b = load(d) } expect forbidden r.a > r.b' >> in
+expect_exit 1 timeout 20 "$PROGRAM" --suggest -q in
+expect_text out '  line 1, column 2400045: store(f, 1) becomes store(f, 1, release)'
