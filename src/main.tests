@@ -1729,3 +1729,11 @@ test "a name fits just the statement that's meant, however many share its line" 
     }
   })
 }
+
+test "a larger budget still finds the increment that a lock with no marks loses" with scenarios {
+  set_time_limit(120s)
+  budget = each(10_000, 30_000, 100_000)
+  with_tool(() => {
+    expect run_command("- -q -b {budget}", input: samples.swap_lock(5)).exit_code == 1
+  })
+}

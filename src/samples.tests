@@ -227,3 +227,11 @@ const sleeps: List<Text> = [
   "k = load(woken)\nwhile not k \{\nk = load(woken)\n}",
   "while 1 \{\n}",
 ]
+
+// Threads that spin on `swap`, so there's no end of states. With no marks, an increment can be
+// lost.
+pub fn swap_lock(thread_count: Int) -> Text {
+  body = `{ do { h = swap(lock, 1) } while h  n = load(count) store(count, n + 1) store(lock, 0) }`
+  threads = List.filled_by(thread_count, index => "thread t{index} {body}\n")
+  "shared lock, count\n{threads.join("")}expect forbidden count != {thread_count}\n"
+}

@@ -115,3 +115,21 @@ awk 'BEGIN {
 echo 'thread r { a = load(f) b = load(d) } expect forbidden r.a > r.b' >> in
 expect_exit 1 timeout 20 "$PROGRAM" --suggest -q in
 expect_text out '  line 1, column 2400045: store(f, 1) becomes store(f, 1, release)'
+
+# A lock that spins on `swap` can't be explored to the end, but its lost increment is found.
+write_swap_lock() {
+  echo 'shared lock, count' > in
+  for n in $(seq "$1"); do
+    echo "thread t$n { do { h = swap(lock, 1) } while h
+      n = load(count) store(count, n + 1) store(lock, 0) }" >> in
+  done
+  echo "expect forbidden count != $1" >> in
+}
+
+for thread_count in 2 3 4 5 6; do
+  write_swap_lock $thread_count
+  expect_exit 1 "$PROGRAM" -q in
+done
+
+write_swap_lock 5
+expect_exit 1 "$PROGRAM" -q -b 2000000 in
