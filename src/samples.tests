@@ -235,3 +235,14 @@ pub fn swap_lock(thread_count: Int) -> Text {
   threads = List.filled_by(thread_count, index => "thread t{index} {body}\n")
   "shared lock, count\n{threads.join("")}expect forbidden count != {thread_count}\n"
 }
+
+// A program that may have no end of states, since its threads can spin on a write or count.
+pub fn random_endless_source(edit rng: random.Rng) -> Text {
+  source = random_waiting_source(edit rng)
+  match rng.below(4) {
+    0 => swap_lock(2 + rng.below(5))
+    1 => source + ` thread counter { n = 0 do { r = load(v0) n = n + 1 } while r == 0 }`
+    2 => source + ` thread spinner { do { r = swap(v1, 0) } while r == 0 }`
+    else => source
+  }
+}

@@ -432,3 +432,20 @@ test "the strongest marks leave just the outcomes and hangs that need no stale s
   expect strong.sorted_outcomes() == weak.sorted_outcomes().filter(each => not weak.is_stale(each))
   expect strong.found_hang() == weak.found_fresh_hang(parsed)
 }
+
+test "raising the budget never loses an outcome" (seed: u64) {
+  set_time_limit(120s)
+  var rng = random.new(seed)
+  source = samples.random_endless_source(edit rng)
+  trace(source)
+  parsed = parser.parse(source)
+  var budget = 0, known = List<Outcome>()
+  while budget < 3000 {
+    exploration = explore(parsed, budget)
+    lost = known.filter(outcome => not exploration.outcomes.has(outcome))
+    expect (budget, lost) == (budget, [])
+    expect exploration.spent <= budget
+    known = exploration.outcomes.keys()
+    budget += 1 + rng.below(budget + 1)
+  }
+}
