@@ -449,3 +449,60 @@ test "raising the budget never loses an outcome" (seed: u64) {
     budget += 1 + rng.below(budget + 1)
   }
 }
+
+// A plain search that goes breadth first for half of the budget, and then depth first. It returns
+// the outcomes as it meets them, each with the best moves that it knew.
+fn plain_tour(program: Program, budget: Size) -> List<(Outcome, List<Move>)> {
+  start = bytes.encode(State(program))
+  var ways = Map.of_pairs([(start, (List<Move>(), 0))]), best = Map<Outcome, Packed>()
+  var waiting: List<Packed> = [start], passed = Set<Packed>(), spent = 0
+  while not waiting.is_empty() {
+    packed = waiting.remove(if spent < budget / 2 { 0 } else { waiting.size - 1 })
+    passed.add(packed)
+    spent += cost_to_expand(program, packed)
+    (moves, stale_steps) = copy ways[packed]
+    for Successor { state, outcome, move, is_stale } in successors(program, packed) {
+      way = (moves + [move], stale_steps + Int(is_stale))
+      if not ways.has(state) { waiting.push(state) }
+      edit known = ways.get_or_insert(state, way)
+      if not passed.has(state) and (way.0.size, way.1) < (known.0.size, known.1) { known = way }
+
+      edit end = best.get_or_insert(outcome else continue, state)
+      if ways[state].1 < ways[end].1 { end = state }
+    }
+  }
+
+  best.map((outcome, end) => (outcome, ways[end].0))
+}
+
+test "a finished search has the outcomes and executions of a plain tour, in its order" (seed: u64) {
+  set_time_limit(120s)
+  var rng = random.new(seed)
+  source = samples.random_waiting_source(edit rng)
+  trace(source)
+  parsed = parser.parse(source)
+  needed = explore(parsed, 1_000_000).spent
+  for budget in [1_000_000, needed, needed + rng.below(needed)] {
+    exploration = explore(parsed, budget)
+    expect exploration.is_finished and exploration.spent == needed
+    expect exploration.outcomes.map((outcome, end) => (outcome, exploration.best_moves_to(end)))
+      == plain_tour(parsed, budget)
+  }
+}
+
+test "of several faults, the one that's named is the first on that tour" (seed: u64) {
+  set_time_limit(120s)
+  var rng = random.new(seed)
+  var source = ""
+  for line in source_of(random_events(edit rng)).lines() {
+    source.add("{line}\n")
+    if line.contains(" = ") { source.add("q = 1 / ({line.cut(' ').0} - {rng.below(3)})\n") }
+  }
+
+  trace(source)
+  parsed = parser.parse(source)
+  var (expected, named) = (List<machine.Fault>(), List<machine.Fault>())
+  _ = plain_tour(parsed, 1_000_000) catch fault { expected.push(fault) }
+  _ = explore(parsed, 1_000_000) catch fault { named.push(fault) }
+  expect named == expected
+}
