@@ -14,6 +14,7 @@ import ./executions {
 import ./machine { Move, Outcome, State }
 import ./program { Action, Program }
 import ./state_graph { Edge, Walk, connects_in, is_set }
+import ./tour { Node, Route, Tour }
 
 // Trying a move costs one unit of the budget for each this many bytes of the state, rounded up. A
 // loop can make a history grow without end, so counting states alone wouldn't limit time or memory.
@@ -26,10 +27,6 @@ const terms_per_unit = 256
 type Packed = List<u8>
 
 data Successor { state: Packed, outcome: Outcome?, move: Move, is_stale: Bool }
-
-// The best way found to a state: the shortest, and of those the one with the fewest stale steps.
-// The first state's has no last edge.
-data Route { last_edge: u32 = 0, length: u32 = 0, stale_steps: u32 = 0 }
 
 // The shortest ways that have no stale step.
 data FreshRoutes {
@@ -45,14 +42,21 @@ pub data EndlessLoop { thread: Size, line: Int }
 pub type Exploration {
   pub readonly is_finished: Bool = false,
   pub readonly spent: Size = 0,
-  pub readonly outcomes: Map<Outcome, Size> = Map(),  // Each has the state with its best route.
+
+  // Each has the first state that was found with it, and after the tour the one with its best
+  // route.
+  pub readonly outcomes: Map<Outcome, Size> = Map(),
   states: Set<Packed> = Set(),
   edges: List<Edge> = [],  // Every move that was made.
   ends: List<Size> = [],   // The states that have an outcome.
 
   // These have an item for each state.
-  routes: List<Route> = [],
+  nodes: List<Node> = [],
   is_expanded: List<Bool> = [],
+
+  // So do these, which come from a tour once the search has stopped.
+  routes: List<Route> = [],
+  ranks: List<u32> = [],
 
   // If it finished and the program can hang, this flags states that an execution can never leave.
   trap: List<Bool>? = none,
@@ -82,7 +86,7 @@ pub fn explore(program: Program, budget: Size) -> Exploration {
 
   var search = Exploration {}
   start = State(program)
-  _ = search.reach(bytes.encode(start), start.outcome(program), Route {})
+  _ = search.reach(bytes.encode(start), start.outcome(program))
 
   proof executions.start_is_reachable(program, start)
 
@@ -109,9 +113,10 @@ pub fn explore(program: Program, budget: Size) -> Exploration {
     }
 
     current = dequeue(edit waiting, oldest: search.spent < budget / 2) else break
-    cost = cost_to_expand(program, search.states.key_at(current))
-    if cost > budget - search.spent { return search }
-    search.spent += cost
+    if not search.pay_for(program, current, budget) {
+      search.take_tour(Tour(search.nodes))
+      return search
+    }
 
     known_count = search.states.size
     search.expand(program, current)
@@ -119,7 +124,8 @@ pub fn explore(program: Program, budget: Size) -> Exploration {
   }
 
   search.is_finished = true
-  search.trap = state_graph.find_trap(search.edges, search.states.size, search.ends)
+  search.take_tour(search.report_tour(budget))
+  search.trap = state_graph.find_trap(search.edges, search.ranks, search.ends)
   search.fresh = search.fresh_routes(program)
   proof nothing_is_missed(search, program, start)
   proof trap_is_hang(search, program)
@@ -204,6 +210,15 @@ fn unpack(packed: [u8]) -> State {
   }
 
   bytes.try_decode<State>(packed) else panic("the search encoded this state")
+}
+
+// Returns false if what's left of the budget doesn't cover expanding that state.
+fn Exploration.pay_for(edit self, program: Program, index: Size, budget: Size) -> Bool {
+  cost = cost_to_expand(program, @states.key_at(index))
+  if cost > budget - @spent { return false }
+  @spent += cost
+  @nodes[index].cost = cost
+  true
 }
 
 fn cost_to_expand(program: Program, packed: [u8]) -> Size {
@@ -329,21 +344,16 @@ fn Exploration.expand(edit self, program: Program, index: Size) {
   claim every edge in old @edges { @edges.has(edge) }
 
   @is_expanded[index] = true
-  Route { length, stale_steps, .. } = @routes[index]
+  @nodes[index].first_edge = u32(@edges.size)
   for next in successors(program, @states.key_at(index)) {
-    route = Route {
-      last_edge: u32(@edges.size),
-      length: length + 1,
-      stale_steps: stale_steps + u32(next.is_stale),
-    }
-
-    to = @reach(next.state, next.outcome, route)
+    to = @reach(next.state, next.outcome)
+    @nodes[index].edge_count += 1
     @edges.push(Edge { from: u32(index), to: u32(to), move: next.move, is_stale: next.is_stale })
   }
 }
 
 // Returns the state's number.
-fn Exploration.reach(edit self, state: [u8], outcome: Outcome?, route: Route) -> Size {
+fn Exploration.reach(edit self, state: [u8], outcome: Outcome?) -> Size {
   proved require @is_expanded.size == @states.size
   claim @extends(old self) and @has(state, outcome) and @is_expanded.size == @states.size
   claim every other, is_done in @is_expanded { is_done == ((old @is_expanded).get(other) == true) }
@@ -366,25 +376,37 @@ fn Exploration.reach(edit self, state: [u8], outcome: Outcome?, route: Route) ->
   index = @states.position(state) else @states.size
   if index == @states.size {
     @states.add(state)
-    @routes.push(route)
+    @nodes.push(Node {})
     @is_expanded.push(false)
     if outcome is not none { @ends.push(index) }
-  } else if not @is_expanded[index] and route.is_better_than(@routes[index]) {
-    @routes[index] = route  // No other route passes through this state yet.
   }
 
   values = outcome else return index
-  edit best = @outcomes.get_or_insert(values, index)
-  if @routes[index].stale_steps < @routes[best].stale_steps { best = index }
+  @nodes[index].first_end = u32(@outcomes.get_or_insert(values, index))
   index
 }
 
-fn Route.is_better_than(self, other: Route) -> Bool {
-  (@length, @stale_steps) < (other.length, other.stale_steps)
+// The order that a run within its budget reports things in. It decides which outcome answers a
+// question, and which executions and hang are shown.
+fn Exploration.report_tour(self, budget: Size) -> Tour {
+  Tour(@nodes, depth_first_from: budget / 2)
 }
 
-// The best route to a state can have a stale step though a longer one has none, and the search may
-// not meet that one until the state is expanded. So this waits until all the moves are known.
+// Takes the routes from a whole tour, and puts the outcomes in its order.
+fn Exploration.take_tour(edit self, take tour: Tour) {
+  claim every outcome: Outcome { @outcomes.has(outcome) == (old self).outcomes.has(outcome) }
+
+  while tour.next_state(@nodes, @edges) is not none {}
+  var found = replace(edit @outcomes, Map()).into_list()
+  found.sort_by_int(((_, end)) => tour.best_ends.position(end) else panic("it met every state"))
+  for edit entry in found { entry.1 = tour.best_ends[entry.1] }
+  @outcomes = Map.of_pairs(found)
+  @routes = tour.routes
+  @ranks = tour.ranks
+}
+
+// The best route to a state can have a stale step though a longer one has none, and a tour may not
+// meet that one until it has left the state. So this takes a walk of its own.
 fn Exploration.fresh_routes(self, program: Program) -> FreshRoutes {
   proved require @is_graph_of(program)
   claim result.ends.size == @outcomes.size
@@ -404,7 +426,8 @@ fn Exploration.fresh_routes(self, program: Program) -> FreshRoutes {
     if not walk.is_reached[end] { continue }
     outcome = unpack(@states.key_at(end)).outcome(program) else panic("an end has an outcome")
     position = @position_of(outcome)
-    if ends[position] is none { ends[position] = end }
+    if ends[position] is some(known) and @ranks[known] < @ranks[end] { continue }
+    ends[position] = end
   }
 
   proof fresh_outcomes_are_flagged(self, program, walk.is_reached)
@@ -447,7 +470,7 @@ pub fn Exploration.hang(self, program: Program) -> Hang? {
     invariant @hangs_in(program, nearest)
 
     if not is_inside { continue }
-    if @routes[index].is_better_than(@routes[nearest]) { nearest = index }
+    if @is_nearer(index, nearest) { nearest = index }
     for thread, counter in unpack(@states.key_at(index)).counters {
       furthest[thread] = max(furthest[thread], counter)
     }
@@ -463,6 +486,11 @@ pub fn Exploration.hang(self, program: Program) -> Hang? {
 
   moves = @best_moves_to(nearest)
   Hang { moves, last_state: unpack(@states.key_at(nearest)), loops }
+}
+
+fn Exploration.is_nearer(self, index: Size, other: Size) -> Bool {
+  if @routes[other].is_better_than(@routes[index]) { return false }
+  @routes[index].is_better_than(@routes[other]) or @ranks[index] < @ranks[other]
 }
 
 pub fn Exploration.sorted_outcomes(self) -> List<Outcome> {

@@ -133,31 +133,32 @@ pub fn reached_from(edges: [Edge], state_count: Size, way: Way, starts: [Size]) 
 
 // A trap is a group of states that all lead to each other and to no other, and has none of `ends`.
 // Returns a flag for each state, which is set for those of one trap, or none if there's no trap.
-pub fn find_trap(edges: [Edge], state_count: Size, ends: [Size]) -> List<Bool>? {
+// Each state has a rank, and the nearer ones have the lower.
+pub fn find_trap(edges: [Edge], ranks: [u32], ends: [Size]) -> List<Bool>? {
   claim if result is none {
-    every state in 0..state_count { leads_to_one(edges, state, ends) }
+    every state in 0..ranks.size { leads_to_one(edges, state, ends) }
   }
 
-  claim if result is some(flags) { flags.size == state_count and is_trap(edges, ends, flags) }
+  claim if result is some(flags) { flags.size == ranks.size and is_trap(edges, ends, flags) }
 
-  trapped = try find_trapped_state(edges, state_count, ends)
-  var walk = Walk(edges, state_count, :forward)
+  trapped = try find_trapped_state(edges, ranks, ends)
+  var walk = Walk(edges, ranks.size, :forward)
   walk.spread_from(trapped)
   take walk.is_reached
 }
 
 // Walks back from the ends, and then from each state that's still left. The last of those can't
 // lead to an earlier start, or it wouldn't be left, so all that it leads to leads back to it.
-fn find_trapped_state(edges: [Edge], state_count: Size, ends: [Size]) -> Size? {
+fn find_trapped_state(edges: [Edge], ranks: [u32], ends: [Size]) -> Size? {
   claim if result is none {
-    every state in 0..state_count { leads_to_one(edges, state, ends) }
+    every state in 0..ranks.size { leads_to_one(edges, state, ends) }
   }
 
   claim if result is some(state) {
     every end in ends { not connects(edges, :forward, state, end) }
   }
 
-  var walk = Walk(edges, state_count, :backward), last_start: Size? = none
+  var walk = Walk(edges, ranks.size, :backward), last_start: Size? = none
   for done, end in ends {
     invariant every earlier in ends[..done] { is_set(walk.is_reached, earlier) }
     invariant every state: Size {
@@ -170,8 +171,9 @@ fn find_trapped_state(edges: [Edge], state_count: Size, ends: [Size]) -> Size? {
   spec can_end = walk.is_reached
   proof none_leads_in(edges, can_end)
 
-  // A search numbers the nearer states first, so this order finds one of the nearer traps.
-  for state in reverse 0..state_count {
+  // The nearest come last, so this finds one of the nearer traps.
+  order = furthest_first(ranks)
+  for done, state in order {
     invariant every other: Size {
       if is_set(can_end, other) { is_set(walk.is_reached, other) }
     }
@@ -179,7 +181,7 @@ fn find_trapped_state(edges: [Edge], state_count: Size, ends: [Size]) -> Size? {
     invariant if last_start is some(start) {
       not is_set(can_end, start)
     } else {
-      walk.is_reached == can_end and every other in state..state_count { is_set(can_end, other) }
+      walk.is_reached == can_end and every other in order[..done] { is_set(can_end, other) }
     }
 
     if walk.is_reached[state] { continue }
@@ -188,4 +190,12 @@ fn find_trapped_state(edges: [Edge], state_count: Size, ends: [Size]) -> Size? {
   }
 
   last_start
+}
+
+fn furthest_first(ranks: [u32]) -> List<Size> {
+  claim every state: Size { result.has(state) == (state < ranks.size) }
+
+  var states = List.filled_by(ranks.size, state => Size(state))
+  states.sort_by_int(state => -Int(ranks[state]))
+  states
 }

@@ -38,11 +38,12 @@ test "a fresh walk finds a shortest way to each state that needs no stale step" 
 test "there's a trap exactly when some state leads to no end" (
   links: List<(Node, Node, Bool)>,
   end_nodes: List<Node>,
+  ranks: [u32; state_count],
 ) {
   edges = edges_of(links)
   ends = end_nodes.map(end => Size(end))
   onward = List.filled_by(state_count, state => distances(edges, state))
-  trap = find_trap(edges, state_count, ends)
+  trap = find_trap(edges, ranks, ends)
   expect (trap is none) == onward.all(found => ends.any(end => found.has(end)))
 
   is_trapped = trap else return
@@ -56,6 +57,12 @@ test "there's a trap exactly when some state leads to no end" (
 
 test "a loop that leads on to another isn't a trap" {
   edges = edges_of([(0, 2, false), (2, 3, false), (3, 2, false), (3, 1, false), (1, 1, false)])
-  expect find_trap(edges, 4, []) == [false, true, false, false]
-  expect find_trap(edges, 4, [1]) is none
+  expect find_trap(edges, [0, 1, 2, 3], []) == [false, true, false, false]
+  expect find_trap(edges, [0, 1, 2, 3], [1]) is none
+}
+
+test "of two traps, the one with the lower rank is found" {
+  edges = edges_of([(0, 1, false), (0, 2, false), (1, 1, false), (2, 2, false)])
+  expect find_trap(edges, [0, 1, 2], []) == [false, true, false]
+  expect find_trap(edges, [0, 2, 1], []) == [false, false, true]
 }
