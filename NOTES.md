@@ -1,7 +1,10 @@
 # Notes
 
 ## Open questions about the spec
-None.
+- Should a finished search always show its shortest executions? One that took over half of its budget
+  can show far longer ones, from the depth-first half of its tour (see below). A tour that's all
+  breadth first would mend that. But it would change which outcome an answer names, and now and then
+  lengthen an execution, and the owner asked that a run within its budget keep its report.
 
 ## Rules that must always hold
 1. A thread never reads an older version of a location than it has already seen.
@@ -37,6 +40,10 @@ None.
 20. If the program can hang with its marks, the report on marks ends by warning that they may prevent
     other hangs, unless it's the report that they prevent a failure.
 21. The name that a suggestion or the report on marks gives a statement fits no other statement.
+22. Raising the budget never loses an outcome, unless the run then stops with an overflow or a division
+    by zero.
+23. The order in which the search takes its states changes nothing in a run that stays within its
+    budget.
 
 ## Other rules that a user would notice
 - A register has to be set above any use of it. If the branch that sets it is skipped, it's 0.
@@ -54,10 +61,17 @@ None.
   lock should spin on `cas` and not on `swap`.
 - A step costs one unit of the budget for each 256 bytes of its state, so long histories cost more.
   It costs one more for each full 256 numbers and registers in its statement.
-- The execution shown is a shortest one to its final state, with as few stale steps as the search
-  found. Once half the budget is spent the search goes depth first, and may show a worse one. If
-  that one has a stale step and rule 12 says that the outcome isn't stale, the execution shown is a
-  shortest one to its final state among those that have none.
+- The search takes turns between going breadth first and diving at random. It's the same in every run.
+  The default budget finds the lost increment of two to six threads on an unmarked `swap` lock.
+- The report follows a *tour* of the moves that the search made. That's breadth first, but a finished
+  search's goes depth first once the states that it has passed cost half of the budget. An answer names
+  the first outcome on the tour that meets its question.
+- The execution shown is a shortest one to its final state, with as few stale steps as the tour
+  found. Once the tour goes depth first, it may show a worse one. If that one has a stale step and
+  rule 12 says that the outcome isn't stale, the execution shown is a shortest one to its final state
+  among those that have none.
+- If arithmetic can fail in several places, the one named is the first on a finished search's tour. If
+  the budget runs out on the way there, it's the one that the search came to first.
 - If exploration didn't finish, the executions printed total no more steps than the budget that was
   spent, besides those that answer a question. The report counts the rest, and `ask` shows any one.
 - What the marks prevent is found by exploring without all of them, and then without each one. Those

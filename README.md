@@ -54,6 +54,10 @@ disagree.
 is 2.7 GB for a loop that counts up to 10,000 tries. Use `-q` to leave them out. Every question is
 still tried on every outcome, which takes half a minute for 10,000 clauses and 230,000 outcomes.
 
+**A search that runs out of budget may find nothing,** even where a failure is possible, and the order
+of the threads can matter to what it finds. A larger budget finds every outcome that a smaller one
+does, unless it stops with an overflow or a division by zero.
+
 The file may be `-`, for standard input. The exit code is 1 if an `expect` is contradicted, or else 3
 if the budget ran out, or else 0. It's 2 for bad input, and 4 if the output was lost.
 
@@ -257,7 +261,7 @@ Only tested:
   interleaving has to find the same outcomes, the same ones stale, and no better way to a final state.
   It has to find a hang or an arithmetic failure in just the same programs.
 - That a hang goes on until every thread has ended or can only repeat a loop, and that it names the
-  stuck threads with a line that each repeats.
+  stuck threads with the `while` of a loop that each repeats.
 - **That the rules are the right ones, and that branches and loops become the right jumps.**
   A second definition of the model has axioms in place of views (src/axioms.tests). It has to give
   exactly the same outcomes for generated programs with branches and a loop, and for the spinlock,
@@ -275,6 +279,10 @@ Only tested:
 - That an exploration, the list of what the marks prevent or the search for marks is cut short only
   when the budget runs out, that their runs share one budget, and that it limits their time and
   memory.
+- **That raising the budget never loses an outcome.** Generated programs are explored at rising budgets.
+  A finished search's executions, and the order of its outcomes, have to be those of a plain search.
+- That the report doesn't depend on how lines end, that a statement's name fits no other, and that
+  the report on marks warns of other hangs just when the program can hang.
 - That a question's `hang` is read as a hang, unless a location has that name.
 - The exit codes, such as 1 for a contradicted `expect`. Only the rule about a hang is proved.
 - That the marks prevent a failure when the report says so.

@@ -385,18 +385,20 @@ test "a lost wakeup is reported as a hang, and changes no answer" with scenarios
 
 test "nothing is said of a hang if the budget ran out" with scenarios {
   expected = """
-    The budget ran out after 25 states, with 1 outcome so far.
+    The budget ran out after 41 states, with 2 outcomes so far.
     There may be others, so nothing is called forbidden. Try a larger --budget.
 
       outcome  sleeper.w  sleeper.k  waker.s  sleeping  work  woken
             1          0          1        1         1     1      1
+            2          1          0        0         1     1      0  stale
 
       line  question                       answer
         12  not sleeper.w and not waker.s  unknown
 
     """
   with_tool(() => {
-    expect run_command("- -q -b 30", input: lost_wakeup)
+    expect run_command("- -q -b 30", input: lost_wakeup).exit_code == 3
+    expect run_command("- -q -b 50", input: lost_wakeup)
       == CommandResult { exit_code: 3, stdout: expected }
   })
 }
@@ -448,7 +450,7 @@ test "a hang is reported exactly when some interleaving reaches a point from whi
     ""
   }
 
-  // With just enough budget, half of the search goes depth first.
+  // With just enough budget, half of the tour goes depth first.
   needed = search.explore(parsed, 1_000_000).spent
   with_tool(() => {
     for budget in [1_000_000, needed] {
@@ -1282,7 +1284,7 @@ test "a program with no problem needs no more marks" with scenarios {
 
 test "no marks are suggested if exploration didn't finish" with scenarios {
   expected = """
-    The budget ran out after 6 states, with 0 outcomes so far.
+    The budget ran out after 5 states, with 0 outcomes so far.
     There may be others, so nothing is called forbidden. Try a larger --budget.
 
     No marks are suggested, as exploration didn't finish.

@@ -13,6 +13,7 @@ import ./executions {
 }
 import ./machine { Move, Outcome, State }
 import ./program { Action, Program }
+import ./schedule { Schedule }
 import ./state_graph { Edge, Walk, connects_in, is_set }
 import ./tour { Node, Route, Tour }
 
@@ -63,8 +64,7 @@ pub type Exploration {
   fresh: FreshRoutes = FreshRoutes {},  // These are only found if it finished.
 }
 
-// The first half of the budget goes breadth first, which finds the shortest executions and can't
-// get lost in a loop. In a large program that may reach no outcome, so the rest goes depth first.
+// The budget only decides where the search stops. The schedule decides which way it goes.
 pub fn explore(program: Program, budget: Size) -> Exploration {
   claim if succeeds { result.spent <= budget }
 
@@ -90,9 +90,8 @@ pub fn explore(program: Program, budget: Size) -> Exploration {
 
   proof executions.start_is_reachable(program, start)
 
-  var waiting = Deque<Size>.of([0])
+  var schedule = Schedule(search.nodes)
   loop {
-    invariant every index, is_done in search.is_expanded { is_done or waiting.has(index) }
     invariant every index, is_done in search.is_expanded {
       if is_done {
         if successors(program, search.states.key_at(index)) returns all_next {
@@ -112,15 +111,20 @@ pub fn explore(program: Program, budget: Size) -> Exploration {
       if is_done { search.has_edges_from(program, index) }
     }
 
-    current = dequeue(edit waiting, oldest: search.spent < budget / 2) else break
+    current =
+      schedule.next_state(search.nodes, search.edges, search.is_expanded, search.spent) else break
     if not search.pay_for(program, current, budget) {
       search.take_tour(Tour(search.nodes))
       return search
     }
 
-    known_count = search.states.size
-    search.expand(program, current)
-    enqueue(edit waiting, known_count, search.states.size)
+    edge_count = search.edges.size
+    search.expand(program, current) catch fault {
+      search.fail_if_earlier_fault(program, current, budget)
+      fail fault
+    }
+
+    schedule.follow(search.edges[edge_count..])
   }
 
   search.is_finished = true
@@ -163,23 +167,6 @@ spec fn Exploration.describes_staleness(self, program: Program) -> Bool {
       is_stale == not can_end_freshly_with(program, outcome)
     }
   }
-}
-
-fn dequeue(edit waiting: Deque<Size>, oldest: Bool) -> Size? {
-  claim if result is none { (old waiting).is_empty() }
-  claim every index: Size {
-    if (old waiting).has(index) { waiting.has(index) or result == index }
-  }
-
-  if oldest { waiting.pop_front() } else { waiting.pop_back() }
-}
-
-fn enqueue(edit waiting: Deque<Size>, start: Size, end: Size) {
-  claim every index: Size {
-    if (old waiting).has(index) or start <= index < end { waiting.has(index) }
-  }
-
-  for found in start..end { waiting.push_back(found) }
 }
 
 spec fn Exploration.has(self, state: [u8], outcome: Outcome?) -> Bool {
@@ -390,6 +377,19 @@ fn Exploration.reach(edit self, state: [u8], outcome: Outcome?) -> Size {
 // question, and which executions and hang are shown.
 fn Exploration.report_tour(self, budget: Size) -> Tour {
   Tour(@nodes, depth_first_from: budget / 2)
+}
+
+// A dive can come to a state whose move fails, when the report should name another. So this looks
+// for one that's earlier on the report's tour, for as long as the budget lasts.
+fn Exploration.fail_if_earlier_fault(edit self, program: Program, faulty: Size, budget: Size) {
+  proved require @is_expanded.size == @states.size
+
+  var tour = @report_tour(budget)
+  while tour.next_state(@nodes, @edges) is some(state) and state != faulty {
+    if @is_expanded[state] { continue }
+    if not @pay_for(program, state, budget) { return }
+    @expand(program, state)
+  }
 }
 
 // Takes the routes from a whole tour, and puts the outcomes in its order.

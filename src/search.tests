@@ -127,7 +127,7 @@ test "the outcomes are exactly those that the axioms allow" (seed: u64) {
     allowed = axioms.straight_outcomes(events).keys().sorted()
     expect (source, outcomes_of(source)) == (source, allowed)
 
-    // With just enough budget, half of the search goes depth first.
+    // With just enough budget, half of the tour goes depth first.
     parsed = parser.parse(source)
     tight = explore(parsed, explore(parsed, 100_000).spent)
     expect tight.is_finished and tight.sorted_outcomes().map(outcome => outcome.values) == allowed
@@ -505,4 +505,9 @@ test "of several faults, the one that's named is the first on that tour" (seed: 
   _ = plain_tour(parsed, 1_000_000) catch fault { expected.push(fault) }
   _ = explore(parsed, 1_000_000) catch fault { named.push(fault) }
   expect named == expected
+}
+
+test "a fault that only a dive reaches is named, though the budget runs out before the tour does" {
+  source = samples.swap_lock(5).replace("store(lock, 0)", "store(lock, 0) q = 1 / (n - 2)")
+  expect explore(parser.parse(source), 50_000) fails machine.Fault { .. }
 }
