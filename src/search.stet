@@ -201,6 +201,8 @@ fn unpack(packed: [u8]) -> State {
 
 // Returns false if what's left of the budget doesn't cover expanding that state.
 fn Exploration.pay_for(edit self, program: Program, index: Size, budget: Size) -> Bool {
+  claim if old @spent <= budget { @spent <= budget }
+
   cost = cost_to_expand(program, @states.key_at(index))
   if cost > budget - @spent { return false }
   @spent += cost
@@ -395,6 +397,7 @@ fn Exploration.fail_if_earlier_fault(edit self, program: Program, faulty: Size, 
 // Takes the routes from a whole tour, and puts the outcomes in its order.
 fn Exploration.take_tour(edit self, take tour: Tour) {
   claim every outcome: Outcome { @outcomes.has(outcome) == (old self).outcomes.has(outcome) }
+  claim @ranks.size == @states.size
 
   while tour.next_state(@nodes, @edges) is not none {}
   var found = replace(edit @outcomes, Map()).into_list()
@@ -402,7 +405,7 @@ fn Exploration.take_tour(edit self, take tour: Tour) {
   for edit entry in found { entry.1 = tour.best_ends[entry.1] }
   @outcomes = Map.of_pairs(found)
   @routes = tour.routes
-  @ranks = tour.ranks
+  @ranks = tour.ranks[..@states.size]
 }
 
 // The best route to a state can have a stale step though a longer one has none, and a tour may not
