@@ -42,8 +42,8 @@
 21. The name that a suggestion or the report on marks gives a statement fits no other statement.
 22. Raising the budget never loses an outcome, unless the run then stops with an overflow or a division
     by zero.
-23. The order in which the search takes its states changes nothing in a run that stays within its
-    budget.
+23. The report of a run that doesn't use up its budget doesn't depend on the order in which the search
+    took its states.
 
 ## Other rules that a user would notice
 - A register has to be set above any use of it. If the branch that sets it is skipped, it's 0.

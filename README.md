@@ -280,7 +280,8 @@ Only tested:
   when the budget runs out, that their runs share one budget, and that it limits their time and
   memory.
 - **That raising the budget never loses an outcome.** Generated programs are explored at rising budgets.
-  A finished search's executions, and the order of its outcomes, have to be those of a plain search.
+  A finished search also has to list the outcomes of a plain one in the same order, each with the same
+  best way to it.
 - That the report doesn't depend on how lines end, that a statement's name fits no other, and that
   the report on marks warns of other hangs just when the program can hang.
 - That a question's `hang` is read as a hang, unless a location has that name.
