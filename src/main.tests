@@ -1739,3 +1739,313 @@ test "a larger budget still finds the increment that a lock with no marks loses"
     expect run_command("- -q -b {budget}", input: samples.swap_lock(5)).exit_code == 1
   })
 }
+
+test "an acquire fence inherits from the read before it, and the execution shows what"
+    with scenarios {
+  source = `
+    shared data, flag
+    thread writer {
+      store(data, 42)
+      store(flag, 1, release)
+    }
+    thread reader {
+      do { f = load(flag) } while not f
+      early = load(data)
+      fence(acquire)
+      late = load(data)
+    }
+    expect forbidden reader.late == 0
+    `
+  expected = """
+    Exploration finished after 14 states, and found 2 outcomes.
+
+      outcome  reader.f  reader.early  reader.late  data  flag
+            1         1             0           42    42     1  stale
+            2         1            42           42    42     1
+
+    The marks forbid 1 other outcome:
+      reader.f=1 reader.early=0 reader.late=0 data=42 flag=1
+        allowed without the mark on line 4: store(flag, 1, release)
+        allowed without the mark on line 9: fence(acquire)
+
+      line  question          answer
+        12  reader.late == 0  forbidden, as expected
+
+    Outcome 1: reader.f=1 reader.early=0 reader.late=42 data=42 flag=1
+      step  line  thread  statement                effect
+         1     3  writer  store(data, 42)          writes data=42
+         2     4  writer  store(flag, 1, release)  writes flag=1
+         3     7  reader  f = load(flag)           reads flag=1 (step 2)
+                                                   could have read 0 (initial)
+         4     8  reader  early = load(data)       reads data=0 (initial), STALE
+                                                   could have read 42 (step 1)
+         5     9  reader  fence(acquire)           inherits data=42 (step 1)
+         6    10  reader  late = load(data)        reads data=42 (step 1)
+
+    Outcome 2: reader.f=1 reader.early=42 reader.late=42 data=42 flag=1
+      step  line  thread  statement                effect
+         1     3  writer  store(data, 42)          writes data=42
+         2     4  writer  store(flag, 1, release)  writes flag=1
+         3     7  reader  f = load(flag)           reads flag=1 (step 2)
+                                                   could have read 0 (initial)
+         4     8  reader  early = load(data)       reads data=42 (step 1)
+                                                   could have read 0 (initial)
+         5     9  reader  fence(acquire)
+         6    10  reader  late = load(data)        reads data=42 (step 1)
+
+    """
+  with_tool(() => {
+    expect run_command("-", input: "\u{feff}" + source.replace("\n", "\r\n") + "\r\n")
+      == CommandResult { stdout: expected }
+  })
+}
+
+test "a write that's ordered before an earlier one is stale, and the histories are shown"
+    with scenarios {
+  source = `
+    shared x, y
+    thread a { store(x, 1) store(y, 2) }
+    thread b { store(y, 1) store(x, 2) }
+    ask x == 1 and y == 1
+    `
+  expected = """
+    Exploration finished after 14 states, and found 4 outcomes.
+
+      outcome  x  y
+            1  1  1  stale
+            2  1  2
+            3  2  1
+            4  2  2
+
+      line  question           answer
+         4  x == 1 and y == 1  allowed (outcome 1)
+
+    Outcome 1: x=1 y=1
+      step  line  thread  statement    effect
+         1     2  a       store(x, 1)  writes x=1
+         2     2  a       store(y, 2)  writes y=2
+         3     3  b       store(y, 1)  writes y=1
+         4     3  b       store(x, 2)  writes x=2, ordered BEFORE 1 (step 1)
+      history of x: 0 (initial), 2 (step 4), 1 (step 1)
+      history of y: 0 (initial), 2 (step 2), 1 (step 3)
+
+    Outcome 2: x=1 y=2
+      step  line  thread  statement    effect
+         1     3  b       store(y, 1)  writes y=1
+         2     3  b       store(x, 2)  writes x=2
+         3     2  a       store(x, 1)  writes x=1
+         4     2  a       store(y, 2)  writes y=2
+      history of x: 0 (initial), 2 (step 2), 1 (step 3)
+      history of y: 0 (initial), 1 (step 1), 2 (step 4)
+
+    Outcome 3: x=2 y=1
+      step  line  thread  statement    effect
+         1     2  a       store(x, 1)  writes x=1
+         2     2  a       store(y, 2)  writes y=2
+         3     3  b       store(y, 1)  writes y=1
+         4     3  b       store(x, 2)  writes x=2
+      history of x: 0 (initial), 1 (step 1), 2 (step 4)
+      history of y: 0 (initial), 2 (step 2), 1 (step 3)
+
+    Outcome 4: x=2 y=2
+      step  line  thread  statement    effect
+         1     2  a       store(x, 1)  writes x=1
+         2     3  b       store(y, 1)  writes y=1
+         3     2  a       store(y, 2)  writes y=2
+         4     3  b       store(x, 2)  writes x=2
+      history of x: 0 (initial), 1 (step 1), 2 (step 4)
+      history of y: 0 (initial), 1 (step 2), 2 (step 3)
+
+    """
+  with_tool(() => {
+    expect run_command("-", input: source) == CommandResult { stdout: expected }
+  })
+}
+
+test "marks can prevent a failure, which stops the run without them" with scenarios {
+  source = `
+    shared data, flag
+    thread writer { store(data, 2) store(flag, 1, release) }
+    thread reader {
+      f = load(flag, acquire)
+      d = load(data)
+      if f { q = -7 / d }
+    }
+    `
+  expected = """
+    Exploration finished after 20 states, and found 3 outcomes.
+
+      outcome  reader.f  reader.d  reader.q  data  flag
+            1         0         0         0     2     1
+            2         0         2         0     2     1
+            3         1         2        -3     2     1
+
+    The marks prevent a failure on line 6, where a value is divided by zero.
+
+    """
+  with_tool(() => {
+    write_file("divide.stale", source)
+    expect run_command("-q divide.stale") == CommandResult { stdout: expected }
+    expect run_command("--no-marks divide.stale")
+      == refusal("divide.stale:6: in one execution, a value is divided by zero")
+  })
+}
+
+test "an unfinished search counts the executions that it doesn't print" with scenarios {
+  source = `
+    shared f
+    thread a { n = 0 do { r = load(f) n = n + 1 } while r == 0 }
+    thread b { store(f, 1) }
+    ask a.n == 2
+    expect forbidden a.r == 0
+    `
+  expected = """
+    The budget ran out after 60 states, with 6 outcomes so far.
+    There may be others, so nothing is called forbidden. Try a larger --budget.
+
+      outcome  a.n  a.r  f
+            1    1    1  1
+            2    2    1  1
+            3    3    1  1
+            4    4    1  1
+            5    5    1  1
+            6    7    1  1
+
+      line  question  answer
+         4  a.n == 2  allowed (outcome 2)
+         5  a.r == 0  unknown
+
+    Outcome 1: a.n=1 a.r=1 f=1
+      step  line  thread  statement    effect
+         1     3  b       store(f, 1)  writes f=1
+         2     2  a       r = load(f)  reads f=1 (step 1)
+                                       could have read 0 (initial)
+
+    Outcome 2: a.n=2 a.r=1 f=1
+      step  line  thread  statement    effect
+         1     2  a       r = load(f)  reads f=0 (initial)
+         2     3  b       store(f, 1)  writes f=1
+         3     2  a       r = load(f)  reads f=1 (step 2)
+                                       could have read 0 (initial)
+
+    Outcome 3: a.n=3 a.r=1 f=1
+      step  line  thread  statement    effect
+         1     2  a       r = load(f)  reads f=0 (initial)
+         2     2  a       r = load(f)  reads f=0 (initial)
+         3     3  b       store(f, 1)  writes f=1
+         4     2  a       r = load(f)  reads f=1 (step 3)
+                                       could have read 0 (initial)
+
+    Outcome 4: a.n=4 a.r=1 f=1
+      step  line  thread  statement    effect
+         1     2  a       r = load(f)  reads f=0 (initial)
+         2     2  a       r = load(f)  reads f=0 (initial)
+         3     2  a       r = load(f)  reads f=0 (initial)
+         4     3  b       store(f, 1)  writes f=1
+         5     2  a       r = load(f)  reads f=1 (step 4)
+                                       could have read 0 (initial)
+
+    Outcome 5: a.n=5 a.r=1 f=1
+      step  line  thread  statement    effect
+         1     2  a       r = load(f)  reads f=0 (initial)
+         2     2  a       r = load(f)  reads f=0 (initial)
+         3     2  a       r = load(f)  reads f=0 (initial)
+         4     2  a       r = load(f)  reads f=0 (initial)
+         5     3  b       store(f, 1)  writes f=1
+         6     2  a       r = load(f)  reads f=1 (step 5)
+                                       could have read 0 (initial)
+
+    The budget didn't cover printing 1 execution. To see an outcome's, `ask` about it.
+
+    """
+  with_tool(() => {
+    expect run_command("- -b 69", input: source) == CommandResult { exit_code: 3, stdout: expected }
+  })
+}
+
+test "a hang names only the stuck thread, if the other has ended" with scenarios {
+  source = `
+    shared a, b
+    thread one {
+      do { r = cas(a, 0, 1) } while r
+      do { r = cas(b, 0, 1) } while r
+    }
+    thread two {
+      do { r = cas(b, 0, 1) } while r
+      do { r = cas(a, 0, 1) } while r
+    }
+    `
+  expected = """
+    Exploration finished after 33 states, and found 0 outcomes.
+    No execution ends: some thread always loops forever.
+
+    Hang:
+      step  line  thread  statement         effect
+         1     3  one     r = cas(a, 0, 1)  reads a=0 (initial)
+                                            writes a=1
+         2     4  one     r = cas(b, 0, 1)  reads b=0 (initial)
+                                            writes b=1
+         3     7  two     r = cas(b, 0, 1)  reads b=1 (step 2)
+      two loops forever at line 7
+
+    """
+  with_tool(() => {
+    expect run_command("-", input: source) == CommandResult { stdout: expected }
+  })
+}
+
+const store_buffering = `
+  shared x, y
+  thread a { store(x, 1) r = load(y) }
+  thread b { store(y, 1) r = load(x) }
+  ask x == 1
+  expect forbidden a.r == 0 and b.r == 0
+  `
+
+test "an answer names the first outcome on the tour, which a tight budget changes" with scenarios {
+  expected = """
+    Exploration finished after 14 states, and found 4 outcomes.
+
+      outcome  a.r  b.r  x  y
+            1    0    0  1  1  stale
+            2    0    1  1  1
+            3    1    0  1  1
+            4    1    1  1  1
+
+      line  question               answer
+         4  x == 1                 allowed (outcome 2)
+         5  a.r == 0 and b.r == 0  allowed (outcome 1), but EXPECTED forbidden
+
+    """
+  with_tool(() => {
+    expect run_command("- -q -b 20", input: store_buffering)
+      == CommandResult { exit_code: 1, stdout: expected }
+  })
+}
+
+test "fences that work are suggested, though the budget doesn't show that they're the cheapest"
+    with scenarios {
+  expected = """
+    Exploration finished after 14 states, and found 4 outcomes.
+
+      outcome  a.r  b.r  x  y
+            1    0    0  1  1  stale
+            2    0    1  1  1
+            3    1    0  1  1
+            4    1    1  1  1
+
+    Suggested marks:
+      line 2: add fence(full) before r = load(y)
+      line 3: add fence(full) before r = load(x)
+    The budget ran out before the cheapest marks were found.
+
+      line  question               answer
+         4  x == 1                 allowed (outcome 1)
+         5  a.r == 0 and b.r == 0  allowed (outcome 1), but EXPECTED forbidden
+
+    """
+  with_tool(() => {
+    expect run_command("- --suggest -q -b 90", input: store_buffering)
+      == CommandResult { exit_code: 1, stdout: expected }
+  })
+}
