@@ -4,16 +4,17 @@
 // It takes turns. A broad turn carries on breadth first, which can't get lost in a loop, but in a
 // large program may reach no outcome. So a deep turn of the same length follows, and dives from
 // where that got to. The next one starts afresh, in case it was lost, and the turns get longer.
+// Their lengths are in units of the budget.
 import random
 import ./state_graph { Edge }
 import ./tour { Node, Tour }
 
 pub type Schedule {
-  broad: Tour,
-  deep: List<Size> = [],
-  is_deep: Bool = true,
-  turn_length: Size = 0,
-  turn_end: Size = 0,
+  broad: Tour,            // It passes over the states that a dive has expanded.
+  deep: List<Size> = [],  // The states that the dive has yet to try, with the next one last.
+  is_deep: Bool = false,
+  turn_length: Size = 1,
+  turn_end: Size = 1,
   rng: random.Rng = random.new(0),  // The seed is fixed, so every run is the same.
 }
 

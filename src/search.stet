@@ -15,7 +15,7 @@ import ./machine { Move, Outcome, State }
 import ./program { Action, Program }
 import ./schedule { Schedule }
 import ./state_graph { Edge, Walk, connects_in, is_set }
-import ./tour { Node, Route, Tour }
+import ./tour { Node, Route, Tour, report_tour }
 
 // Trying a move costs one unit of the budget for each this many bytes of the state, rounded up. A
 // loop can make a history grow without end, so counting states alone wouldn't limit time or memory.
@@ -128,7 +128,7 @@ pub fn explore(program: Program, budget: Size) -> Exploration {
   }
 
   search.is_finished = true
-  search.take_tour(search.report_tour(budget))
+  search.take_tour(report_tour(search.nodes, budget))
   search.trap = state_graph.find_trap(search.edges, search.ranks, search.ends)
   search.fresh = search.fresh_routes(program)
   proof nothing_is_missed(search, program, start)
@@ -375,18 +375,12 @@ fn Exploration.reach(edit self, state: [u8], outcome: Outcome?) -> Size {
   index
 }
 
-// The order that a run within its budget reports things in. It decides which outcome answers a
-// question, and which executions and hang are shown.
-fn Exploration.report_tour(self, budget: Size) -> Tour {
-  Tour(@nodes, depth_first_from: budget / 2)
-}
-
 // A dive can come to a state whose move fails, when the report should name another. So this looks
 // for one that's earlier on the report's tour, for as long as the budget lasts.
 fn Exploration.fail_if_earlier_fault(edit self, program: Program, faulty: Size, budget: Size) {
   proved require @is_expanded.size == @states.size
 
-  var tour = @report_tour(budget)
+  var tour = report_tour(@nodes, budget)
   while tour.next_state(@nodes, @edges) is some(state) and state != faulty {
     if @is_expanded[state] { continue }
     if not @pay_for(program, state, budget) { return }

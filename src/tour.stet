@@ -1,5 +1,8 @@
 // Goes through a search's states in a set order, and notes the best way to each. It only follows
 // moves that the search has made, so it doesn't matter in which order they were made.
+//
+// A Schedule has a tour for its broad turns, which goes on while the search adds moves. The report
+// takes a new one once the search has stopped.
 import ./state_graph { Edge }
 
 // What a search has learned of a state. It has no edges until it's expanded.
@@ -40,6 +43,16 @@ pub fn Tour.new(nodes: [Node], depth_first_from: Size? = none) -> Tour {
   var tour = Tour { depth_first_from }
   tour.meet(nodes, 0, Route {})
   tour
+}
+
+// The order that a run within its budget reports things in. It decides which outcome answers a
+// question, which executions and hang are shown, and which fault is named.
+//
+// The search itself once went in this order, and turned depth first at half of its budget so as to
+// reach some outcomes. Only the report still depends on that. A tour that never turned would show
+// shorter executions, but it would change which outcomes the answers name, so the turn stays.
+pub fn report_tour(nodes: [Node], budget: Size) -> Tour {
+  Tour(nodes, depth_first_from: budget / 2)
 }
 
 // Leaves the current state by the edges that it has now, and goes on to the next.
