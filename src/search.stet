@@ -72,17 +72,8 @@ pub fn explore(program: Program, budget: Size) -> Exploration {
 
   // A finished search has the first state, and every state and outcome that a move leads to from
   // one that it has.
-  claim if succeeds {
-    result.has(bytes.encode(State(program)), State(program).outcome(program))
-  }
-
-  claim if succeeds and result.is_finished {
-    every index in 0..result.states.size {
-      if successors(program, result.states.key_at(index)) returns all_next {
-        every next in all_next { result.has(next.state, next.outcome) }
-      }
-    }
-  }
+  claim if succeeds { result.has_state(program, State(program)) }
+  claim if succeeds and result.is_finished { result.is_closed(program) }
 
   var search = Exploration {}
   start = State(program)
@@ -92,14 +83,6 @@ pub fn explore(program: Program, budget: Size) -> Exploration {
 
   var schedule = Schedule(search.nodes)
   loop {
-    invariant every index, is_done in search.is_expanded {
-      if is_done {
-        if successors(program, search.states.key_at(index)) returns all_next {
-          every next in all_next { search.has(next.state, next.outcome) }
-        }
-      }
-    }
-
     invariant search.has_state(program, start) and search.is_sound(program)
     invariant every index, is_done in search.is_expanded {
       if is_done { search.has_all_after(program, search.states.key_at(index)) }
@@ -314,12 +297,6 @@ fn Exploration.expand(edit self, program: Program, index: Size) {
   claim @extends(old self) and @is_expanded.size == @states.size
   claim every other, is_done in @is_expanded {
     is_done == (other == index or (old @is_expanded).get(other) == true)
-  }
-
-  claim if succeeds {
-    every next in successors(program, (old self).states.key_at(index)) {
-      @has(next.state, next.outcome)
-    }
   }
 
   claim if succeeds { @has_all_after(program, (old self).states.key_at(index)) }

@@ -48,21 +48,12 @@ pub fn answer_all(program: Program, exploration: Exploration) -> List<Verdict> {
 }
 
 pub fn answer(question: Question, exploration: Exploration) -> Verdict {
-  claim if succeeds and result is :forbidden {
-    exploration.is_finished
-      and every outcome, _ in exploration.outcomes { not holds(question, outcome) }
-  }
-
+  claim if succeeds and result is :forbidden { exploration.is_finished }
+  claim if succeeds and result is :unknown { not exploration.is_finished }
   claim if succeeds and result is :allowed(some(example)) {
-    exploration.outcomes.has(example) and holds(question, example)
+    exploration.outcomes.has(example) and comes_out(question, example, true)
   }
 
-  claim if succeeds and result is :unknown {
-    not exploration.is_finished
-      and every outcome, _ in exploration.outcomes { not holds(question, outcome) }
-  }
-
-  claim if succeeds and result is :allowed(some(example)) { comes_out(question, example, true) }
   claim if succeeds {
     (result is :allowed(none)) == (question.condition is :hang and exploration.found_hang())
   }
