@@ -1,20 +1,18 @@
 // Explores a program's states within a budget.
-part search_edges
-part search_fresh_hangs
-part search_hangs
-part search_proofs
-part search_staleness
+part search_coverage
 
 import bytes
 import ./executions {
-  Steps, can_end_from, can_end_freshly_with, can_end_with, can_hang, can_hang_freshly, ends_in,
-  ends_with, hangs_at, has_ended, is_freshly_reachable, is_freshly_reached_in, is_reachable,
-  is_reached_in, is_stale_move, leads_to, moves_to,
+  Steps, can_end_freshly_with, can_end_with, can_hang, can_hang_freshly, ends_with, hangs_at,
+  is_reachable, is_reached_in, is_stale_move, leads_to, moves_to,
 }
 import ./machine { Move, Outcome, State }
 import ./program { Action, Program }
 import ./schedule { Schedule }
-import ./state_graph { Edge, Walk, connects_in, is_set }
+import ./state_graph { Edge, Walk }
+import ./state_space {
+  Packed, StateSpace, can_make, is_move, is_reachable_packed, spells_one, tells_end, unpack,
+}
 import ./tour { Node, Route, Tour, report_tour }
 
 // Trying a move costs one unit of the budget for each this many bytes of the state, rounded up. A
@@ -23,9 +21,6 @@ const bytes_per_unit = 256
 
 // It costs one more for each this many terms in its instruction, rounded down.
 const terms_per_unit = 256
-
-// States are kept encoded, to save memory.
-type Packed = List<u8>
 
 data Successor { state: Packed, outcome: Outcome?, move: Move, is_stale: Bool }
 
@@ -47,9 +42,7 @@ pub type Exploration {
   // Each has the first state that was found with it, and after the tour the one with its best
   // route.
   pub readonly outcomes: Map<Outcome, Size> = Map(),
-  states: Set<Packed> = Set(),
-  edges: List<Edge> = [],  // Every move that was made.
-  ends: List<Size> = [],   // The states that have an outcome.
+  space: StateSpace = StateSpace {},
 
   // These have an item for each state.
   nodes: List<Node> = [],
@@ -85,37 +78,47 @@ pub fn explore(program: Program, budget: Size) -> Exploration {
   loop {
     invariant search.has_state(program, start) and search.is_sound(program)
     invariant every index, is_done in search.is_expanded {
-      if is_done { search.has_all_after(program, search.states.key_at(index)) }
+      if is_done {
+        search.has_all_after(program, search.space.states.key_at(index))
+      }
     }
 
     // Once every state is expanded, these make the edges a full map of the program's moves.
-    invariant search.has_real_edges(program) and search.has_right_ends(program)
+    invariant search.space.has_real_edges(program) and search.space.has_right_ends(program)
     invariant every index, is_done in search.is_expanded {
-      if is_done { search.has_edges_from(program, index) }
+      if is_done { search.space.has_edges_from(program, index) }
     }
 
-    current =
-      schedule.next_state(search.nodes, search.edges, search.is_expanded, search.spent) else break
+    current = schedule.next_state(
+      search.nodes, search.space.edges, search.is_expanded, search.spent,
+    ) else break
     if not search.pay_for(program, current, budget) {
       search.take_tour(Tour(search.nodes))
       return search
     }
 
-    edge_count = search.edges.size
+    edge_count = search.space.edges.size
     search.expand(program, current) catch fault {
       search.fail_if_earlier_fault(program, current, budget)
       fail fault
     }
 
-    schedule.follow(search.edges[edge_count..])
+    schedule.follow(search.space.edges[edge_count..])
   }
 
   search.is_finished = true
   search.take_tour(report_tour(search.nodes, budget))
-  search.trap = state_graph.find_trap(search.edges, search.ranks, search.ends)
+  search.trap = state_graph.find_trap(search.space.edges, search.ranks, search.space.ends)
   search.fresh = search.fresh_routes(program)
   proof nothing_is_missed(search, program, start)
-  proof trap_is_hang(search, program)
+  prove search.describes_hangs(program) by {
+    if search.trap is some(flags) {
+      state_space.trap_hangs(search.space, program, flags)
+    } else {
+      state_space.nothing_hangs(search.space, program)
+    }
+  }
+
   search
 }
 
@@ -123,7 +126,7 @@ pub spec fn Exploration.describes(self, program: Program) -> Bool {
   @describes_outcomes(program)
     and @describes_hangs(program)
     and @describes_staleness(program)
-    and if @is_finished { @maps(program) }
+    and if @is_finished { @space.maps(program) }
 }
 
 // Each outcome found is some execution's, and a finished search has those of all the executions.
@@ -138,7 +141,7 @@ spec fn Exploration.describes_hangs(self, program: Program) -> Bool {
   @found_hang() == (@is_finished and can_hang(program))
     and if @trap is some(flags) {
       every index, is_inside in flags {
-        if is_inside { @hangs_in(program, index) }
+        if is_inside { @space.hangs_in(program, index) }
       }
     }
 }
@@ -153,15 +156,15 @@ spec fn Exploration.describes_staleness(self, program: Program) -> Bool {
 }
 
 spec fn Exploration.has(self, state: [u8], outcome: Outcome?) -> Bool {
-  @states.has(state) and if outcome is some(values) { @outcomes.has(values) }
+  @space.states.has(state) and if outcome is some(values) { @outcomes.has(values) }
 }
 
 spec fn Exploration.extends(self, earlier: Exploration) -> Bool {
-  @states.size >= earlier.states.size
-    and (every index in 0..earlier.states.size {
-      @states.key_at(index) == earlier.states.key_at(index)
+  @space.states.size >= earlier.space.states.size
+    and (every index in 0..earlier.space.states.size {
+      @space.states.key_at(index) == earlier.space.states.key_at(index)
     })
-    and (every state in earlier.states { @states.has(state) })
+    and (every state in earlier.space.states { @space.states.has(state) })
     and (every outcome, _ in earlier.outcomes { @outcomes.has(outcome) })
 }
 
@@ -173,20 +176,11 @@ spec fn Successor.is_for(self, program: Program, state: State) -> Bool {
     and state.outcome(program) == @outcome
 }
 
-fn unpack(packed: [u8]) -> State {
-  claim spells_one(packed)
-  claim every state: State {
-    if bytes.spells(packed, state) { result == state }
-  }
-
-  bytes.try_decode<State>(packed) else panic("the search encoded this state")
-}
-
 // Returns false if what's left of the budget doesn't cover expanding that state.
 fn Exploration.pay_for(edit self, program: Program, index: Size, budget: Size) -> Bool {
   claim if old @spent <= budget { @spent <= budget }
 
-  cost = cost_to_expand(program, @states.key_at(index))
+  cost = cost_to_expand(program, @space.states.key_at(index))
   if cost > budget - @spent { return false }
   @spent += cost
   @nodes[index].cost = cost
@@ -293,58 +287,68 @@ fn successor(program: Program, state: State, move: Move) -> Successor? {
 }
 
 fn Exploration.expand(edit self, program: Program, index: Size) {
-  proved require @is_expanded.size == @states.size
-  claim @extends(old self) and @is_expanded.size == @states.size
+  proved require @is_expanded.size == @space.states.size
+  claim @extends(old self) and @is_expanded.size == @space.states.size
   claim every other, is_done in @is_expanded {
     is_done == (other == index or (old @is_expanded).get(other) == true)
   }
 
-  claim if succeeds { @has_all_after(program, (old self).states.key_at(index)) }
-  claim if (old self).is_sound(program) { @is_sound(program) }
-  claim if (old self).is_sound(program) and (old self).has_real_edges(program) {
-    @has_real_edges(program)
+  claim if succeeds {
+    @has_all_after(program, (old self).space.states.key_at(index))
   }
 
-  claim if (old self).has_right_ends(program) { @has_right_ends(program) }
-  claim if succeeds { @has_edges_from(program, index) }
-  claim every edge in old @edges { @edges.has(edge) }
+  claim if (old self).is_sound(program) { @is_sound(program) }
+  claim if (old self).is_sound(program) and (old self).space.has_real_edges(program) {
+    @space.has_real_edges(program)
+  }
+
+  claim if (old self).space.has_right_ends(program) { @space.has_right_ends(program) }
+  claim if succeeds { @space.has_edges_from(program, index) }
+  claim every edge in old @space.edges { @space.edges.has(edge) }
 
   @is_expanded[index] = true
-  @nodes[index].first_edge = u32(@edges.size)
-  for next in successors(program, @states.key_at(index)) {
+  @nodes[index].first_edge = u32(@space.edges.size)
+  for next in successors(program, @space.states.key_at(index)) {
     to = @reach(next.state, next.outcome)
     @nodes[index].edge_count += 1
-    @edges.push(Edge { from: u32(index), to: u32(to), move: next.move, is_stale: next.is_stale })
+    @space.edges.push(Edge {
+      from: u32(index),
+      to: u32(to),
+      move: next.move,
+      is_stale: next.is_stale,
+    })
   }
 }
 
 // Returns the state's number.
 fn Exploration.reach(edit self, state: [u8], outcome: Outcome?) -> Size {
-  proved require @is_expanded.size == @states.size
-  claim @extends(old self) and @has(state, outcome) and @is_expanded.size == @states.size
+  proved require @is_expanded.size == @space.states.size
+  claim @extends(old self) and @has(state, outcome) and @is_expanded.size == @space.states.size
   claim every other, is_done in @is_expanded { is_done == ((old @is_expanded).get(other) == true) }
 
   // A new state takes the next number, and is an end if it has an outcome.
-  claim result < @states.size and @states.key_at(result) == state and @edges == old @edges
-  claim @states.size == (old self).states.size
-    or (@states.size == (old self).states.size + 1 and result == @states.size - 1)
-  claim @ends
-    == if @states.size > (old self).states.size and outcome is not none {
-      old @ends + [result]
+  claim result < @space.states.size
+    and @space.states.key_at(result) == state
+    and @space.edges == old @space.edges
+  claim @space.states.size == (old self).space.states.size
+    or (@space.states.size == (old self).space.states.size + 1 and result == @space.states.size - 1)
+  claim @space.ends
+    == if @space.states.size > (old self).space.states.size and outcome is not none {
+      old @space.ends + [result]
     } else {
-      old @ends
+      old @space.ends
     }
 
   // Nothing else is added.
-  claim every known in @states { (old self).states.has(known) or known == state }
+  claim every known in @space.states { (old self).space.states.has(known) or known == state }
   claim every known, _ in @outcomes { (old self).outcomes.has(known) or known == outcome }
 
-  index = @states.position(state) else @states.size
-  if index == @states.size {
-    @states.add(state)
+  index = @space.states.position(state) else @space.states.size
+  if index == @space.states.size {
+    @space.states.add(state)
     @nodes.push(Node {})
     @is_expanded.push(false)
-    if outcome is not none { @ends.push(index) }
+    if outcome is not none { @space.ends.push(index) }
   }
 
   values = outcome else return index
@@ -355,10 +359,10 @@ fn Exploration.reach(edit self, state: [u8], outcome: Outcome?) -> Size {
 // A dive can come to a state whose move fails, when the report should name another. So this looks
 // for one that's earlier on the report's tour, for as long as the budget lasts.
 fn Exploration.fail_if_earlier_fault(edit self, program: Program, faulty: Size, budget: Size) {
-  proved require @is_expanded.size == @states.size
+  proved require @is_expanded.size == @space.states.size
 
   var tour = report_tour(@nodes, budget)
-  while tour.next_state(@nodes, @edges) is some(state) and state != faulty {
+  while tour.next_state(@nodes, @space.edges) is some(state) and state != faulty {
     if @is_expanded[state] { continue }
     if not @pay_for(program, state, budget) { return }
     @expand(program, state)
@@ -368,48 +372,52 @@ fn Exploration.fail_if_earlier_fault(edit self, program: Program, faulty: Size, 
 // Takes the routes from a whole tour, and puts the outcomes in its order.
 fn Exploration.take_tour(edit self, take tour: Tour) {
   claim every outcome: Outcome { @outcomes.has(outcome) == (old self).outcomes.has(outcome) }
-  claim @ranks.size == @states.size
+  claim @ranks.size == @space.states.size
 
-  while tour.next_state(@nodes, @edges) is not none {}
+  while tour.next_state(@nodes, @space.edges) is not none {}
   var found = replace(edit @outcomes, Map()).into_list()
   found.sort_by_int(((_, end)) => tour.best_ends.position(end) else panic("it met every state"))
   for edit entry in found { entry.1 = tour.best_ends[entry.1] }
   @outcomes = Map.of_pairs(found)
   @routes = tour.routes
-  @ranks = tour.ranks[..@states.size]
+  @ranks = tour.ranks[..@space.states.size]
 }
 
 // The best route to a state can have a stale step though a longer one has none, and a tour may not
 // meet that one until it has left the state. So this takes a walk of its own.
 fn Exploration.fresh_routes(self, program: Program) -> FreshRoutes {
-  proved require @is_graph_of(program)
+  proved require @space.is_graph_of(program)
   claim result.ends.size == @outcomes.size
   claim every position, end in result.ends {
     (end is not none) == can_end_freshly_with(program, @outcomes.key_at(position))
   }
 
-  var walk = Walk(@edges, @states.size, :fresh)
+  var walk = Walk(@space.edges, @space.states.size, :fresh)
   walk.spread_from(0)
   var ends = List<Size?>.filled(@outcomes.size, none)
-  for done, end in @ends {
+  for done, end in @space.ends {
     invariant every position, found in ends {
-      (found is not none)
-        == @flags_outcome(program, @ends[..done], walk.is_reached, @outcomes.key_at(position))
+      (found is not none) == @space.flags_outcome(
+        program,
+        @space.ends[..done],
+        walk.is_reached,
+        @outcomes.key_at(position),
+      )
     }
 
     if not walk.is_reached[end] { continue }
-    outcome = unpack(@states.key_at(end)).outcome(program) else panic("an end has an outcome")
+    outcome = unpack(@space.states.key_at(end)).outcome(program) else panic("an end has an outcome")
     position = @position_of(outcome)
     if ends[position] is some(known) and @ranks[known] < @ranks[end] { continue }
     ends[position] = end
   }
 
-  proof fresh_outcomes_are_flagged(self, program, walk.is_reached)
-  proof flagged_outcomes_are_fresh(self, program, walk.is_reached)
+  proof state_space.fresh_outcomes_are_flagged(@space, program, walk.is_reached)
+  proof state_space.flagged_outcomes_are_fresh(@space, program, walk.is_reached)
   FreshRoutes { last_edges: walk.reached_by, ends }
 }
 
-pub fn Exploration.state_count(self) -> Size { @states.size }
+pub fn Exploration.state_count(self) -> Size { @space.states.size }
 
 // Only a finished exploration finds a hang.
 pub fn Exploration.found_hang(self) -> Bool { @trap is not none }
@@ -419,10 +427,10 @@ pub fn Exploration.found_fresh_hang(self, program: Program) -> Bool {
   proved require @is_finished and @describes(program)
   claim result == can_hang_freshly(program)
 
-  can_end = state_graph.reached_from(@edges, @states.size, :backward, @ends)
-  is_fresh = state_graph.reached_from(@edges, @states.size, :fresh, [0])
-  proof fresh_states_are_flagged(self, program, is_fresh)
-  proof ending_states_are_flagged(self, program, can_end)
+  can_end = state_graph.reached_from(@space.edges, @space.states.size, :backward, @space.ends)
+  is_fresh = state_graph.reached_from(@space.edges, @space.states.size, :fresh, [0])
+  proof state_space.fresh_states_are_flagged(@space, program, is_fresh)
+  proof state_space.ending_states_are_flagged(@space, program, can_end)
   for index, is_reached in is_fresh {
     if is_reached and not can_end[index] { return true }
   }
@@ -441,11 +449,11 @@ pub fn Exploration.hang(self, program: Program) -> Hang? {
   // The furthest that a thread gets in the trap is the end of the loop that it can't leave.
   var furthest = List.filled(program.threads.size, 0)
   for index, is_inside in is_trapped {
-    invariant @hangs_in(program, nearest)
+    invariant @space.hangs_in(program, nearest)
 
     if not is_inside { continue }
     if @is_nearer(index, nearest) { nearest = index }
-    for thread, counter in unpack(@states.key_at(index)).counters {
+    for thread, counter in unpack(@space.states.key_at(index)).counters {
       furthest[thread] = max(furthest[thread], counter)
     }
   }
@@ -459,7 +467,7 @@ pub fn Exploration.hang(self, program: Program) -> Hang? {
   }
 
   moves = @best_moves_to(nearest)
-  Hang { moves, last_state: unpack(@states.key_at(nearest)), loops }
+  Hang { moves, last_state: unpack(@space.states.key_at(nearest)), loops }
 }
 
 fn Exploration.is_nearer(self, index: Size, other: Size) -> Bool {
@@ -480,22 +488,11 @@ pub fn Exploration.execution(self, outcome: Outcome) -> List<Move> {
   best = @final_state(outcome)
   if @routes[best].stale_steps == 0 or @is_stale(outcome) { return @best_moves_to(best) }
   end = @fresh.ends[@position_of(outcome)] else panic("the outcome isn't stale")
-  @moves_along(end, index => @fresh.last_edges[index])
+  @space.moves_along(end, index => @fresh.last_edges[index])
 }
 
 fn Exploration.best_moves_to(self, last: Size) -> List<Move> {
-  @moves_along(last, index => @routes[index].last_edge)
-}
-
-fn Exploration.moves_along(self, last: Size, last_edge_to: fn(Size) -> u32) -> List<Move> {
-  var index = last, moves = List<Move>()
-  while index != 0 {
-    edge = @edges[last_edge_to(index)]
-    moves.push(edge.move)
-    index = edge.from
-  }
-
-  moves.reversed()
+  @space.moves_along(last, index => @routes[index].last_edge)
 }
 
 pub fn Exploration.execution_length(self, outcome: Outcome) -> Size {

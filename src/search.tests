@@ -105,7 +105,7 @@ test "a loop that writes or counts forever uses up the budget" {
   expect not exploration.is_finished
 
   // The budget limits memory, however long the history gets.
-  expect exploration.states.keys().sum(state => state.size) <= 2000 * bytes_per_unit
+  expect exploration.space.states.keys().sum(state => state.size) <= 2000 * bytes_per_unit
 }
 
 test "a program that's far too large still has some of its outcomes found" {
@@ -335,7 +335,7 @@ test "running local steps first loses no outcome and no better execution" (seed:
   for outcome, index in exploration.outcomes {
     moves = exploration.best_moves_to(index)
     cost = (moves.size, Int(exploration.routes[index].stale_steps))
-    expect ends.get(exploration.states.key_at(index)) == cost
+    expect ends.get(exploration.space.states.key_at(index)) == cost
     expect fewest_stale_steps.get(outcome) == cost.1
 
     // That's the execution shown, unless it has a stale step that the outcome doesn't need.
@@ -395,7 +395,7 @@ test "a finished search has an edge for every move, and knows which states are e
   parsed = parser.parse(random_sketch(edit rng).source())
   exploration = explore(parsed, 1_000_000)
   var moves = Set<(Packed, Move, Packed, Bool)>(), ends = List<Size>()
-  for index, packed in exploration.states.keys() {
+  for index, packed in exploration.space.states.keys() {
     state = unpack(packed)
     if state.outcome(parsed) is not none { ends.push(index) }
     for move in state.moves(parsed) {
@@ -404,10 +404,10 @@ test "a finished search has an edge for every move, and knows which states are e
     }
   }
 
-  expect exploration.ends == ends and exploration.edges.size == moves.size
-  for Edge { from, to, move, is_stale } in exploration.edges {
+  expect exploration.space.ends == ends and exploration.space.edges.size == moves.size
+  for Edge { from, to, move, is_stale } in exploration.space.edges {
     expect moves.swap_remove(
-      (exploration.states.key_at(from), move, exploration.states.key_at(to), is_stale)
+      (exploration.space.states.key_at(from), move, exploration.space.states.key_at(to), is_stale)
     )
   }
 }

@@ -1,4 +1,4 @@
-// Walks the moves between a search's states, which are known here only by their numbers.
+// Walks the moves between a StateSpace's states, which are known here only by their numbers.
 //
 // lib/graph would need a second copy of the edges, which would take a large search over the memory
 // that README.md gives.

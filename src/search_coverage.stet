@@ -1,11 +1,5 @@
-// Why a search has only the outcomes of executions, and all of them if it finished.
+// Why a search has only the states and outcomes of executions, and all of them if it finished.
 part of search
-
-spec fn is_reachable_packed(program: Program, packed: [u8]) -> Bool {
-  opaque
-
-  any state: State { bytes.spells(packed, state) and is_reachable(program, state) }
-}
 
 spec fn Successor.is_reachable(self, program: Program) -> Bool {
   is_reachable_packed(program, @state)
@@ -13,7 +7,7 @@ spec fn Successor.is_reachable(self, program: Program) -> Bool {
 }
 
 spec fn Exploration.is_sound(self, program: Program) -> Bool {
-  (every packed in @states { is_reachable_packed(program, packed) })
+  @space.has_only_reachable(program)
     and every outcome, _ in @outcomes { can_end_with(program, outcome) }
 }
 
@@ -41,7 +35,7 @@ proof fn all_are_reachable(program: Program, state: State, all_next: [Successor]
 }
 
 spec fn Exploration.has_state(self, program: Program, state: State) -> Bool {
-  (any packed in @states { bytes.spells(packed, state) }) and every outcome: Outcome {
+  (any packed in @space.states { bytes.spells(packed, state) }) and every outcome: Outcome {
     if ends_with(program, state, outcome) { @outcomes.has(outcome) }
   }
 }
@@ -60,12 +54,13 @@ spec fn Exploration.has_all_after(self, program: Program, packed: [u8]) -> Bool 
 }
 
 spec fn Exploration.is_closed(self, program: Program) -> Bool {
-  every index in 0..@states.size { @has_all_after(program, @states.key_at(index)) }
+  every index in 0..@space.states.size { @has_all_after(program, @space.states.key_at(index)) }
 }
 
 proof fn nothing_is_missed(search: Exploration, program: Program, start: State) {
   require State(program) returns _ and State(program) == start
   require search.has_state(program, start), search.is_closed(program)
+  claim search.space.has_all_reachable(program)
   claim every outcome: Outcome {
     if can_end_with(program, outcome) { search.outcomes.has(outcome) }
   }
