@@ -4,12 +4,12 @@ import io
 import scan
 import system
 import ./executions { can_hang }
+import ./exploration { explore }
 import ./machine
 import ./marks
 import ./parser
 import ./program { Program }
 import ./report
-import ./search
 import ./suggestion
 import ./verdict { Verdict }
 
@@ -42,7 +42,7 @@ fn run(options: Options) -> Status {
   source = input.utf8() else fail NotText {}
   written = parser.parse(source.trim_prefix("\u{feff}"))
   program = if options.no_marks { marks.without(written, marks.sites(written)) } else { written }
-  exploration = search.explore(program, options.budget)
+  exploration = explore(program, options.budget)
   verdicts = verdict.answer_all(program, exploration)
   prevention = if options.suggest {
     none

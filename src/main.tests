@@ -188,7 +188,7 @@ test "a loop that counts its tries can't print more executions than the budget c
 
 test "a finished exploration shows every execution, however tight its budget" with scenarios {
   with_tool(() => {
-    needed = search.explore(parser.parse(message_passing), 1000).spent
+    needed = explore(parser.parse(message_passing), 1000).spent
     result = run_command("mp --budget {needed}")
     expect result.exit_code == 0 and result.stdout.count("\nOutcome ") == 4
   })
@@ -308,7 +308,7 @@ fn check_report(sample: Sample, edit rng: random.Rng) {
   question = sample.assignments(asked, " == ", " and ")
 
   parsed = parser.parse(sample.source)
-  exploration = search.explore(parsed, 1_000_000)
+  exploration = explore(parsed, 1_000_000)
   count = sample.allowed.size.with_noun("outcome", "outcomes")
   var executions = List<Text>()
   var lines: List<Text> = [
@@ -451,7 +451,7 @@ test "a hang is reported exactly when some interleaving reaches a point from whi
   }
 
   // With just enough budget, half of the tour goes depth first.
-  needed = search.explore(parsed, 1_000_000).spent
+  needed = explore(parsed, 1_000_000).spent
   with_tool(() => {
     for budget in [1_000_000, needed] {
       result = run_command("- -q -b {budget}", input: source)
@@ -513,12 +513,12 @@ test "the hang that's shown is real, and its threads can only repeat the lines n
   source = samples.random_waiting_source(edit rng)
   trace(source)
   parsed = parser.parse(source)
-  budget = each(1_000_000, search.explore(parsed, 1_000_000).spent)
+  budget = each(1_000_000, explore(parsed, 1_000_000).spent)
   with_tool(() => {
     (_, shown) = run_command("- -b {budget}", input: source).stdout.cut_text("\n\nHang:\n")
     expect (shown is not none) == interleavings.of(parsed).can_hang()
     text = shown else return
-    hang = search.explore(parsed, budget).hang(parsed) else panic("one was shown")
+    hang = explore(parsed, budget).hang(parsed) else panic("one was shown")
 
     var state = machine.State(parsed)
     for move in hang.moves { expect state.step(parsed, move) is not none }
@@ -827,7 +827,7 @@ test "a question about a hang is answered as the interleavings say, and only add
   parsed = if has_marks { written } else { marks.without(written, marks.sites(written)) }
   answer = if interleavings.of(parsed).can_hang() { "allowed" } else { "forbidden" }
   other = if answer == "allowed" { "forbidden" } else { "allowed" }
-  needed = search.explore(parsed, 1_000_000).spent
+  needed = explore(parsed, 1_000_000).spent
   cases: List<(Text, Int, Text, u8)> = [
     ("ask", needed, answer, 0),
     ("expect {answer}", needed, "{answer}, as expected", 0),
@@ -905,7 +905,7 @@ test "an outcome is stale exactly when every interleaving that reaches it has a 
       trace(source)
       parsed = parser.parse(source)
       fresh = interleavings.of(parsed).fresh_outcomes()
-      exploration = search.explore(parsed, 1_000_000)
+      exploration = explore(parsed, 1_000_000)
       expected = exploration.sorted_outcomes().map(outcome => not fresh.has(outcome))
       for budget in [1_000_000, exploration.spent] {
         output = run_command("- -b {budget}", input: source).stdout
@@ -1308,7 +1308,7 @@ fn random_troubled_source(edit rng: random.Rng) -> Text {
     .replace(" }", "\n}")
   if rng.below(2) == 0 { source = without_marks(source) }
   parsed = parser.parse(source)
-  exploration = search.explore(parsed, 1_000_000)
+  exploration = explore(parsed, 1_000_000)
   found = exploration.sorted_outcomes()
   stale = found.filter(outcome => exploration.is_stale(outcome))
   for kind in ["expect forbidden", "expect allowed", "ask", "expect forbidden"] {
@@ -1388,7 +1388,7 @@ test "whatever is suggested when the budget runs out is true too" (seed: u64) wi
   source = random_troubled_source(edit rng)
   trace(source)
   left = edits.troubles_after(source, edits.strongest(source))
-  explored = search.explore(parser.parse(source), 1_000_000).spent
+  explored = explore(parser.parse(source), 1_000_000).spent
   with_tool(() => {
     complete = suggested(source)
     var spare = 0, reports = Set<Text>()
@@ -1587,7 +1587,7 @@ test "the report on marks ends with a warning exactly when the interleavings sho
   trace(source)
   parsed = parser.parse(source)
   is_due = not marks.sites(parsed).is_empty() and interleavings.of(parsed).can_hang()
-  needed = search.explore(parsed, 1_000_000).spent
+  needed = explore(parsed, 1_000_000).spent
   with_tool(() => {
     // The smaller budgets cut the report on marks short.
     for budget in [1_000_000, needed, needed + rng.below(4 * needed)] {

@@ -2,9 +2,9 @@
 part marks_rules
 
 import ./executions { can_end_with, can_hang }
+import ./exploration { Exploration, explore }
 import ./machine { Fault, Outcome }
 import ./program { Access, Action, Program }
-import ./search { Exploration }
 
 // Where a marked instruction is.
 pub data Site { thread: Size, index: Size }
@@ -67,9 +67,7 @@ pub fn prevention(program: Program, marked: Exploration, budget: Size) -> Preven
   all_sites = sites(program)
   if all_sites.is_empty() or not marked.is_finished { return none }
   var left = budget - marked.spent
-  unmarked = search.explore(without(program, all_sites), left) catch fault {
-    return Prevention { fault }
-  }
+  unmarked = explore(without(program, all_sites), left) catch fault { return Prevention { fault } }
 
   outcomes = unmarked.sorted_outcomes().filter(outcome => not marked.outcomes.has(outcome))
   if not unmarked.is_finished { return Prevention { outcomes } }
@@ -95,7 +93,7 @@ pub fn prevention(program: Program, marked: Exploration, budget: Size) -> Preven
       }
     }
 
-    weakened = search.explore(without(copy program, [site]), left) catch _ {
+    weakened = explore(without(copy program, [site]), left) catch _ {
       panic("a program with some marks can do nothing that it can't do with none")
     }
 

@@ -2,7 +2,7 @@ import ./parser
 
 fn prevention_in(source: Str, budget: Size = 10_000) -> Prevention? {
   parsed = parser.parse(source)
-  prevention(parsed, search.explore(parsed, budget), budget)
+  prevention(parsed, explore(parsed, budget), budget)
 }
 
 fn message_passing(writer: Str, reader: Str = "f = load(flag, acquire) d = load(x)") -> Text {
@@ -41,7 +41,7 @@ test "the explorations share one budget" {
   source = message_passing("store(flag, 1, release)")
   parsed = parser.parse(source)
   removals: List<List<Site>> = [[], [release_site, acquire_site], [release_site], [acquire_site]]
-  costs = removals.map(removed => search.explore(without(parsed, removed), 1000).spent)
+  costs = removals.map(removed => explore(without(parsed, removed), 1000).spent)
   for budget in 0..=costs.sum() {
     found = prevention_in(source, budget)
     expect (found is none) == (budget < costs[0])
@@ -54,7 +54,7 @@ test "with any budget, a hang is listed under just the marks whose runs finished
   source = message_passing("store(flag, 1, release)", reader)
   parsed = parser.parse(source)
   removals: List<List<Site>> = [[], [release_site, acquire_site], [release_site], [acquire_site]]
-  costs = removals.map(removed => search.explore(without(parsed, removed), 1000).spent)
+  costs = removals.map(removed => explore(without(parsed, removed), 1000).spent)
   for budget in costs[0]..=costs.sum() {
     finished = [1, 2, 3, 4].count(runs => costs[..runs].sum() <= budget)
     hang = if finished < 2 { none } else { some(removals[1][..finished - 2]) }

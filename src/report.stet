@@ -2,11 +2,11 @@
 import io
 import unicode
 import ./changes { Change }
+import ./exploration { Exploration, Hang }
 import ./machine { Move, Outcome }
 import ./marks { Prevention, Site }
 import ./narration { Narration }
 import ./program { Instruction, Program }
-import ./search { Exploration, Hang }
 import ./suggestion { Suggestion }
 import ./verdict { Verdict }
 

@@ -1,9 +1,7 @@
 import random
 import ./axioms
-import ./changes
-import ./interleavings
+import ./exploration { explore }
 import ./marks
-import ./narration
 import ./parser
 import ./samples { random_events, random_sketch, source_of }
 import ./sketches { Block, Call, Sketch, differs, equals, number, plus }
@@ -14,7 +12,7 @@ fn outcomes_of(source: Str) -> List<List<Int>> {
   exploration.sorted_outcomes().map(outcome => outcome.values)
 }
 
-const message_passing = `
+pub const message_passing = `
   shared payload, flag
   thread writer { store(payload, 1) store(flag, 1) }
   thread reader { f = load(flag) p = load(payload) }
@@ -41,22 +39,6 @@ test "no atomic increment is lost, but a load and a store can lose one" {
 
 test "a program with nothing to do has its initial values as its outcome" {
   expect outcomes_of(`shared x = 4 thread a {}`) == [[4]]
-}
-
-test "an execution leads to its outcome, with no needless stale read" {
-  parsed = parser.parse(message_passing)
-  exploration = explore(parsed, 1000)
-  for outcome in exploration.sorted_outcomes() {
-    var state = State(parsed), stale_steps = 0
-    for move in exploration.execution(outcome) {
-      effect = state.step(parsed, move) else panic("a move was refused")
-      stale_steps += Int(effect.is_stale)
-    }
-
-    expect state.outcome(parsed) == outcome
-    expect exploration.is_stale(outcome) == (stale_steps > 0)
-    expect stale_steps == Int(outcome.values[..2] == [1, 0])
-  }
 }
 
 test "exploration finishes exactly when the budget covers it" {
@@ -101,11 +83,11 @@ test "a loop that only waits is explored to the end" {
 
 test "a loop that writes or counts forever uses up the budget" {
   body = each("store(x, 1)", "add(x, 1)", "i = i + 1")
-  exploration = explore(parser.parse("shared x thread a \{ i = 0 while 1 \{ {body} } }"), 2000)
-  expect not exploration.is_finished
+  found = run(parser.parse("shared x thread a \{ i = 0 while 1 \{ {body} } }"), 2000)
+  expect not found.is_finished
 
   // The budget limits memory, however long the history gets.
-  expect exploration.space.states.keys().sum(state => state.size) <= 2000 * bytes_per_unit
+  expect found.space.states.keys().sum(state => state.size) <= 2000 * bytes_per_unit
 }
 
 test "a program that's far too large still has some of its outcomes found" {
@@ -144,34 +126,6 @@ test "with branches and loops too, the outcomes are exactly those that the axiom
     source = sketch.source()
     expect (source, outcomes_of(source))
       == (source, sketch.outcomes(parser.parse(source).registers))
-  }
-}
-
-test "every read in an execution names an earlier step that wrote its value" (seed: u64) {
-  var rng = random.new(seed)
-  parsed = parser.parse(source_of(random_events(edit rng)))
-  exploration = explore(parsed, each(100, 100_000))
-  for outcome in exploration.sorted_outcomes() {
-    story = narration.narrate(parsed, exploration.execution(outcome))
-    expect story.outcome == outcome
-
-    var stores = ["v0", "v1", "v2"].map(name => "{name}=0 (initial)"), read_count = 0
-    for index, step in story.steps {
-      for remark in step.remarks {
-        (verb, some(store)) = remark.cut(',').0.cut(' ') else panic("a remark has several words")
-        if verb == "writes" { stores.push("{store} (step {index + 1})") }
-        if verb != "reads" { continue }
-        expect stores.has(store)
-
-        // The value that's shown is the one in the register.
-        register = parsed.registers.find("{step.thread}.{step.statement.cut(' ').0}")
-          else panic("each read sets a register")
-        expect store.contains("={outcome.values[register]} ")
-        read_count += 1
-      }
-    }
-
-    expect read_count == parsed.registers.size
   }
 }
 
@@ -281,84 +235,6 @@ test "the reference count has the outcomes that the axioms allow, with any of it
   check_example(refcount_source, ["release", "acquire", "release", "acquire"], refcount)
 }
 
-// The length of a shortest execution, and the fewest stale steps that one of that length has.
-type Cost = (Int, Int)
-
-// A plain search, which lets any thread move at any time. It returns the final states.
-fn every_interleaving(program: Program) -> Map<Packed, Cost> {
-  var costs = Map<Packed, Cost>(), ends = Map<Packed, Cost>(), index = 0
-  costs[bytes.encode(State(program))] = (0, 0)
-  while index < costs.size {
-    packed = copy costs.key_at(index)
-    (state, (length, stale_steps)) = (unpack(packed), costs[packed])
-    index += 1
-    if state.outcome(program) is not none { ends[packed] = (length, stale_steps) }
-
-    for thread in 0..program.threads.size {
-      instruction = state.next_instruction(program, thread) else continue
-      choices = if instruction.action is :access(access) {
-        state.memory.readable(thread, access.location).size
-      } else {
-        1
-      }
-
-      for ahead in 0..choices {
-        (next, effect) = state.after(program, Move { thread, ahead }) else continue
-        cost = (length + 1, stale_steps + Int(effect.is_stale))
-        edit best = costs.get_or_insert(bytes.encode(next), cost)
-        if cost < best { best = cost }
-      }
-    }
-  }
-
-  ends
-}
-
-test "running local steps first loses no outcome and no better execution" (seed: u64) {
-  set_time_limit(120s)
-  var rng = random.new(seed)
-  source = random_sketch(edit rng).source()
-  trace(source)
-  parsed = parser.parse(source)
-  exploration = explore(parsed, 1_000_000)
-  ends = every_interleaving(parsed)
-  fresh = interleavings.of(parsed).fresh_outcomes()
-
-  var fewest_stale_steps = Map<Outcome, Int>()
-  for packed, (_, stale_steps) in ends {
-    outcome = unpack(packed).outcome(parsed) else panic("it's a final state")
-    edit fewest = fewest_stale_steps.get_or_insert(outcome, stale_steps)
-    fewest = min(fewest, stale_steps)
-  }
-
-  expect exploration.is_finished and exploration.outcomes.size == fewest_stale_steps.size
-  for outcome, index in exploration.outcomes {
-    moves = exploration.best_moves_to(index)
-    cost = (moves.size, Int(exploration.routes[index].stale_steps))
-    expect ends.get(exploration.space.states.key_at(index)) == cost
-    expect fewest_stale_steps.get(outcome) == cost.1
-
-    // That's the execution shown, unless it has a stale step that the outcome doesn't need.
-    expect (exploration.execution(outcome) == moves) == (cost.1 == 0 or not fresh.has(outcome))
-  }
-}
-
-test "running local steps first hides no fault, even beside a thread that never stops" (seed: u64) {
-  set_time_limit(120s)
-  var rng = random.new(seed)
-  spinner = each("", `while 1 {}`, `do { fence(acquire) j = 1 if j { j = 0 } } while 1`)
-
-  // A branch divides by what its thread has read.
-  source = random_sketch(edit rng)
-    .source()
-    .replace("other = ", "other = 1 / ")
-    .replace("thread t0", "thread spinner \{ {spinner} } thread t0")
-  trace(source)
-  parsed = parser.parse(source)
-  can_fail = every_interleaving(parsed) fails machine.Fault { .. }
-  expect (explore(parsed, 1_000_000) fails machine.Fault { .. }) == can_fail
-}
-
 test "a loop with a very long expression goes round fewer times on the same budget" {
   source = "thread a \{ i = 0 while 1 \{ i = i + 1 {"+ 0 ".repeat(5000)} } }"
   expect explore(parser.parse(source), 3000).state_count() < 1000
@@ -393,9 +269,9 @@ test "the budget pays for every term that's evaluated, wherever it is" (
 test "a finished search has an edge for every move, and knows which states are ends" (seed: u64) {
   var rng = random.new(seed)
   parsed = parser.parse(random_sketch(edit rng).source())
-  exploration = explore(parsed, 1_000_000)
+  found = run(parsed, 1_000_000)
   var moves = Set<(Packed, Move, Packed, Bool)>(), ends = List<Size>()
-  for index, packed in exploration.space.states.keys() {
+  for index, packed in found.space.states.keys() {
     state = unpack(packed)
     if state.outcome(parsed) is not none { ends.push(index) }
     for move in state.moves(parsed) {
@@ -404,33 +280,12 @@ test "a finished search has an edge for every move, and knows which states are e
     }
   }
 
-  expect exploration.space.ends == ends and exploration.space.edges.size == moves.size
-  for Edge { from, to, move, is_stale } in exploration.space.edges {
+  expect found.space.ends == ends and found.space.edges.size == moves.size
+  for Edge { from, to, move, is_stale } in found.space.edges {
     expect moves.swap_remove(
-      (exploration.space.states.key_at(from), move, exploration.space.states.key_at(to), is_stale)
+      (found.space.states.key_at(from), move, found.space.states.key_at(to), is_stale)
     )
   }
-}
-
-// The program with the strongest change at every place.
-fn strongest(program: Program) -> Program {
-  places = changes.layout(program, Map())
-    .join([])
-    .flat_map(place => [changes.Place { ..place, is_statement: false }, place])
-  all_changes = places.filter_map(place => changes.choices(program, place).last())
-  changes.apply(program, changes.marks_of(all_changes))
-}
-
-test "the strongest marks leave just the outcomes and hangs that need no stale step" (seed: u64) {
-  set_time_limit(120s)
-  var rng = random.new(seed)
-  source = samples.random_waiting_source(edit rng)
-  trace(source)
-  parsed = parser.parse(source)
-  (weak, strong) = (explore(parsed, 1_000_000), explore(strongest(parsed), 10_000_000))
-  expect weak.is_finished and strong.is_finished
-  expect strong.sorted_outcomes() == weak.sorted_outcomes().filter(each => not weak.is_stale(each))
-  expect strong.found_hang() == weak.found_fresh_hang(parsed)
 }
 
 test "raising the budget never loses an outcome" (seed: u64) {
@@ -452,7 +307,7 @@ test "raising the budget never loses an outcome" (seed: u64) {
 
 // A plain search that goes breadth first for half of the budget, and then depth first. It returns
 // the outcomes as it meets them, each with the best moves that it knew.
-fn plain_tour(program: Program, budget: Size) -> List<(Outcome, List<Move>)> {
+pub fn plain_tour(program: Program, budget: Size) -> List<(Outcome, List<Move>)> {
   start = bytes.encode(State(program))
   var ways = Map.of_pairs([(start, (List<Move>(), 0))]), best = Map<Outcome, Packed>()
   var waiting: List<Packed> = [start], passed = Set<Packed>(), spent = 0
@@ -473,21 +328,6 @@ fn plain_tour(program: Program, budget: Size) -> List<(Outcome, List<Move>)> {
   }
 
   best.map((outcome, end) => (outcome, ways[end].0))
-}
-
-test "a finished search has the outcomes and executions of a plain tour, in its order" (seed: u64) {
-  set_time_limit(120s)
-  var rng = random.new(seed)
-  source = samples.random_waiting_source(edit rng)
-  trace(source)
-  parsed = parser.parse(source)
-  needed = explore(parsed, 1_000_000).spent
-  for budget in [1_000_000, needed, needed + rng.below(needed)] {
-    exploration = explore(parsed, budget)
-    expect exploration.is_finished and exploration.spent == needed
-    expect exploration.outcomes.map((outcome, end) => (outcome, exploration.best_moves_to(end)))
-      == plain_tour(parsed, budget)
-  }
 }
 
 test "of several faults, the one that's named is the first on that tour" (seed: u64) {

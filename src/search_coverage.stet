@@ -6,7 +6,7 @@ spec fn Successor.is_reachable(self, program: Program) -> Bool {
     and if @outcome is some(outcome) { can_end_with(program, outcome) }
 }
 
-spec fn Exploration.is_sound(self, program: Program) -> Bool {
+spec fn Search.is_sound(self, program: Program) -> Bool {
   @space.has_only_reachable(program)
     and every outcome, _ in @outcomes { can_end_with(program, outcome) }
 }
@@ -34,14 +34,14 @@ proof fn all_are_reachable(program: Program, state: State, all_next: [Successor]
   }
 }
 
-spec fn Exploration.has_state(self, program: Program, state: State) -> Bool {
+spec fn Search.has_state(self, program: Program, state: State) -> Bool {
   (any packed in @space.states { bytes.spells(packed, state) }) and every outcome: Outcome {
     if ends_with(program, state, outcome) { @outcomes.has(outcome) }
   }
 }
 
 // It has every state that a move leads to from this one.
-spec fn Exploration.has_all_after(self, program: Program, packed: [u8]) -> Bool {
+spec fn Search.has_all_after(self, program: Program, packed: [u8]) -> Bool {
   every state: State {
     every move: Move {
       every next: State {
@@ -53,11 +53,11 @@ spec fn Exploration.has_all_after(self, program: Program, packed: [u8]) -> Bool 
   }
 }
 
-spec fn Exploration.is_closed(self, program: Program) -> Bool {
+spec fn Search.is_closed(self, program: Program) -> Bool {
   every index in 0..@space.states.size { @has_all_after(program, @space.states.key_at(index)) }
 }
 
-proof fn nothing_is_missed(search: Exploration, program: Program, start: State) {
+proof fn nothing_is_missed(search: Search, program: Program, start: State) {
   require State(program) returns _ and State(program) == start
   require search.has_state(program, start), search.is_closed(program)
   claim search.space.has_all_reachable(program)
@@ -74,7 +74,7 @@ proof fn nothing_is_missed(search: Exploration, program: Program, start: State) 
   }
 }
 
-proof fn has_all_within(search: Exploration, program: Program, start: State, steps: Int) {
+proof fn has_all_within(search: Search, program: Program, start: State, steps: Int) {
   require State(program) returns _ and State(program) == start
   require search.has_state(program, start), search.is_closed(program)
   claim every state: State {

@@ -9,10 +9,10 @@ import ./budget { Budget, OutOfBudget }
 import ./changes { Layout }
 import ./counterexamples { Counterexample }
 import ./executions { can_end_freshly_with, can_end_with, can_hang, can_hang_freshly }
+import ./exploration { Exploration, explore }
 import ./machine { Move, Outcome }
 import ./plans { Need, Plan }
 import ./program { Program, Question }
-import ./search { Exploration }
 import ./verdict { comes_out }
 
 // Questions are named by their indexes.
@@ -193,7 +193,7 @@ fn Seeker.try_out(edit self, edit plan: Plan) {
 
   @budget.spend_on_bytes(@program.text_size())
   changed = plan.applied_to(@program)
-  exploration = search.explore(changed, @budget.left) catch _ {
+  exploration = explore(changed, @budget.left) catch _ {
     panic("a program can do nothing with more marks that it can't do with fewer")
   }
 

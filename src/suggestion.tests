@@ -3,7 +3,7 @@ import ./parser
 
 fn suggestion_for(source: Str, budget: Size = 100_000) -> Suggestion? {
   parsed = parser.parse(source)
-  suggest(parsed, search.explore(parsed, budget), budget)
+  suggest(parsed, explore(parsed, budget), budget)
 }
 
 const message_passing = `
@@ -62,13 +62,13 @@ test "many wrong outcomes with one cause aren't all replayed" {
     """
 
   // One wrong outcome would take twice the exploration, and all 255 about four times.
-  explored = search.explore(parser.parse(source), 100_000).spent
+  explored = explore(parser.parse(source), 100_000).spent
   expect suggestion_for(source, explored * 3)?.is_complete == true
 }
 
 test "a long way to the wrong outcome costs little more than exploring it" {
   counts = `i = 0 do { load(data) i = i + 1 } while i < 200 store(data, 1)`
   source = message_passing.replace("store(data, 1)", counts) + "expect forbidden b.f > b.d"
-  explored = search.explore(parser.parse(source), 100_000).spent
+  explored = explore(parser.parse(source), 100_000).spent
   expect suggestion_for(source, explored * 4)?.is_complete == true
 }

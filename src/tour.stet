@@ -5,9 +5,12 @@
 // takes a new one once the search has stopped.
 import ./state_graph { Edge }
 
+// A search numbers its outcomes as it finds them.
+pub type OutcomeNumber = u32
+
 // What a search has learned of a state. It has no edges until it's expanded.
 pub data Node {
-  first_end: u32? = none,  // If it has an outcome, the first state that was found with that one.
+  outcome: OutcomeNumber? = none,
   first_edge: u32 = 0,
   edge_count: u32 = 0,
   cost: Size = 0,
@@ -29,8 +32,8 @@ pub type Tour {
   pub readonly ranks: List<u32> = [],
   progress: List<Progress> = [],
 
-  // For each outcome's first end, its end with the fewest stale steps. They're in the order met.
-  pub readonly best_ends: Map<Size, Size> = Map(),
+  // For each outcome, its final state with the fewest stale steps. They're in the order met.
+  pub readonly best_ends: Map<OutcomeNumber, Size> = Map(),
   met_count: Size = 0,
   waiting: Deque<Size> = Deque(),
   current: Size? = none,
@@ -91,7 +94,7 @@ fn Tour.meet(edit self, nodes: [Node], state: Size, route: Route) {
     :left => {}  // Other routes may pass through it by now.
   }
 
-  first_end = nodes[state].first_end else return
-  edit best = @best_ends.get_or_insert(first_end, state)
+  outcome = nodes[state].outcome else return
+  edit best = @best_ends.get_or_insert(outcome, state)
   if @routes[state].stale_steps < @routes[best].stale_steps { best = state }
 }

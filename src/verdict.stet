@@ -1,8 +1,8 @@
 // Decides what may be called allowed or forbidden.
 import ./executions { can_end_with, can_hang }
+import ./exploration { Exploration }
 import ./machine { Fault, Outcome }
 import ./program { Expectation, Program, Question }
-import ./search { Exploration }
 
 pub type Verdict =
   | allowed(example: Outcome?)  // A hang has no outcome to show.

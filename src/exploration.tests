@@ -1,0 +1,168 @@
+import bytes
+import random
+import ./changes
+import ./interleavings
+import ./machine { State }
+import ./narration
+import ./parser
+import ./samples { random_events, random_sketch, source_of }
+import ./search { message_passing, plain_tour }
+import ./state_space { Packed }
+
+test "an execution leads to its outcome, with no needless stale read" {
+  parsed = parser.parse(message_passing)
+  exploration = explore(parsed, 1000)
+  for outcome in exploration.sorted_outcomes() {
+    var state = State(parsed), stale_steps = 0
+    for move in exploration.execution(outcome) {
+      effect = state.step(parsed, move) else panic("a move was refused")
+      stale_steps += Int(effect.is_stale)
+    }
+
+    expect state.outcome(parsed) == outcome
+    expect exploration.is_stale(outcome) == (stale_steps > 0)
+    expect stale_steps == Int(outcome.values[..2] == [1, 0])
+  }
+}
+
+test "every read in an execution names an earlier step that wrote its value" (seed: u64) {
+  var rng = random.new(seed)
+  parsed = parser.parse(source_of(random_events(edit rng)))
+  exploration = explore(parsed, each(100, 100_000))
+  for outcome in exploration.sorted_outcomes() {
+    story = narration.narrate(parsed, exploration.execution(outcome))
+    expect story.outcome == outcome
+
+    var stores = ["v0", "v1", "v2"].map(name => "{name}=0 (initial)"), read_count = 0
+    for index, step in story.steps {
+      for remark in step.remarks {
+        (verb, some(store)) = remark.cut(',').0.cut(' ') else panic("a remark has several words")
+        if verb == "writes" { stores.push("{store} (step {index + 1})") }
+        if verb != "reads" { continue }
+        expect stores.has(store)
+
+        // The value that's shown is the one in the register.
+        register = parsed.registers.find("{step.thread}.{step.statement.cut(' ').0}")
+          else panic("each read sets a register")
+        expect store.contains("={outcome.values[register]} ")
+        read_count += 1
+      }
+    }
+
+    expect read_count == parsed.registers.size
+  }
+}
+
+// The length of a shortest execution, and the fewest stale steps that one of that length has.
+type Cost = (Int, Int)
+
+// A plain search, which lets any thread move at any time. It returns the final states.
+fn every_interleaving(program: Program) -> Map<Packed, Cost> {
+  var costs = Map<Packed, Cost>(), ends = Map<Packed, Cost>(), index = 0
+  costs[bytes.encode(State(program))] = (0, 0)
+  while index < costs.size {
+    packed = copy costs.key_at(index)
+    (state, (length, stale_steps)) = (unpack(packed), costs[packed])
+    index += 1
+    if state.outcome(program) is not none { ends[packed] = (length, stale_steps) }
+
+    for thread in 0..program.threads.size {
+      instruction = state.next_instruction(program, thread) else continue
+      choices = if instruction.action is :access(access) {
+        state.memory.readable(thread, access.location).size
+      } else {
+        1
+      }
+
+      for ahead in 0..choices {
+        (next, effect) = state.after(program, Move { thread, ahead }) else continue
+        cost = (length + 1, stale_steps + Int(effect.is_stale))
+        edit best = costs.get_or_insert(bytes.encode(next), cost)
+        if cost < best { best = cost }
+      }
+    }
+  }
+
+  ends
+}
+
+test "running local steps first loses no outcome and no better execution" (seed: u64) {
+  set_time_limit(120s)
+  var rng = random.new(seed)
+  source = random_sketch(edit rng).source()
+  trace(source)
+  parsed = parser.parse(source)
+  exploration = explore(parsed, 1_000_000)
+  ends = every_interleaving(parsed)
+  fresh = interleavings.of(parsed).fresh_outcomes()
+
+  var fewest_stale_steps = Map<Outcome, Int>()
+  for packed, (_, stale_steps) in ends {
+    outcome = unpack(packed).outcome(parsed) else panic("it's a final state")
+    edit fewest = fewest_stale_steps.get_or_insert(outcome, stale_steps)
+    fewest = min(fewest, stale_steps)
+  }
+
+  expect exploration.is_finished and exploration.outcomes.size == fewest_stale_steps.size
+  for outcome, index in exploration.outcomes {
+    moves = exploration.best_moves_to(index)
+    cost = (moves.size, Int(exploration.routes[index].stale_steps))
+    expect ends.get(exploration.space.states.key_at(index)) == cost
+    expect fewest_stale_steps.get(outcome) == cost.1
+
+    // That's the execution shown, unless it has a stale step that the outcome doesn't need.
+    expect (exploration.execution(outcome) == moves) == (cost.1 == 0 or not fresh.has(outcome))
+  }
+}
+
+test "running local steps first hides no fault, even beside a thread that never stops" (seed: u64) {
+  set_time_limit(120s)
+  var rng = random.new(seed)
+  spinner = each("", `while 1 {}`, `do { fence(acquire) j = 1 if j { j = 0 } } while 1`)
+
+  // A branch divides by what its thread has read.
+  source = random_sketch(edit rng)
+    .source()
+    .replace("other = ", "other = 1 / ")
+    .replace("thread t0", "thread spinner \{ {spinner} } thread t0")
+  trace(source)
+  parsed = parser.parse(source)
+  can_fail = every_interleaving(parsed) fails machine.Fault { .. }
+  expect (explore(parsed, 1_000_000) fails machine.Fault { .. }) == can_fail
+}
+
+// The program with the strongest change at every place.
+fn strongest(program: Program) -> Program {
+  places = changes.layout(program, Map())
+    .join([])
+    .flat_map(place => [changes.Place { ..place, is_statement: false }, place])
+  all_changes = places.filter_map(place => changes.choices(program, place).last())
+  changes.apply(program, changes.marks_of(all_changes))
+}
+
+test "the strongest marks leave just the outcomes and hangs that need no stale step" (seed: u64) {
+  set_time_limit(120s)
+  var rng = random.new(seed)
+  source = samples.random_waiting_source(edit rng)
+  trace(source)
+  parsed = parser.parse(source)
+  (weak, strong) = (explore(parsed, 1_000_000), explore(strongest(parsed), 10_000_000))
+  expect weak.is_finished and strong.is_finished
+  expect strong.sorted_outcomes() == weak.sorted_outcomes().filter(each => not weak.is_stale(each))
+  expect strong.found_hang() == weak.found_fresh_hang(parsed)
+}
+
+test "a finished search has the outcomes and executions of a plain tour, in its order" (seed: u64) {
+  set_time_limit(120s)
+  var rng = random.new(seed)
+  source = samples.random_waiting_source(edit rng)
+  trace(source)
+  parsed = parser.parse(source)
+  needed = explore(parsed, 1_000_000).spent
+  for budget in [1_000_000, needed, needed + rng.below(needed)] {
+    exploration = explore(parsed, budget)
+    expect exploration.is_finished and exploration.spent == needed
+    expect exploration.outcomes.map((outcome, end) => (outcome, exploration.best_moves_to(end)))
+      == plain_tour(parsed, budget)
+  }
+}
