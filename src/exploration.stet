@@ -126,7 +126,6 @@ fn Exploration.fresh_routes(self, program: Program) -> FreshRoutes {
   }
 
   proof state_space.fresh_outcomes_are_flagged(@space, program, walk.is_reached)
-  proof state_space.flagged_outcomes_are_fresh(@space, program, walk.is_reached)
   FreshRoutes { last_edges: walk.reached_by, ends }
 }
 

@@ -1,5 +1,4 @@
 // The states that a search has found, and the moves that it has made between them.
-part state_space_fresh_hangs
 part state_space_hangs
 part state_space_rules
 part state_space_staleness

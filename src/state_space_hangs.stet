@@ -1,4 +1,5 @@
-// Why a program's state space has a trap exactly when the program can hang.
+// Why a program's state space has a trap exactly when the program can hang, and why a walk back
+// from its ends reaches just the states that can still end.
 part of state_space
 
 pub spec fn StateSpace.hangs_in(self, program: Program, index: Size) -> Bool {
@@ -69,6 +70,78 @@ pub proof fn nothing_hangs(space: StateSpace, program: Program) {
   }
 
   claim not can_hang(program)
+
+  states_before_an_end_can_end(space, program)
+}
+
+pub proof fn ending_states_are_flagged(space: StateSpace, program: Program, flags: [Bool]) {
+  require space.is_graph_of(program), state_graph.is_closed(space.edges, :backward, flags)
+  require every end in space.ends { is_set(flags, end) }
+  require every index: Size {
+    if is_set(flags, index) { state_graph.leads_to_one(space.edges, index, space.ends) }
+  }
+
+  claim every index: Size {
+    every state: State {
+      if space.holds(index, state) { is_set(flags, index) == can_end_from(program, state) }
+    }
+  }
+
+  prove every steps: Steps {
+    every index: Size {
+      every state: State {
+        if space.holds(index, state) and ends_in(program, state, steps.count) {
+          is_set(flags, index)
+        }
+      }
+    }
+  } by {
+    ending_state_is_flagged(space, program, flags, index, state, steps.count)
+  }
+
+  states_before_an_end_can_end(space, program)
+}
+
+proof fn ending_state_is_flagged(
+  space: StateSpace,
+  program: Program,
+  flags: [Bool],
+  index: Size,
+  state: State,
+  steps: Int,
+) {
+  require space.is_graph_of(program), state_graph.is_closed(space.edges, :backward, flags)
+  require every end in space.ends { is_set(flags, end) }
+  require space.holds(index, state), ends_in(program, state, steps)
+  decreases steps
+  claim is_set(flags, index)
+
+  if steps <= 0 { return }
+  prove every move: Move {
+    every next: State {
+      if leads_to(program, state, move, next) and ends_in(program, next, steps - 1) {
+        is_set(flags, index)
+      }
+    }
+  } by {
+    move_is_edge(space, program, index, state, move, next)
+    prove every edge in space.edges {
+      if edge.from == index and space.holds(edge.to, next) { is_set(flags, edge.to) }
+    } by {
+      ending_state_is_flagged(space, program, flags, edge.to, next, steps - 1)
+    }
+  }
+}
+
+proof fn states_before_an_end_can_end(space: StateSpace, program: Program) {
+  require space.is_graph_of(program)
+  claim every index: Size {
+    every state: State {
+      if state_graph.leads_to_one(space.edges, index, space.ends) and space.holds(index, state) {
+        can_end_from(program, state)
+      }
+    }
+  }
 
   prove every steps: Steps {
     every end in space.ends {

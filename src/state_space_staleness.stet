@@ -1,5 +1,13 @@
-// Why a fresh walk over a program's state space reaches just the outcomes that need no stale step.
+// Why a fresh walk over a program's state space reaches just the states and outcomes that need no
+// stale step.
 part of state_space
+
+// The flagged states are those that a fresh walk reaches from the first.
+pub spec fn StateSpace.flags_fresh_walk(self, flags: [Bool]) -> Bool {
+  is_set(flags, 0) and state_graph.is_closed(@edges, :fresh, flags) and every index: Size {
+    if is_set(flags, index) { state_graph.connects(@edges, :fresh, 0, index) }
+  }
+}
 
 // One of these ends is flagged, and has the outcome.
 pub spec fn StateSpace.flags_outcome(
@@ -16,12 +24,20 @@ pub spec fn StateSpace.flags_outcome(
 }
 
 pub proof fn fresh_outcomes_are_flagged(space: StateSpace, program: Program, flags: [Bool]) {
-  require space.is_graph_of(program)
-  require is_set(flags, 0), state_graph.is_closed(space.edges, :fresh, flags)
+  require space.is_graph_of(program), space.flags_fresh_walk(flags)
   claim every outcome: Outcome {
-    if can_end_freshly_with(program, outcome) {
-      space.flags_outcome(program, space.ends, flags, outcome)
-    }
+    can_end_freshly_with(program, outcome)
+      == space.flags_outcome(program, space.ends, flags, outcome)
+  }
+
+  fresh_states_are_flagged(space, program, flags)
+}
+
+pub proof fn fresh_states_are_flagged(space: StateSpace, program: Program, flags: [Bool]) {
+  require space.is_graph_of(program), space.flags_fresh_walk(flags)
+  claim every state: State {
+    is_freshly_reachable(program, state)
+      == any index: Size { is_set(flags, index) and space.holds(index, state) }
   }
 
   prove every steps: Steps {
@@ -32,6 +48,18 @@ pub proof fn fresh_outcomes_are_flagged(space: StateSpace, program: Program, fla
     }
   } by {
     fresh_state_is_flagged(space, program, flags, state, steps.count)
+  }
+
+  prove every steps: Steps {
+    every index: Size {
+      every state: State {
+        if connects_in(space.edges, :fresh, 0, index, steps.count) and space.holds(index, state) {
+          is_freshly_reachable(program, state)
+        }
+      }
+    }
+  } by {
+    fresh_way_is_real(space, program, index, state, steps.count)
   }
 }
 
@@ -65,31 +93,6 @@ proof fn fresh_state_is_flagged(
     } by {
       move_is_edge(space, program, from, previous, move, state)
     }
-  }
-}
-
-pub proof fn flagged_outcomes_are_fresh(space: StateSpace, program: Program, flags: [Bool]) {
-  require space.is_graph_of(program)
-  require every index: Size {
-    if is_set(flags, index) { state_graph.connects(space.edges, :fresh, 0, index) }
-  }
-
-  claim every outcome: Outcome {
-    if space.flags_outcome(program, space.ends, flags, outcome) {
-      can_end_freshly_with(program, outcome)
-    }
-  }
-
-  prove every steps: Steps {
-    every index: Size {
-      every state: State {
-        if connects_in(space.edges, :fresh, 0, index, steps.count) and space.holds(index, state) {
-          is_freshly_reachable(program, state)
-        }
-      }
-    }
-  } by {
-    fresh_way_is_real(space, program, index, state, steps.count)
   }
 }
 
