@@ -2,6 +2,7 @@ import random
 import ./exploration { explore }
 import ./machine { Outcome }
 import ./parser
+import ./programs { message_passing }
 import ./samples
 
 // An execution with that outcome, of the program with these marks.
@@ -20,11 +21,7 @@ fn describe(need: Need) -> List<Text> {
 }
 
 test "a stale message needs an acquire, and then a release" {
-  parsed = parser.parse(`
-    shared data, flag
-    thread a { store(data, 1) store(flag, 1) }
-    thread b { f = load(flag) d = load(data) }
-    `)
+  parsed = parser.parse(message_passing)
   stale = example(parsed, Map(), Outcome { values: [1, 0, 1, 1] })
   var budget = Budget(1_000_000)
   first = stale.need(parsed, Map(), edit budget)

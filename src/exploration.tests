@@ -5,8 +5,9 @@ import ./interleavings
 import ./machine { State }
 import ./narration
 import ./parser
+import ./programs { message_passing }
 import ./samples { random_events, random_sketch, source_of }
-import ./search { message_passing, plain_tour }
+import ./search { plain_tour }
 import ./state_space { Packed }
 
 test "an execution leads to its outcome, with no needless stale read" {

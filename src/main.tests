@@ -6,20 +6,12 @@ import ./edits
 import ./interleavings
 import ./machine { Outcome }
 import ./program { Program }
+import ./programs {
+  every_feature, lost_wakeup, marked_message_passing, mended_wakeup, message_passing, relaxed_flag,
+  spinning_reader, store_buffering, two_fields, two_locks,
+}
 import ./retelling { Retelling }
 import ./samples
-
-const message_passing = `
-  shared data, flag
-  thread writer {
-    store(data, 1)
-    store(flag, 1)
-  }
-  thread reader {
-    f = load(flag)
-    d = load(data)
-  }
-  `
 
 fn with_tool(scene: fn()) {
   scenarios.run(main, autostart: false, files: [("mp", message_passing)], scene)
@@ -142,8 +134,7 @@ test "an expectation isn't met or contradicted just because the budget ran out" 
 }
 
 test "what the marks prevent is listed, and --no-marks shows how it would happen" with scenarios {
-  marked =
-    message_passing.replace("flag, 1", "flag, 1, release").replace("(flag)", "(flag, acquire)")
+  marked = marked_message_passing
   expected = """
 
     The marks forbid 1 other outcome:
@@ -209,14 +200,6 @@ test "bad input exits with 2" with scenarios {
     expect run_command("mp --budget -1").exit_code == 2
   })
 }
-
-const every_feature = `
-  shared x = -1, y  // comment
-  thread a { r = swap(x, 2 * (3 - 1), acq_rel); if r < 0 { add(y, 1) } else { r = 7 / r } }
-  thread b { do { s = cas(y, 1, 0, acquire) } while not s fence(full) while s % 2 == 0 { load(x) } }
-  expect forbidden a.r == 1 or b.s > y and x != 4
-  expect allowed hang
-  `
 
 test "damaged input never causes a panic or a hang" (position: u16, new_byte: u8?) with scenarios {
   var input = copy every_feature.bytes
@@ -349,21 +332,6 @@ test "the whole report is the one that the axioms and a plain account give" (see
   })
 }
 
-const lost_wakeup = `
-  shared sleeping, work, woken
-  thread sleeper {
-    store(sleeping, 1)
-    w = load(work)
-    if not w { do { k = load(woken) } while not k }
-  }
-  thread waker {
-    store(work, 1)
-    s = load(sleeping)
-    if s { store(woken, 1) }
-  }
-  expect forbidden not sleeper.w and not waker.s
-  `
-
 test "a lost wakeup is reported as a hang, and changes no answer" with scenarios {
   expected = """
     Exploration finished after 42 states, and found 3 outcomes.
@@ -402,22 +370,6 @@ test "nothing is said of a hang if the budget ran out" with scenarios {
       == CommandResult { exit_code: 3, stdout: expected }
   })
 }
-
-const two_locks = `
-  shared a, b
-  thread one {
-    do { r = cas(a, 0, 1) } while r
-    do { r = cas(b, 0, 1) } while r
-    store(b, 0)
-    store(a, 0)
-  }
-  thread two {
-    do { r = cas(b, 0, 1) } while r
-    do { r = cas(a, 0, 1) } while r
-    store(a, 0)
-    store(b, 0)
-  }
-  `
 
 test "two locks that are taken in opposite orders can hang" with scenarios {
   expected = """
@@ -537,13 +489,11 @@ test "the hang that's shown is real, and its threads can only repeat the lines n
   })
 }
 
-fn fenced_wakeup() -> Text {
-  lost_wakeup
-    .replace("store(sleeping, 1)", "store(sleeping, 1)\nfence(full)")
-    .replace("store(work, 1)", "store(work, 1, release)\nfence(full)")
-}
-
 test "fences that cure a lost wakeup are said to prevent a hang" with scenarios {
+  // The release isn't needed, so it isn't listed.
+  source = mended_wakeup
+    .replace("store(work, 1)", "store(work, 1, release)")
+    .replace("hang", "not sleeper.w and not waker.s")
   expected = """
     Exploration finished after 63 states, and found 3 outcomes.
 
@@ -561,7 +511,7 @@ test "fences that cure a lost wakeup are said to prevent a hang" with scenarios 
 
     """
   with_tool(() => {
-    expect run_command("- -q", input: fenced_wakeup()) == CommandResult { stdout: expected }
+    expect run_command("- -q", input: source) == CommandResult { stdout: expected }
   })
 }
 
@@ -592,21 +542,6 @@ test "a hang can stay prevented without any one mark" with scenarios {
       .ends_with("a hang:\nThe budget ran out before all that the marks prevent was found.\n")
   })
 }
-
-const two_fields = `
-  shared a, b, flag
-  thread writer {
-    store(a, 1)
-    store(b, 1)
-    store(flag, 1, release)
-  }
-  thread reader {
-    do { f = load(flag, acquire) } while not f
-    x = load(a)
-    y = load(b)
-    while not y { }
-  }
-  `
 
 test "a prevented hang follows the outcomes that are forbidden, but not a failure" with scenarios {
   expected = """
@@ -693,23 +628,6 @@ test "a lost wakeup contradicts `expect forbidden hang`" with scenarios {
   })
 }
 
-const mended_wakeup = `
-  shared sleeping, work, woken
-  thread sleeper {
-    store(sleeping, 1)
-    fence(full)
-    w = load(work)
-    if not w { do { k = load(woken) } while not k }
-  }
-  thread waker {
-    store(work, 1)
-    fence(full)
-    s = load(sleeping)
-    if s { store(woken, 1) }
-  }
-  expect forbidden hang
-  `
-
 test "questions about a hang mix with the others" with scenarios {
   expected = """
     Exploration finished after 63 states, and found 3 outcomes.
@@ -734,12 +652,6 @@ test "questions about a hang mix with the others" with scenarios {
       == CommandResult { stdout: expected }
   })
 }
-
-const spinning_reader = `
-  shared flag
-  thread writer { store(flag, 1) }
-  thread reader { do { f = load(flag) } while not f }
-  `
 
 test "a loop that can always get out contradicts `expect allowed hang`" with scenarios {
   expected = """
@@ -921,19 +833,6 @@ test "an outcome is stale exactly when every interleaving that reaches it has a 
     }
   })
 }
-
-const relaxed_flag = `
-  shared data, flag
-  thread writer {
-    store(data, 42)
-    store(flag, 1, relaxed)
-  }
-  thread reader {
-    f = load(flag)
-    d = load(data)
-  }
-  expect forbidden reader.f == 1 and reader.d == 0
-  `
 
 const peterson = `
   shared want0, want1, turn, count
@@ -1993,14 +1892,6 @@ test "a hang names only the stuck thread, if the other has ended" with scenarios
     expect run_command("-", input: source) == CommandResult { stdout: expected }
   })
 }
-
-const store_buffering = `
-  shared x, y
-  thread a { store(x, 1) r = load(y) }
-  thread b { store(y, 1) r = load(x) }
-  ask x == 1
-  expect forbidden a.r == 0 and b.r == 0
-  `
 
 test "an answer names the first outcome on the tour, which a tight budget changes" with scenarios {
   expected = """

@@ -3,6 +3,7 @@ import ./axioms
 import ./exploration { explore }
 import ./marks
 import ./parser
+import ./programs { marked_message_passing, message_passing }
 import ./samples { random_events, random_sketch, source_of }
 import ./sketches { Block, Call, Sketch, differs, equals, number, plus }
 
@@ -12,17 +13,9 @@ fn outcomes_of(source: Str) -> List<List<Int>> {
   exploration.sorted_outcomes().map(outcome => outcome.values)
 }
 
-pub const message_passing = `
-  shared payload, flag
-  thread writer { store(payload, 1) store(flag, 1) }
-  thread reader { f = load(flag) p = load(payload) }
-  `
-
-test "the flag can be seen before the payload, unless both ends are marked" {
+test "the flag can be seen before the data, unless both ends are marked" {
   expect outcomes_of(message_passing) == [[0, 0, 1, 1], [0, 1, 1, 1], [1, 0, 1, 1], [1, 1, 1, 1]]
-  marked =
-    message_passing.replace("flag, 1", "flag, 1, release").replace("(flag)", "(flag, acquire)")
-  expect outcomes_of(marked) == [[0, 0, 1, 1], [0, 1, 1, 1], [1, 1, 1, 1]]
+  expect outcomes_of(marked_message_passing) == [[0, 0, 1, 1], [0, 1, 1, 1], [1, 1, 1, 1]]
 }
 
 test "a second read is never older than the first" {

@@ -1,16 +1,11 @@
 import ./changes { Change, Place }
 import ./parser
+import ./programs { message_passing }
 
 fn suggestion_for(source: Str, budget: Size = 100_000) -> Suggestion? {
   parsed = parser.parse(source)
   suggest(parsed, explore(parsed, budget), budget)
 }
-
-const message_passing = `
-  shared data, flag
-  thread a { store(data, 1) store(flag, 1) }
-  thread b { f = load(flag) d = load(data) }
-  `
 
 const release_and_acquire = Plan {
   changes: [
@@ -20,20 +15,21 @@ const release_and_acquire = Plan {
 }
 
 test "only an `expect forbidden` that's contradicted is a problem" {
-  question = each("ask b.f > b.d", "expect allowed data == 2", "expect forbidden data == 2")
-  expect suggestion_for(message_passing + question) == Suggestion {}
+  question =
+    each("ask reader.f > reader.d", "expect allowed data == 2", "expect forbidden data == 2")
+  expect suggestion_for("{message_passing}\n{question}") == Suggestion {}
 }
 
 test "the problems that can be cured are, whatever else that forbids" {
   questions = `
-    expect forbidden b.f != b.d
-    expect allowed b.f > b.d
-    expect forbidden b.f > b.d
+    expect forbidden reader.f != reader.d
+    expect allowed reader.f > reader.d
+    expect forbidden reader.f > reader.d
     expect allowed data == 2
-    expect allowed b.f == b.d
+    expect allowed reader.f == reader.d
     `
   cure = Cure { plan: release_and_acquire, also_forbidden: [1] }
-  expect suggestion_for(message_passing + questions) == Suggestion { incurable: [0], cure }
+  expect suggestion_for("{message_passing}\n{questions}") == Suggestion { incurable: [0], cure }
 }
 
 test "a hang is cured just if it needs a stale step" {
@@ -48,7 +44,7 @@ test "a hang is cured just if it needs a stale step" {
 test "a hang that can't be cured doesn't keep an outcome from being forbidden" {
   source = message_passing.replace("load(data)", `load(data) while f < d { }`)
   cure = Cure { plan: release_and_acquire, also_forbidden: [] }
-  expect suggestion_for(source + "expect forbidden b.f > b.d")
+  expect suggestion_for(source + "\nexpect forbidden reader.f > reader.d")
     == Suggestion { has_incurable_hang: true, cure }
 }
 
@@ -68,7 +64,8 @@ test "many wrong outcomes with one cause aren't all replayed" {
 
 test "a long way to the wrong outcome costs little more than exploring it" {
   counts = `i = 0 do { load(data) i = i + 1 } while i < 200 store(data, 1)`
-  source = message_passing.replace("store(data, 1)", counts) + "expect forbidden b.f > b.d"
+  source =
+    message_passing.replace("store(data, 1)", counts) + "\nexpect forbidden reader.f > reader.d"
   explored = explore(parser.parse(source), 100_000).spent
   expect suggestion_for(source, explored * 4)?.is_complete == true
 }
