@@ -1,4 +1,3 @@
-import bytes
 import random
 import ./changes
 import ./interleavings
@@ -8,7 +7,6 @@ import ./parser
 import ./programs { message_passing }
 import ./samples { random_events, random_sketch, source_of }
 import ./search { plain_tour }
-import ./state_space { Packed }
 
 test "an execution leads to its outcome, with no needless stale read" {
   parsed = parser.parse(message_passing)
@@ -54,39 +52,6 @@ test "every read in an execution names an earlier step that wrote its value" (se
   }
 }
 
-// The length of a shortest execution, and the fewest stale steps that one of that length has.
-type Cost = (Int, Int)
-
-// A plain search, which lets any thread move at any time. It returns the final states.
-fn every_interleaving(program: Program) -> Map<Packed, Cost> {
-  var costs = Map<Packed, Cost>(), ends = Map<Packed, Cost>(), index = 0
-  costs[bytes.encode(State(program))] = (0, 0)
-  while index < costs.size {
-    packed = copy costs.key_at(index)
-    (state, (length, stale_steps)) = (unpack(packed), costs[packed])
-    index += 1
-    if state.outcome(program) is not none { ends[packed] = (length, stale_steps) }
-
-    for thread in 0..program.threads.size {
-      instruction = state.next_instruction(program, thread) else continue
-      choices = if instruction.action is :access(access) {
-        state.memory.readable(thread, access.location).size
-      } else {
-        1
-      }
-
-      for ahead in 0..choices {
-        (next, effect) = state.after(program, Move { thread, ahead }) else continue
-        cost = (length + 1, stale_steps + Int(effect.is_stale))
-        edit best = costs.get_or_insert(bytes.encode(next), cost)
-        if cost < best { best = cost }
-      }
-    }
-  }
-
-  ends
-}
-
 test "running local steps first loses no outcome and no better execution" (seed: u64) {
   set_time_limit(120s)
   var rng = random.new(seed)
@@ -94,8 +59,8 @@ test "running local steps first loses no outcome and no better execution" (seed:
   trace(source)
   parsed = parser.parse(source)
   exploration = explore(parsed, 1_000_000)
-  ends = every_interleaving(parsed)
-  fresh = interleavings.of(parsed).fresh_outcomes()
+  model = interleavings.of(parsed)
+  (ends, fresh) = (model.best_ways_to_ends(), model.fresh_outcomes())
 
   var fewest_stale_steps = Map<Outcome, Int>()
   for packed, (_, stale_steps) in ends {
@@ -128,7 +93,7 @@ test "running local steps first hides no fault, even beside a thread that never 
     .replace("thread t0", "thread spinner \{ {spinner} } thread t0")
   trace(source)
   parsed = parser.parse(source)
-  can_fail = every_interleaving(parsed) fails machine.Fault { .. }
+  can_fail = interleavings.of(parsed) fails machine.Fault { .. }
   expect (explore(parsed, 1_000_000) fails machine.Fault { .. }) == can_fail
 }
 

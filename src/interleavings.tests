@@ -1,5 +1,5 @@
-// A plain account of hangs and of stale outcomes, from the words of README.md. It lets any thread
-// move at any time, and shares only single steps with the search.
+// A plain account of hangs, stale outcomes and best executions, from the words of README.md and
+// NOTES.md. It lets any thread move at any time, and shares only single steps with the search.
 import bytes
 import ./machine { Move, Outcome, State }
 import ./program { Program }
@@ -89,4 +89,27 @@ pub fn Interleavings.fresh_outcomes(self) -> List<Outcome> {
       return fresh.filter_map(index => @states[index].outcome(@program))
     }
   }
+}
+
+// The length of a shortest execution, and the fewest stale steps that one of that length has.
+pub type Cost = (Int, Int)
+
+// The cost of each final state, which is encoded.
+pub fn Interleavings.best_ways_to_ends(self) -> Map<List<u8>, Cost> {
+  // The links are in breadth-first order, so a state's cost is settled before any leaves it.
+  var costs = Map<Size, Cost>()
+  costs[0] = (0, 0)
+  for link in @links {
+    (length, stale_steps) = costs[link.from]
+    cost = (length + 1, stale_steps + Int(link.is_stale))
+    edit best = costs.get_or_insert(link.to, cost)
+    if cost < best { best = cost }
+  }
+
+  var ends = Map<List<u8>, Cost>()
+  for index, state in @states {
+    if state.outcome(@program) is not none { ends[bytes.encode(state)] = costs[index] }
+  }
+
+  ends
 }
