@@ -1,19 +1,19 @@
 // These tests run the real main on a simulated machine.
 import random
 import server/scenarios { CommandResult, run_command, write_file }
-import ./axioms { Event }
 import ./edits
 import ./interleavings
-import ./machine { Outcome }
 import ./program { Program }
+import ./layouts { crowded, scattered, with_twins }
+import ./plain_report { execution_lines }
 import ./programs {
   every_feature, lost_wakeup, marked_message_passing, mended_wakeup, message_passing, relaxed_flag,
   spinning_reader, store_buffering, two_fields, two_locks,
 }
-import ./retelling { Retelling }
-import ./samples
+import ./retelling
+import ./samples { random_troubled_source, without_marks }
 
-fn with_tool(scene: fn()) {
+pub fn with_tool(scene: fn()) {
   scenarios.run(main, autostart: false, files: [("mp", message_passing)], scene)
 }
 
@@ -214,122 +214,9 @@ test "damaged input never causes a panic or a hang" (position: u16, new_byte: u8
   })
 }
 
-// A generated program, with what's needed to say what the report on it should be.
-data Sample { events: List<Event>, source: Text, names: List<Text>, allowed: List<List<Int>> }
-
-fn Sample.new(take events: List<Event>) -> Sample {
-  var names = List<Text>()
-  for id, event in events {
-    if event.reads() { names.push("t{event.thread}.r{id}") }
-  }
-
-  allowed = axioms.straight_outcomes(events).keys().sorted()
-  Sample { source: samples.source_of(events), events, names: names + ["v0", "v1", "v2"], allowed }
-}
-
-fn Sample.outcomes_without(self, removed: [Size]) -> Set<List<Int>> {
-  var weakened = copy @events
-  for id in removed { weakened[id].mark = "relaxed" }
-  axioms.straight_outcomes(weakened)
-}
-
-fn Sample.assignments(self, values: [Int], sign: Str = "=", separator: Str = " ") -> Text {
-  List.filled_by(values.size, index => "{@names[index]}{sign}{values[index]}").join(separator)
-}
-
-fn Sample.marked_events(self) -> List<Size> {
-  List.filled_by(@events.size, id => Size(id)).filter(id => @events[id].mark != "relaxed")
-}
-
-fn Sample.prevention_lines(self, prevented: [List<Int>]) -> List<Text> {
-  marked = @marked_events()
-  if marked.is_empty() { return [] }
-  if prevented.is_empty() { return ["The marks prevent no outcome."] }
-
-  // Each event has a line to itself.
-  var statements = List<Text>()
-  for index, line in @source.lines() {
-    if line.has('(') { statements.push("line {index + 1}: {line}") }
-  }
-
-  count = prevented.size.with_noun("other outcome", "other outcomes")
-  var lines: List<Text> = ["The marks forbid {count}:"]
-  weakened = marked.map(id => @outcomes_without([id]))
-  for values in prevented {
-    lines.push(@assignments(values))
-    for index, id in marked {
-      if weakened[index].has(values) { lines.push("allowed without the mark on {statements[id]}") }
-    }
-
-    if not weakened.any(found => found.has(values)) {
-      lines.push("stays forbidden if any one mark is removed")
-    }
-  }
-
-  lines
-}
-
-fn execution_lines(story: Retelling) -> List<Text> {
-  var lines: List<Text> = ["step line thread statement effect"]
-  for index, step in story.steps {
-    lines.push("{index + 1} {step.line} {step.thread} {step.statement} {step.remarks.join("\n")}")
-  }
-
-  lines + story.histories()
-}
-
-// Leaves out the padding and the blank lines, which the tests above cover.
-fn plain_lines(text: Str) -> List<Text> {
+// Leaves out the padding and the blank lines, which the tests of whole reports cover.
+pub fn plain_lines(text: Str) -> List<Text> {
   text.lines().filter(line => not line.is_blank()).map(line => line.words().list().join(" "))
-}
-
-// Only the choice of each execution's moves, and the count of states, come from the real search.
-fn check_report(sample: Sample, edit rng: random.Rng) {
-  unmarked = sample.outcomes_without(sample.marked_events()).keys().sorted()
-  prevented = unmarked.filter(values => not sample.allowed.has(values))
-  asked = samples.pick(edit rng, prevented + [samples.pick(edit rng, sample.allowed)])
-  question = sample.assignments(asked, " == ", " and ")
-
-  parsed = parser.parse(sample.source)
-  exploration = explore(parsed, 1_000_000)
-  count = sample.allowed.size.with_noun("outcome", "outcomes")
-  var executions = List<Text>()
-  var lines: List<Text> = [
-    "Exploration finished after {exploration.state_count()} states, and found {count}.",
-    "outcome {sample.names.join(" ")}",
-  ]
-
-  for index, values in sample.allowed {
-    story = retelling.retell(parsed, exploration.execution(Outcome { values }))
-    expect story.values() == values
-    cells = values.map(value => "{value}").join(" ")
-    lines.push("{index + 1} {cells} {if story.has_stale_step { "stale" } else { "" }}")
-    executions.push("Outcome {index + 1}: {sample.assignments(values)}")
-    executions += execution_lines(story)
-  }
-
-  answer: Text = if sample.allowed.find(asked) is some(index) {
-    "allowed (outcome {index + 1}), but EXPECTED forbidden"
-  } else {
-    "forbidden, as expected"
-  }
-
-  lines += sample.prevention_lines(prevented)
-  lines += ["line question answer", "{sample.source.lines().size + 1} {question} {answer}"]
-  result = run_command("-", input: "{sample.source}\nexpect forbidden {question}")
-  expect plain_lines(result.stdout) == plain_lines((lines + executions).join("\n"))
-  expect result.exit_code == Int(sample.allowed.has(asked)) and result.stderr == ""
-}
-
-test "the whole report is the one that the axioms and a plain account give" (seed: u64)
-    with scenarios {
-  set_time_limit(120s)
-  var rng = random.new(seed)
-  with_tool(() => {
-    for _ in 0..10 {
-      check_report(Sample(samples.random_events(edit rng)), edit rng)
-    }
-  })
 }
 
 test "a lost wakeup is reported as a hang, and changes no answer" with scenarios {
@@ -1198,41 +1085,6 @@ test "no marks are suggested if exploration didn't finish" with scenarios {
   })
 }
 
-// A program with a statement on each line. It may hang, and may ask about that. Its other questions
-// are mostly about outcomes that are stale.
-fn random_troubled_source(edit rng: random.Rng) -> Text {
-  var source = samples.random_waiting_source(edit rng)
-    .replace("; ", "\n")
-    .replace("\{ ", "\{\n")
-    .replace(" }", "\n}")
-  if rng.below(2) == 0 { source = without_marks(source) }
-  parsed = parser.parse(source)
-  exploration = explore(parsed, 1_000_000)
-  found = exploration.sorted_outcomes()
-  stale = found.filter(outcome => exploration.is_stale(outcome))
-  for kind in ["expect forbidden", "expect allowed", "ask", "expect forbidden"] {
-    if rng.below(3) == 0 { source.add("\n{kind} hang") }
-    if found.is_empty() or rng.below(4) == 0 { continue }
-    outcome =
-      samples.pick(edit rng, if stale.is_empty() or rng.below(5) == 0 { found } else { stale })
-    tests = List.filled_by(outcome.values.size, index => {
-      "{parsed.variable_names()[index]} == {outcome.values[index]}"
-    })
-
-    source.add("\n{kind} {tests.join(" and ")}")
-  }
-
-  source
-}
-
-fn without_marks(take source: Text) -> Text {
-  for mark in ["acquire", "release", "acq_rel", "full"] {
-    source = source.replace("fence({mark})", "").replace(", {mark})", ")")
-  }
-
-  source
-}
-
 // The part of the report that --suggest adds.
 fn suggested(source: Str, options: Str = "") -> Text {
   output = run_command("- --suggest -q {options}", input: source).stdout
@@ -1355,14 +1207,6 @@ test "a CR alone ends a comment and a line" with scenarios {
     expect run_command("-", input: source) == CommandResult { exit_code: 1, stdout: expected }
     expect run_command("-", input: "\r\r\nthread 1") == refusal("-:3:8: expected a name")
   })
-}
-
-// Turns some of the spaces into line breaks, which may come with a comment or a blank line.
-fn scattered(source: Str, edit rng: random.Rng) -> Text {
-  gaps: List<Text> = [" ", " ", " ", " ", " ", "\n", "\n\n  ", " // naïve\n"]
-  var text = ""
-  for word in source.words() { text.add(word + samples.pick(edit rng, gaps)) }
-  text
 }
 
 test "the report, the errors and the exit code don't depend on how the lines end" (seed: u64)
@@ -1561,47 +1405,6 @@ test "the report on marks gives the column of a statement that has a twin on its
   with_tool(() => {
     expect run_command("- -q", input: source) == CommandResult { stdout: expected }
   })
-}
-
-// Gives some statements a copy that never runs, with or without its mark.
-fn with_twins(source: Str, edit rng: random.Rng) -> List<Text> {
-  var lines = List<Text>()
-  for line in source.lines() {
-    var group: List<Text> = [line]
-    if line.has('(') and rng.below(2) == 0 {
-      twin: List<Text> = [`if 0 {`, samples.pick(edit rng, ["{line}", without_marks(line)]), "}"]
-      group = if rng.below(2) == 0 { twin + group } else { group + twin }
-    }
-
-    lines += group
-  }
-
-  lines
-}
-
-// Puts several statements on a line. Also returns what each should now be called.
-fn crowded(statements: [Text], has_marks: Bool, edit rng: random.Rng) -> (Text, List<Text>) {
-  var source = "", starts = List<scan.Position>()
-  for statement in statements {
-    starts.push(scan.position(source, source.size))
-    gaps: List<Text> = if rng.below(8) == 0 { ["\n", " // naïve\r\n\t"] } else { [" ", "\t "] }
-    source.add(statement + samples.pick(edit rng, gaps))
-  }
-
-  shown = List.filled_by(statements.size, index => {
-    (
-      starts[index].line,
-      if has_marks { statements[index] } else { without_marks(statements[index]) },
-    )
-  })
-
-  names = List.filled_by(statements.size, index => {
-    scan.Position { line, column } = starts[index]
-    is_alone = shown.count(other => other == shown[index]) == 1
-    if is_alone { "line {line}" } else { "line {line}, column {column}" }
-  })
-
-  (source, names)
 }
 
 // The lines of the report that name a statement.

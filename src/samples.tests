@@ -1,6 +1,8 @@
 // Generates small programs, for the tests of several modules.
 import random
 import ./axioms { Event, Kind, Value }
+import ./exploration { explore }
+import ./parser
 import ./sketches { Block, Call, Sketch, Statement, differs, equals, number, plus }
 
 // Random programs seldom have the shapes where ordering matters, so most start from these classics.
@@ -245,4 +247,36 @@ pub fn random_endless_source(edit rng: random.Rng) -> Text {
     2 => source + ` thread spinner { do { r = swap(v1, 0) } while r == 0 }`
     else => source
   }
+}
+
+// A program with a statement on each line. It may hang, and may ask about that. Its other questions
+// are mostly about outcomes that are stale.
+pub fn random_troubled_source(edit rng: random.Rng) -> Text {
+  var source =
+    random_waiting_source(edit rng).replace("; ", "\n").replace("\{ ", "\{\n").replace(" }", "\n}")
+  if rng.below(2) == 0 { source = without_marks(source) }
+  parsed = parser.parse(source)
+  exploration = explore(parsed, 1_000_000)
+  found = exploration.sorted_outcomes()
+  stale = found.filter(outcome => exploration.is_stale(outcome))
+  for kind in ["expect forbidden", "expect allowed", "ask", "expect forbidden"] {
+    if rng.below(3) == 0 { source.add("\n{kind} hang") }
+    if found.is_empty() or rng.below(4) == 0 { continue }
+    outcome = pick(edit rng, if stale.is_empty() or rng.below(5) == 0 { found } else { stale })
+    tests = List.filled_by(outcome.values.size, index => {
+      "{parsed.variable_names()[index]} == {outcome.values[index]}"
+    })
+
+    source.add("\n{kind} {tests.join(" and ")}")
+  }
+
+  source
+}
+
+pub fn without_marks(take source: Text) -> Text {
+  for mark in ["acquire", "release", "acq_rel", "full"] {
+    source = source.replace("fence({mark})", "").replace(", {mark})", ")")
+  }
+
+  source
 }
