@@ -5,7 +5,7 @@ import ./machine { State }
 import ./narration
 import ./parser
 import ./programs { message_passing }
-import ./samples { random_events, random_sketch, source_of }
+import ./samples { WaitingProgram, random_events, random_sketch, random_waiting_program, source_of }
 import ./search { plain_tour }
 
 test "an execution leads to its outcome, with no needless stale read" {
@@ -109,9 +109,7 @@ fn strongest(program: Program) -> Program {
 test "the strongest marks leave just the outcomes and hangs that need no stale step" (seed: u64) {
   set_time_limit(120s)
   var rng = random.new(seed)
-  source = samples.random_waiting_source(edit rng)
-  trace(source)
-  parsed = parser.parse(source)
+  parsed = random_waiting_program(edit rng).parsed
   (weak, strong) = (explore(parsed, 1_000_000), explore(strongest(parsed), 10_000_000))
   expect weak.is_finished and strong.is_finished
   expect strong.sorted_outcomes() == weak.sorted_outcomes().filter(each => not weak.is_stale(each))
@@ -121,10 +119,7 @@ test "the strongest marks leave just the outcomes and hangs that need no stale s
 test "a finished search has the outcomes and executions of a plain tour, in its order" (seed: u64) {
   set_time_limit(120s)
   var rng = random.new(seed)
-  source = samples.random_waiting_source(edit rng)
-  trace(source)
-  parsed = parser.parse(source)
-  needed = explore(parsed, 1_000_000).spent
+  WaitingProgram { parsed, needed, .. } = random_waiting_program(edit rng)
   for budget in [1_000_000, needed, needed + rng.below(needed)] {
     exploration = explore(parsed, budget)
     expect exploration.is_finished and exploration.spent == needed

@@ -11,10 +11,18 @@ import ./programs {
   spinning_reader, store_buffering, two_fields, two_locks,
 }
 import ./retelling
-import ./samples { random_troubled_source, without_marks }
+import ./samples { WaitingProgram, random_troubled_source, random_waiting_program, without_marks }
 
 pub fn with_tool(scene: fn()) {
   scenarios.run(main, autostart: false, files: [("mp", message_passing)], scene)
+}
+
+// Runs a check of the tool on each of some generated programs that may hang.
+pub fn with_waiting_programs(seed: u64, count: Int, check: fn(WaitingProgram, edit random.Rng)) {
+  var rng = random.new(seed)
+  with_tool(() => {
+    for _ in 0..count { check(random_waiting_program(edit rng), edit rng) }
+  })
 }
 
 test "the outcomes are listed in order" with scenarios {
@@ -276,22 +284,18 @@ test "a hang is reported exactly when some interleaving reaches a point from whi
   seed: u64,
 ) with scenarios {
   set_time_limit(120s)
-  var rng = random.new(seed)
-  source = samples.random_waiting_source(edit rng)
-  trace(source)
-  parsed = parser.parse(source)
-  model = interleavings.of(parsed)
-  second_line = if not model.can_end() {
-    "No execution ends: some thread always loops forever."
-  } else if model.can_hang() {
-    "Some executions hang: a thread can loop forever."
-  } else {
-    ""
-  }
+  with_waiting_programs(seed, count: 1, (sample, _) => {
+    WaitingProgram { source, parsed, needed } = sample
+    model = interleavings.of(parsed)
+    second_line = if not model.can_end() {
+      "No execution ends: some thread always loops forever."
+    } else if model.can_hang() {
+      "Some executions hang: a thread can loop forever."
+    } else {
+      ""
+    }
 
-  // With just enough budget, half of the tour goes depth first.
-  needed = explore(parsed, 1_000_000).spent
-  with_tool(() => {
+    // With just enough budget, half of the tour goes depth first.
     for budget in [1_000_000, needed] {
       result = run_command("- -q -b {budget}", input: source)
       expect result.exit_code == 0 and result.stdout.lines()[1] == second_line
@@ -348,31 +352,30 @@ test "a hang goes past any loop that can be left, to the one that can't" with sc
 test "the hang that's shown is real, and its threads can only repeat the lines named" (seed: u64)
     with scenarios {
   set_time_limit(120s)
-  var rng = random.new(seed)
-  source = samples.random_waiting_source(edit rng)
-  trace(source)
-  parsed = parser.parse(source)
-  budget = each(1_000_000, explore(parsed, 1_000_000).spent)
-  with_tool(() => {
-    (_, shown) = run_command("- -b {budget}", input: source).stdout.cut_text("\n\nHang:\n")
-    expect (shown is not none) == interleavings.of(parsed).can_hang()
-    text = shown else return
-    hang = explore(parsed, budget).hang(parsed) else panic("one was shown")
+  with_waiting_programs(seed, count: 1, (sample, _) => {
+    WaitingProgram { source, parsed, needed } = sample
+    can_hang = interleavings.of(parsed).can_hang()
+    for budget in [1_000_000, needed] {
+      (_, shown) = run_command("- -b {budget}", input: source).stdout.cut_text("\n\nHang:\n")
+      expect (shown is not none) == can_hang
+      text = shown else continue
+      hang = explore(parsed, budget).hang(parsed) else panic("one was shown")
 
-    var state = machine.State(parsed)
-    for move in hang.moves { expect state.step(parsed, move) is not none }
-    future = interleavings.starting_at(parsed, state)
-    expect not future.can_end() and future.only_repeats()
+      var state = machine.State(parsed)
+      for move in hang.moves { expect state.step(parsed, move) is not none }
+      future = interleavings.starting_at(parsed, state)
+      expect not future.can_end() and future.only_repeats()
 
-    var lines = execution_lines(retelling.retell(parsed, hang.moves))
-    for index, thread in parsed.threads {
-      if future.lines_left(index).is_empty() { continue }
-      stuck = hang.loops.first_where(each => each.thread == index) else panic("it hasn't ended")
-      expect future.lines_left(index).has(stuck.line)
-      lines.push("{thread.name} loops forever at line {stuck.line}")
+      var lines = execution_lines(retelling.retell(parsed, hang.moves))
+      for index, thread in parsed.threads {
+        if future.lines_left(index).is_empty() { continue }
+        stuck = hang.loops.first_where(each => each.thread == index) else panic("it hasn't ended")
+        expect future.lines_left(index).has(stuck.line)
+        lines.push("{thread.name} loops forever at line {stuck.line}")
+      }
+
+      expect plain_lines(text) == plain_lines(lines.join("\n"))
     }
-
-    expect plain_lines(text) == plain_lines(lines.join("\n"))
   })
 }
 
@@ -478,18 +481,13 @@ test "the marks are said to prevent a hang exactly when the interleavings show t
   seed: u64,
 ) with scenarios {
   set_time_limit(120s)
-  var rng = random.new(seed)
-  with_tool(() => {
-    for _ in 0..10 {
-      source = samples.random_waiting_source(edit rng)
-      trace(source)
-      expected = prevented_hang_lines(parser.parse(source))
-      output = run_command("- -q", input: source).stdout
-      expect output.contains("prevent a hang") == not expected.is_empty()
-      if not expected.is_empty() {
-        expect output.ends_with("\n{expected.join("\n")}\n")
-        expect not output.contains("prevent no outcome")
-      }
+  with_waiting_programs(seed, count: 10, (sample, _) => {
+    expected = prevented_hang_lines(sample.parsed)
+    output = run_command("- -q", input: sample.source).stdout
+    expect output.contains("prevent a hang") == not expected.is_empty()
+    if not expected.is_empty() {
+      expect output.ends_with("\n{expected.join("\n")}\n")
+      expect not output.contains("prevent no outcome")
     }
   })
 }
@@ -618,25 +616,22 @@ test "a question about a hang is answered as the interleavings say, and only add
   seed: u64,
 ) with scenarios {
   set_time_limit(120s)
-  var rng = random.new(seed)
-  source = samples.random_waiting_source(edit rng).trim_end()
-  trace(source)
-  has_marks = rng.below(2) == 0
-  written = parser.parse(source)
-  parsed = if has_marks { written } else { marks.without(written, marks.sites(written)) }
-  answer = if interleavings.of(parsed).can_hang() { "allowed" } else { "forbidden" }
-  other = if answer == "allowed" { "forbidden" } else { "allowed" }
-  needed = explore(parsed, 1_000_000).spent
-  cases: List<(Text, Int, Text, u8)> = [
-    ("ask", needed, answer, 0),
-    ("expect {answer}", needed, "{answer}, as expected", 0),
-    ("expect {other}", needed, "{answer}, but EXPECTED {other}", 1),
-    ("expect {answer}", needed - 1, "unknown", 3),
-    ("expect {other}", needed - 1, "unknown", 3),
-  ]
+  with_waiting_programs(seed, count: 1, (sample, edit rng) => {
+    (source, written) = (sample.source.trim_end(), sample.parsed)
+    has_marks = rng.below(2) == 0
+    parsed = if has_marks { written } else { marks.without(written, marks.sites(written)) }
+    answer = if interleavings.of(parsed).can_hang() { "allowed" } else { "forbidden" }
+    other = if answer == "allowed" { "forbidden" } else { "allowed" }
+    needed = explore(parsed, 1_000_000).spent
+    cases: List<(Text, Int, Text, u8)> = [
+      ("ask", needed, answer, 0),
+      ("expect {answer}", needed, "{answer}, as expected", 0),
+      ("expect {other}", needed, "{answer}, but EXPECTED {other}", 1),
+      ("expect {answer}", needed - 1, "unknown", 3),
+      ("expect {other}", needed - 1, "unknown", 3),
+    ]
 
-  line = "{source.lines().size + 1}".pad_start(4)
-  with_tool(() => {
+    line = "{source.lines().size + 1}".pad_start(4)
     for (kind, budget, shown, exit_code) in cases {
       command = "- -b {budget}" + if has_marks { "" } else { " --no-marks" }
       result = run_command(command, input: "{source}\n{kind} hang")
@@ -697,26 +692,20 @@ test "an outcome is stale exactly when every interleaving that reaches it has a 
   seed: u64,
 ) with scenarios {
   set_time_limit(120s)
-  var rng = random.new(seed)
-  with_tool(() => {
-    for _ in 0..5 {
-      source = samples.random_waiting_source(edit rng)
-      trace(source)
-      parsed = parser.parse(source)
-      fresh = interleavings.of(parsed).fresh_outcomes()
-      exploration = explore(parsed, 1_000_000)
-      expected = exploration.sorted_outcomes().map(outcome => not fresh.has(outcome))
-      for budget in [1_000_000, exploration.spent] {
-        output = run_command("- -b {budget}", input: source).stdout
-        expect staleness_shown(output) == (expected, expected)
-      }
+  with_waiting_programs(seed, count: 5, (sample, _) => {
+    WaitingProgram { source, parsed, needed } = sample
+    fresh = interleavings.of(parsed).fresh_outcomes()
+    expected = explore(parsed, 1_000_000).sorted_outcomes().map(outcome => not fresh.has(outcome))
+    for budget in [1_000_000, needed] {
+      output = run_command("- -b {budget}", input: source).stdout
+      expect staleness_shown(output) == (expected, expected)
+    }
 
-      // If the budget ran out, the word describes the execution shown.
-      cut_short = run_command("- -b {exploration.spent - 1}", input: source).stdout
-      if not cut_short.contains("didn't cover printing") {
-        (words, executions) = staleness_shown(cut_short)
-        expect words == executions
-      }
+    // If the budget ran out, the word describes the execution shown.
+    cut_short = run_command("- -b {needed - 1}", input: source).stdout
+    if not cut_short.contains("didn't cover printing") {
+      (words, executions) = staleness_shown(cut_short)
+      expect words == executions
     }
   })
 }
@@ -1271,22 +1260,19 @@ fn stuck_lines(source: Str) -> List<Int> {
 test "a stuck thread is named by the same `while`, wherever the lines are broken" (seed: u64)
     with scenarios {
   set_time_limit(120s)
-  var rng = random.new(seed)
-  source = samples.random_waiting_source(edit rng)
-  trace(source)
-  var words = List<Str>(), first_lines = List<Int>()
-  for index, line in source.lines() {
-    for word in line.words() {
-      words.push(word)
-      first_lines.push(index + 1)
+  with_waiting_programs(seed, count: 1, (sample, _) => {
+    var words = List<Str>(), first_lines = List<Int>()
+    for index, line in sample.source.lines() {
+      for word in line.words() {
+        words.push(word)
+        first_lines.push(index + 1)
+      }
     }
-  }
 
-  with_tool(() => {
     // With a word on each line, a line names just one word.
     named = stuck_lines(words.join("\n"))
     for line in named { expect words[line - 1] == "while" }
-    expect named.map(line => first_lines[line - 1]) == stuck_lines(source)
+    expect named.map(line => first_lines[line - 1]) == stuck_lines(sample.source)
   })
 }
 
@@ -1325,13 +1311,10 @@ test "the report on marks ends with a warning exactly when the interleavings sho
   seed: u64,
 ) with scenarios {
   set_time_limit(120s)
-  var rng = random.new(seed)
-  source = samples.random_waiting_source(edit rng)
-  trace(source)
-  parsed = parser.parse(source)
-  is_due = not marks.sites(parsed).is_empty() and interleavings.of(parsed).can_hang()
-  needed = explore(parsed, 1_000_000).spent
-  with_tool(() => {
+  with_waiting_programs(seed, count: 1, (sample, edit rng) => {
+    WaitingProgram { source, parsed, needed } = sample
+    is_due = not marks.sites(parsed).is_empty() and interleavings.of(parsed).can_hang()
+
     // The smaller budgets cut the report on marks short.
     for budget in [1_000_000, needed, needed + rng.below(4 * needed)] {
       output = run_command("- -q -b {budget}", input: source).stdout

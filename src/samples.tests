@@ -3,6 +3,7 @@ import random
 import ./axioms { Event, Kind, Value }
 import ./exploration { explore }
 import ./parser
+import ./program { Program }
 import ./sketches { Block, Call, Sketch, Statement, differs, equals, number, plus }
 
 // Random programs seldom have the shapes where ordering matters, so most start from these classics.
@@ -166,8 +167,18 @@ fn random_branch(edit rng: random.Rng, call: Call, spare: Str, rest: Block) -> S
 }
 
 // A program with loops that may never end. Every one can be explored to the end.
-pub fn random_waiting_source(edit rng: random.Rng) -> Text {
+fn random_waiting_source(edit rng: random.Rng) -> Text {
   if rng.below(3) == 0 { random_sketch(edit rng).source() } else { random_wakeup(edit rng) }
+}
+
+// One of those programs, and the least budget with which its exploration finishes.
+pub data WaitingProgram { source: Text, parsed: Program, needed: Size }
+
+pub fn random_waiting_program(edit rng: random.Rng) -> WaitingProgram {
+  source = random_waiting_source(edit rng)
+  trace(source)
+  parsed = parser.parse(source)
+  WaitingProgram { source, parsed, needed: explore(parsed, 1_000_000).spent }
 }
 
 // Each thread that reads certain values goes to sleep, and each that reads others wakes them. Those
