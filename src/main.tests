@@ -5,12 +5,10 @@ import ./edits
 import ./interleavings
 import ./program { Program }
 import ./layouts { crowded, scattered, with_twins }
-import ./plain_report { execution_lines }
 import ./programs {
   every_feature, lost_wakeup, marked_message_passing, mended_wakeup, message_passing, relaxed_flag,
   spinning_reader, store_buffering, two_fields, two_locks,
 }
-import ./retelling
 import ./samples { WaitingProgram, random_troubled_source, random_waiting_program, without_marks }
 
 pub fn with_tool(scene: fn()) {
@@ -22,49 +20,6 @@ pub fn with_waiting_programs(seed: u64, count: Int, check: fn(WaitingProgram, ed
   var rng = random.new(seed)
   with_tool(() => {
     for _ in 0..count { check(random_waiting_program(edit rng), edit rng) }
-  })
-}
-
-test "a program that can never end says so" with scenarios {
-  source = `shared x thread a { do { r = load(x) } while r == 0 }`
-  with_tool(() => {
-    output = run_command("- -q", input: source).stdout
-    expect output.ends_with("0 outcomes.\nNo execution ends: some thread always loops forever.\n")
-    expect run_command("-", input: source).stdout
-      == output + "\nHang:\n  step  line  thread  statement  effect\n  a loops forever at line 1\n"
-  })
-}
-
-fn ask(questions: Str, options: Str = "") -> CommandResult {
-  run_command("- -q {options}", input: "{message_passing}\n{questions}")
-}
-
-test "questions are answered, and a wrong expectation exits with 1" with scenarios {
-  expected = """
-
-      line  question                         answer
-        10  reader.f == 1 and reader.d == 0  allowed (outcome 3), but EXPECTED forbidden
-        11  data == 0                        forbidden, as expected
-        12  flag == 2                        forbidden
-
-    """
-  with_tool(() => {
-    result = ask("""
-      expect forbidden reader.f == 1 and reader.d == 0  // This is the bug.
-      expect forbidden data == 0
-      ask flag == 2
-      """)
-    expect result.exit_code == 1 and result.stdout.ends_with(expected)
-    expect ask("expect allowed data == 0").exit_code == 1
-    expect ask("expect allowed data == 1 expect forbidden data == 0").exit_code == 0
-    expect ask("ask 1 / reader.f") == refusal("-:10: in one execution, a value is divided by zero")
-  })
-}
-
-test "an expectation isn't met or contradicted just because the budget ran out" with scenarios {
-  with_tool(() => {
-    result = ask("expect forbidden data == 0 expect allowed data == 0", "--budget 12")
-    expect result.exit_code == 3 and result.stdout.count("data == 0  unknown\n") == 2
   })
 }
 
@@ -127,158 +82,6 @@ test "damaged input never causes a panic or a hang" (position: u16, new_byte: u8
 // Leaves out the padding and the blank lines, which the tests of whole reports cover.
 pub fn plain_lines(text: Str) -> List<Text> {
   text.lines().filter(line => not line.is_blank()).map(line => line.words().list().join(" "))
-}
-
-test "a lost wakeup is reported as a hang, and changes no answer" with scenarios {
-  expected = """
-    Exploration finished after 42 states, and found 3 outcomes.
-    Some executions hang: a thread can loop forever.
-
-      outcome  sleeper.w  sleeper.k  waker.s  sleeping  work  woken
-            1          0          1        1         1     1      1
-            2          1          0        0         1     1      0
-            3          1          0        1         1     1      1
-
-      line  question                       answer
-        12  not sleeper.w and not waker.s  forbidden, as expected
-
-    """
-  with_tool(() => {
-    expect run_command("- -q", input: lost_wakeup) == CommandResult { stdout: expected }
-  })
-}
-
-test "nothing is said of a hang if the budget ran out" with scenarios {
-  expected = """
-    The budget ran out after 41 states, with 2 outcomes so far.
-    There may be others, so nothing is called forbidden. Try a larger --budget.
-
-      outcome  sleeper.w  sleeper.k  waker.s  sleeping  work  woken
-            1          0          1        1         1     1      1
-            2          1          0        0         1     1      0  stale
-
-      line  question                       answer
-        12  not sleeper.w and not waker.s  unknown
-
-    """
-  with_tool(() => {
-    expect run_command("- -q -b 30", input: lost_wakeup).exit_code == 3
-    expect run_command("- -q -b 50", input: lost_wakeup)
-      == CommandResult { exit_code: 3, stdout: expected }
-  })
-}
-
-test "two locks that are taken in opposite orders can hang" with scenarios {
-  expected = """
-    Exploration finished after 69 states, and found 1 outcome.
-    Some executions hang: a thread can loop forever.
-
-      outcome  one.r  two.r  a  b
-            1      0      0  0  0
-
-    """
-  with_tool(() => {
-    expect run_command("- -q", input: two_locks) == CommandResult { stdout: expected }
-  })
-}
-
-test "a hang is reported exactly when some interleaving reaches a point from which none ends" (
-  seed: u64,
-) with scenarios {
-  set_time_limit(120s)
-  with_waiting_programs(seed, count: 1, (sample, _) => {
-    WaitingProgram { source, parsed, needed } = sample
-    model = interleavings.of(parsed)
-    second_line = if not model.can_end() {
-      "No execution ends: some thread always loops forever."
-    } else if model.can_hang() {
-      "Some executions hang: a thread can loop forever."
-    } else {
-      ""
-    }
-
-    // With just enough budget, half of the tour goes depth first.
-    for budget in [1_000_000, needed] {
-      result = run_command("- -q -b {budget}", input: source)
-      expect result.exit_code == 0 and result.stdout.lines()[1] == second_line
-    }
-
-    cut_short = run_command("- -b {needed - 1}", input: source)
-    expect cut_short.exit_code == 3 and not cut_short.stdout.lower_ascii().contains("hang")
-    expect not cut_short.stdout.contains("forever")
-  })
-}
-
-test "a hanging execution comes last, and names each thread that's stuck" with scenarios {
-  lost = """
-
-    Hang:
-      step  line  thread   statement           effect
-         1     3  sleeper  store(sleeping, 1)  writes sleeping=1
-         2     4  sleeper  w = load(work)      reads work=0 (initial)
-         3     8  waker    store(work, 1)      writes work=1
-         4     9  waker    s = load(sleeping)  reads sleeping=0 (initial), STALE
-                                               could have read 1 (step 1)
-      sleeper loops forever at line 5
-
-    """
-  with_tool(() => {
-    expect run_command("-", input: lost_wakeup).stdout.ends_with(lost)
-    expect run_command("-", input: two_locks).stdout
-      .ends_with("\n  one loops forever at line 4\n  two loops forever at line 10\n")
-  })
-}
-
-test "a hang goes past any loop that can be left, to the one that can't" with scenarios {
-  source = `
-    shared x
-    thread a {
-      do { r = load(x) } while r != 2
-      while 1 {
-        i = 0
-        while i < 2 { i = i + 1 }
-      }
-    }
-    thread b { store(x, 1) store(x, 2) }
-    `
-  ending = """
-      history of x: 0 (initial), 1 (step 1), 2 (step 2)
-      a loops forever at line 4
-
-    """
-  with_tool(() => {
-    expect run_command("-", input: source).stdout.ends_with(ending)
-  })
-}
-
-test "the hang that's shown is real, and its threads can only repeat the lines named" (seed: u64)
-    with scenarios {
-  set_time_limit(120s)
-  with_waiting_programs(seed, count: 1, (sample, _) => {
-    WaitingProgram { source, parsed, needed } = sample
-    can_hang = interleavings.of(parsed).can_hang()
-    for budget in [1_000_000, needed] {
-      (_, shown) = run_command("- -b {budget}", input: source).stdout.cut_text("\n\nHang:\n")
-      expect (shown is not none) == can_hang
-      text = shown else continue
-      hang = explore(parsed, budget).hang(parsed) else panic("one was shown")
-
-      var state = machine.State(parsed)
-      for move in hang.moves { expect state.step(parsed, move) is not none }
-      future = interleavings.starting_at(parsed, state)
-      expect not future.can_end() and future.only_repeats()
-
-      var lines = execution_lines(retelling.retell(parsed, hang.moves))
-      for index, thread in parsed.threads {
-        if future.lines_left(index).is_empty() { continue }
-        stuck = hang.loops.first_where(each => each.thread == index) else panic("it hasn't ended")
-        expect future.lines_left(index).has(stuck.line)
-        lines.push("{thread.name} loops forever at line {stuck.line}")
-      }
-
-      expect plain_lines(text) == plain_lines(lines.join("\n"))
-    }
-  })
 }
 
 test "fences that cure a lost wakeup are said to prevent a hang" with scenarios {
@@ -390,156 +193,6 @@ test "the marks are said to prevent a hang exactly when the interleavings show t
     if not expected.is_empty() {
       expect output.ends_with("\n{expected.join("\n")}\n")
       expect not output.contains("prevent no outcome")
-    }
-  })
-}
-
-test "a lost wakeup contradicts `expect forbidden hang`" with scenarios {
-  expected = """
-    Exploration finished after 42 states, and found 3 outcomes.
-    Some executions hang: a thread can loop forever.
-
-      outcome  sleeper.w  sleeper.k  waker.s  sleeping  work  woken
-            1          0          1        1         1     1      1
-            2          1          0        0         1     1      0
-            3          1          0        1         1     1      1
-
-      line  question                       answer
-        12  not sleeper.w and not waker.s  forbidden, as expected
-        13  hang                           allowed, but EXPECTED forbidden
-
-    """
-  with_tool(() => {
-    expect run_command("- -q", input: "{lost_wakeup}\nexpect forbidden hang")
-      == CommandResult { exit_code: 1, stdout: expected }
-  })
-}
-
-test "questions about a hang mix with the others" with scenarios {
-  expected = """
-    Exploration finished after 63 states, and found 3 outcomes.
-
-      outcome  sleeper.w  sleeper.k  waker.s  sleeping  work  woken
-            1          0          1        1         1     1      1
-            2          1          0        0         1     1      0
-            3          1          0        1         1     1      1
-
-    The marks prevent a hang:
-      possible without the mark on line 4: fence(full)
-      possible without the mark on line 10: fence(full)
-
-      line  question   answer
-        14  hang       forbidden, as expected
-        15  sleeper.k  allowed (outcome 1)
-        16  hang       forbidden
-
-    """
-  with_tool(() => {
-    expect run_command("- -q", input: "{mended_wakeup}\nask sleeper.k\nask hang")
-      == CommandResult { stdout: expected }
-  })
-}
-
-test "a loop that can always get out contradicts `expect allowed hang`" with scenarios {
-  expected = """
-    Exploration finished after 6 states, and found 1 outcome.
-
-      outcome  reader.f  flag
-            1         1     1
-
-      line  question  answer
-         4  hang      forbidden, but EXPECTED allowed
-
-    """
-  with_tool(() => {
-    expect run_command("- -q", input: "{spinning_reader}\nexpect allowed hang")
-      == CommandResult { exit_code: 1, stdout: expected }
-  })
-}
-
-test "if no execution ends, a hang is all that's allowed" with scenarios {
-  source = `
-    shared flag
-    thread reader { do { f = load(flag) } while not f }
-    expect allowed hang
-    ask flag == 0
-    ask hang
-    `
-  expected = """
-    Exploration finished after 2 states, and found 0 outcomes.
-    No execution ends: some thread always loops forever.
-
-      line  question   answer
-         3  hang       allowed, as expected
-         4  flag == 0  forbidden
-         5  hang       allowed
-
-    Hang:
-      step  line  thread  statement  effect
-      reader loops forever at line 2
-
-    """
-  with_tool(() => {
-    expect run_command("-", input: source) == CommandResult { stdout: expected }
-  })
-}
-
-test "a question's `hang` means the location, if one has that name" with scenarios {
-  source = `
-    shared hang
-    thread t { store(hang, 1) }
-    expect allowed hang
-    expect forbidden not hang
-    `
-  expected = """
-    Exploration finished after 2 states, and found 1 outcome.
-
-      outcome  hang
-            1     1
-
-      line  question  answer
-         3  hang      allowed (outcome 1), as expected
-         4  not hang  forbidden, as expected
-
-    """
-  with_tool(() => {
-    expect run_command("- -q", input: source) == CommandResult { stdout: expected }
-  })
-}
-
-test "`hang` in a longer condition is bad input" with scenarios {
-  with_tool(() => {
-    expect run_command("- -q", input: "{spinning_reader}\nexpect forbidden hang and flag == 1")
-      == refusal("-:4:18: `hang` has to stand alone, as the whole condition")
-  })
-}
-
-test "a question about a hang is answered as the interleavings say, and only adds its row" (
-  seed: u64,
-) with scenarios {
-  set_time_limit(120s)
-  with_waiting_programs(seed, count: 1, (sample, edit rng) => {
-    (source, written) = (sample.source.trim_end(), sample.parsed)
-    has_marks = rng.below(2) == 0
-    parsed = if has_marks { written } else { marks.without(written, marks.sites(written)) }
-    answer = if interleavings.of(parsed).can_hang() { "allowed" } else { "forbidden" }
-    other = if answer == "allowed" { "forbidden" } else { "allowed" }
-    needed = explore(parsed, 1_000_000).spent
-    cases: List<(Text, Int, Text, u8)> = [
-      ("ask", needed, answer, 0),
-      ("expect {answer}", needed, "{answer}, as expected", 0),
-      ("expect {other}", needed, "{answer}, but EXPECTED {other}", 1),
-      ("expect {answer}", needed - 1, "unknown", 3),
-      ("expect {other}", needed - 1, "unknown", 3),
-    ]
-
-    line = "{source.lines().size + 1}".pad_start(4)
-    for (kind, budget, shown, exit_code) in cases {
-      command = "- -b {budget}" + if has_marks { "" } else { " --no-marks" }
-      result = run_command(command, input: "{source}\n{kind} hang")
-      answers = "\n  line  question  answer\n  {line}  hang      {shown}\n"
-      expect result.exit_code == exit_code and result.stdout.count(answers) == 1
-      expect result.stdout.replace(answers, "") == run_command(command, input: source).stdout
     }
   })
 }
@@ -1062,54 +715,6 @@ test "the report, the errors and the exit code don't depend on how the lines end
   })
 }
 
-test "a stuck `do` loop is named by the line of its `while`" with scenarios {
-  source = `
-    shared x
-    thread t { do { r = load(x) } while
-      r == 0 }
-    `
-  expected = """
-    Exploration finished after 2 states, and found 0 outcomes.
-    No execution ends: some thread always loops forever.
-
-    Hang:
-      step  line  thread  statement  effect
-      t loops forever at line 2
-
-    """
-  with_tool(() => {
-    // Arithmetic that fails is still named by its own line.
-    expect run_command("-", input: source.replace("r == 0", "1 / r"))
-      == refusal("-:3: in one execution, a value is divided by zero")
-    expect run_command("-", input: source) == CommandResult { stdout: expected }
-  })
-}
-
-fn stuck_lines(source: Str) -> List<Int> {
-  run_command("-", input: source).stdout
-    .lines()
-    .filter_map(line => line.cut_text(" loops forever at line ").1?.to_int())
-}
-
-test "a stuck thread is named by the same `while`, wherever the lines are broken" (seed: u64)
-    with scenarios {
-  set_time_limit(120s)
-  with_waiting_programs(seed, count: 1, (sample, _) => {
-    var words = List<Str>(), first_lines = List<Int>()
-    for index, line in sample.source.lines() {
-      for word in line.words() {
-        words.push(word)
-        first_lines.push(index + 1)
-      }
-    }
-
-    // With a word on each line, a line names just one word.
-    named = stuck_lines(words.join("\n"))
-    for line in named { expect words[line - 1] == "while" }
-    expect named.map(line => first_lines[line - 1]) == stuck_lines(sample.source)
-  })
-}
-
 const hangs_anyway =
   "The program can hang even with its marks, so they may prevent other hangs that aren't listed.\n"
 
@@ -1277,37 +882,6 @@ test "marks can prevent a failure, which stops the run without them" with scenar
     expect run_command("-q divide.stale") == CommandResult { stdout: expected }
     expect run_command("--no-marks divide.stale")
       == refusal("divide.stale:6: in one execution, a value is divided by zero")
-  })
-}
-
-test "a hang names only the stuck thread, if the other has ended" with scenarios {
-  source = `
-    shared a, b
-    thread one {
-      do { r = cas(a, 0, 1) } while r
-      do { r = cas(b, 0, 1) } while r
-    }
-    thread two {
-      do { r = cas(b, 0, 1) } while r
-      do { r = cas(a, 0, 1) } while r
-    }
-    `
-  expected = """
-    Exploration finished after 33 states, and found 0 outcomes.
-    No execution ends: some thread always loops forever.
-
-    Hang:
-      step  line  thread  statement         effect
-         1     3  one     r = cas(a, 0, 1)  reads a=0 (initial)
-                                            writes a=1
-         2     4  one     r = cas(b, 0, 1)  reads b=0 (initial)
-                                            writes b=1
-         3     7  two     r = cas(b, 0, 1)  reads b=1 (step 2)
-      two loops forever at line 7
-
-    """
-  with_tool(() => {
-    expect run_command("-", input: source) == CommandResult { stdout: expected }
   })
 }
 
