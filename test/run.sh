@@ -18,6 +18,17 @@ expect_text() {
   grep -qF -- "$2" "$1" || { echo "expected '$2' in $1, but got: $(cat "$1")"; exit 1; }
 }
 
+# Writes a program to the file in. Each of $1 threads takes a lock by $2, adds 1 to a count, and
+# unlocks by $3. It expects no increment to be lost.
+write_lock() {
+  echo 'shared lock, count' > in
+  for n in $(seq "$1"); do
+    echo "thread t$n { do { held = $2 } while held
+      n = load(count) store(count, n + 1) $3 }" >> in
+  done
+  echo "expect forbidden count != $1" >> in
+}
+
 echo 'shared x thread a { store(x, 1) } thread b { r = load(x) }' > in
 expect_exit 0 "$PROGRAM" in
 expect_text out 'found 2 outcomes'
@@ -50,12 +61,7 @@ expect_exit 3 "$PROGRAM" in
 expect_text out 'Outcome 1: '
 
 # Four threads take a lock in any of 24 orders, and none loses another's increment.
-echo 'shared lock, count' > in
-for n in 1 2 3 4; do
-  echo "thread t$n { do { held = cas(lock, 0, 1, acquire) } while held
-    n = load(count) store(count, n + 1) store(lock, 0, release) }" >> in
-done
-echo 'expect forbidden count != 4' >> in
+write_lock 4 'cas(lock, 0, 1, acquire)' 'store(lock, 0, release)'
 expect_exit 0 "$PROGRAM" in
 expect_text out 'found 24 outcomes'
 
@@ -95,12 +101,7 @@ expect_exit 1 "$PROGRAM" --suggest -q in
 expect_text out 'The budget ran out before the cheapest marks were found.'
 
 # Four threads that take a lock each need an acquire and a release.
-echo 'shared lock, count' > in
-for n in 1 2 3 4; do
-  echo "thread t$n { do { held = cas(lock, 0, 1) } while held
-    n = load(count) store(count, n + 1) store(lock, 0) }" >> in
-done
-echo 'expect forbidden count != 4' >> in
+write_lock 4 'cas(lock, 0, 1)' 'store(lock, 0)'
 expect_exit 1 "$PROGRAM" --suggest -q in
 [ "$(grep -c 'becomes held = cas(lock, 0, 1, acquire)$' out)" = 4 ]
 [ "$(grep -c 'becomes store(lock, 0, release)$' out)" = 4 ]
@@ -117,19 +118,10 @@ expect_exit 1 timeout 20 "$PROGRAM" --suggest -q in
 expect_text out '  line 1, column 2400045: store(f, 1) becomes store(f, 1, release)'
 
 # A lock that spins on `swap` can't be explored to the end, but its lost increment is found.
-write_swap_lock() {
-  echo 'shared lock, count' > in
-  for n in $(seq "$1"); do
-    echo "thread t$n { do { h = swap(lock, 1) } while h
-      n = load(count) store(count, n + 1) store(lock, 0) }" >> in
-  done
-  echo "expect forbidden count != $1" >> in
-}
-
 for thread_count in 2 3 4 5 6; do
-  write_swap_lock $thread_count
+  write_lock $thread_count 'swap(lock, 1)' 'store(lock, 0)'
   expect_exit 1 "$PROGRAM" -q in
 done
 
-write_swap_lock 5
+write_lock 5 'swap(lock, 1)' 'store(lock, 0)'
 expect_exit 1 "$PROGRAM" -q -b 2000000 in
