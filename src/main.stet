@@ -35,6 +35,11 @@ table Status    | exit_code: u8 {
   output_lost   | 4
 }
 
+// The part of the report that's about marks.
+type Advice =
+  | prevention(marks.Prevention?)  // It's none if there are no marks, or exploration didn't finish.
+  | suggestion(suggestion.Suggestion?)  // It's none if exploration didn't finish.
+
 type NotText {}
 
 fn run(options: Options) -> Status {
@@ -44,22 +49,20 @@ fn run(options: Options) -> Status {
   program = if options.no_marks { marks.without(written, marks.sites(written)) } else { written }
   exploration = explore(program, options.budget)
   verdicts = verdict.answer_all(program, exploration)
-  prevention = if options.suggest {
-    none
+  advice: Advice = if options.suggest {
+    :suggestion(suggestion.suggest(program, exploration, options.budget))
   } else {
-    marks.prevention(program, exploration, options.budget)
-  }
-
-  suggested = if options.suggest {
-    suggestion.suggest(program, exploration, options.budget)
-  } else {
-    none
+    :prevention(marks.prevention(program, exploration, options.budget))
   }
 
   io.with_stdout(print => {
     report.outcomes(program, exploration, print)
-    if prevention is some(found) { report.prevention(program, exploration, found, print) }
-    if options.suggest { report.suggestion(program, suggested, print) }
+    match advice {
+      :prevention(some(found)) => report.prevention(program, exploration, found, print)
+      :prevention(none) => {}
+      :suggestion(found) => report.suggestion(program, found, print)
+    }
+
     print(report.answers(program, exploration, verdicts))
     if not options.quiet { report.executions(program, exploration, verdicts, print) }
   }) catch e {
