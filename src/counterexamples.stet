@@ -4,13 +4,12 @@
 // Stronger marks only make views newer. So an execution that's possible with some marks is possible
 // with any weaker ones, and reads the same values.
 import bytes
-import ./budget { Budget }
+import ./budget { Budget, size_cost, term_cost }
 import ./changes { Change, Layout, NewMarks, Place }
 import ./machine { Effect, Move, State }
 import ./memory { Memory, combined, covers }
 import ./plans { Need }
 import ./program { Program }
-import ./search
 
 // A replay copies and keeps no states, so this many of its steps cost as much as an exploration's
 // one.
@@ -38,7 +37,7 @@ pub fn record(
     counter = state.counters[move.thread]
     place = layout[move.thread][counter]
     action = changed.threads[move.thread].code[counter].action
-    budget.spend(search.term_cost(action))
+    budget.spend(term_cost(action))
     made = state.step(changed, move) catch _ { panic("the search made this move without a fault") }
     effect = made else panic("the search made this move")
     match action {
@@ -48,7 +47,7 @@ pub fn record(
     }
   }
 
-  step_cost = search.size_cost(bytes.encode(state).size)
+  step_cost = size_cost(bytes.encode(state).size)
   budget.spend((moves.size + 1) * step_cost)
   Counterexample { steps: with_all_fences(steps, layout.size), step_cost }
 }

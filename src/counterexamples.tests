@@ -1,5 +1,5 @@
 import random
-import ./exploration { explore }
+import ./exploration { explore_within }
 import ./machine { Outcome }
 import ./parser
 import ./programs { message_passing }
@@ -9,7 +9,7 @@ import ./samples
 fn example(parsed: Program, marks: NewMarks, outcome: Outcome) -> Counterexample {
   var budget = Budget(1_000_000)
   changed = changes.apply(parsed, marks)
-  moves = explore(changed, 1_000_000).execution(outcome)
+  moves = explore_within(changed, 1_000_000).execution(outcome)
   record(changed, changes.layout(parsed, marks), moves, edit budget)
 }
 
@@ -54,9 +54,9 @@ test "marks that an execution survives allow its outcome, and those that stop it
   var rng = random.new(seed), budget = Budget(100_000_000)
   parsed = parser.parse(samples.random_sketch(edit rng).source())
   (marks, others) = (random_marks(edit rng, parsed), random_marks(edit rng, parsed))
-  allowed = explore(changes.apply(parsed, others), 1_000_000)
+  allowed = explore_within(changes.apply(parsed, others), 1_000_000)
   changed = changes.apply(parsed, marks)
-  exploration = explore(changed, 1_000_000)
+  exploration = explore_within(changed, 1_000_000)
   for outcome in exploration.sorted_outcomes() {
     moves = exploration.execution(outcome)
     found = record(changed, changes.layout(parsed, marks), moves, edit budget)

@@ -1,6 +1,6 @@
 // A plain account of --suggest, from the words of README.md. It edits the source as a user would,
 // and explores each result. It takes programs with a statement on each line.
-import ./exploration { explore }
+import ./exploration { explore_within }
 import ./parser
 import ./verdict
 
@@ -96,7 +96,7 @@ pub fn troubles_after(source: Str, edits: [Edit]) -> Troubles {
   }
 
   parsed = parser.parse(lines.join("\n"))
-  exploration = explore(parsed, 10_000_000)
+  exploration = explore_within(parsed, 10_000_000)
   expect exploration.is_finished
   var found = Troubles { can_hang: exploration.found_hang(), allowed: [], forbidden: [] }
   for question in parsed.questions {

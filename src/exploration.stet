@@ -10,6 +10,7 @@
 // Only the first stage is charged to the budget.
 part exploration_rules
 
+import ./budget { Budget }
 import ./executions { can_end_freshly_with, can_end_with, can_hang, can_hang_freshly, hangs_at }
 import ./machine { Move, Outcome, State }
 import ./program { Program }
@@ -46,11 +47,13 @@ pub data Hang { moves: List<Move>, last_state: State, loops: List<EndlessLoop> }
 
 pub data EndlessLoop { thread: Size, line: Int }
 
-pub fn explore(program: Program, budget: Size) -> Exploration {
-  claim if succeeds { result.spent <= budget }
+pub fn explore(program: Program, edit budget: Budget) -> Exploration {
+  claim if succeeds { result.spent + budget.left == (old budget).left }
   claim if succeeds { result.describes(program) }
 
-  var explored = after_tour(search.run(program, budget), budget)
+  allowance = budget.left
+  found = search.run(program, edit budget)
+  var explored = after_tour(found, allowance, spent: allowance - budget.left)
   if not explored.is_finished { return explored }
 
   explored.trap = state_graph.find_trap(explored.space.edges, explored.ranks, explored.space.ends)
@@ -66,15 +69,15 @@ pub fn explore(program: Program, budget: Size) -> Exploration {
   explored
 }
 
-fn after_tour(take found: Search, budget: Size) -> Exploration {
+fn after_tour(take found: Search, allowance: Size, spent: Size) -> Exploration {
   claim every outcome: Outcome {
     result.outcomes.has(outcome) == (old found).outcomes.has(outcome)
   }
 
   claim result.ranks.size == result.space.states.size
 
-  Search { is_finished, spent, outcomes, space, nodes, .. } = take found
-  var tour = if is_finished { report_tour(nodes, budget) } else { Tour(nodes) }
+  Search { is_finished, outcomes, space, nodes, .. } = take found
+  var tour = if is_finished { report_tour(nodes, allowance) } else { Tour(nodes) }
   while tour.next_state(nodes, space.edges) is not none {}
   best_ends = in_tour_order(outcomes, tour)
   ranks = copy tour.ranks[..space.states.size]

@@ -8,9 +8,15 @@ import ./programs { message_passing }
 import ./samples { WaitingProgram, random_events, random_sketch, random_waiting_program, source_of }
 import ./search { plain_tour }
 
+// Explores with a budget of its own.
+pub fn explore_within(program: Program, units: Size) -> Exploration {
+  var budget = Budget(units)
+  explore(program, edit budget)
+}
+
 test "an execution leads to its outcome, with no needless stale read" {
   parsed = parser.parse(message_passing)
-  exploration = explore(parsed, 1000)
+  exploration = explore_within(parsed, 1000)
   for outcome in exploration.sorted_outcomes() {
     var state = State(parsed), stale_steps = 0
     for move in exploration.execution(outcome) {
@@ -27,7 +33,7 @@ test "an execution leads to its outcome, with no needless stale read" {
 test "every read in an execution names an earlier step that wrote its value" (seed: u64) {
   var rng = random.new(seed)
   parsed = parser.parse(source_of(random_events(edit rng)))
-  exploration = explore(parsed, each(100, 100_000))
+  exploration = explore_within(parsed, each(100, 100_000))
   for outcome in exploration.sorted_outcomes() {
     story = narration.narrate(parsed, exploration.execution(outcome))
     expect story.outcome == outcome
@@ -58,7 +64,7 @@ test "running local steps first loses no outcome and no better execution" (seed:
   source = random_sketch(edit rng).source()
   trace(source)
   parsed = parser.parse(source)
-  exploration = explore(parsed, 1_000_000)
+  exploration = explore_within(parsed, 1_000_000)
   model = interleavings.of(parsed)
   (ends, fresh) = (model.best_ways_to_ends(), model.fresh_outcomes())
 
@@ -94,7 +100,7 @@ test "running local steps first hides no fault, even beside a thread that never 
   trace(source)
   parsed = parser.parse(source)
   can_fail = interleavings.of(parsed) fails machine.Fault { .. }
-  expect (explore(parsed, 1_000_000) fails machine.Fault { .. }) == can_fail
+  expect (explore_within(parsed, 1_000_000) fails machine.Fault { .. }) == can_fail
 }
 
 // The program with the strongest change at every place.
@@ -110,7 +116,8 @@ test "the strongest marks leave just the outcomes and hangs that need no stale s
   set_time_limit(120s)
   var rng = random.new(seed)
   parsed = random_waiting_program(edit rng).parsed
-  (weak, strong) = (explore(parsed, 1_000_000), explore(strongest(parsed), 10_000_000))
+  (weak, strong) =
+    (explore_within(parsed, 1_000_000), explore_within(strongest(parsed), 10_000_000))
   expect weak.is_finished and strong.is_finished
   expect strong.sorted_outcomes() == weak.sorted_outcomes().filter(each => not weak.is_stale(each))
   expect strong.found_hang() == weak.found_fresh_hang(parsed)
@@ -121,7 +128,7 @@ test "a finished search has the outcomes and executions of a plain tour, in its 
   var rng = random.new(seed)
   WaitingProgram { parsed, needed, .. } = random_waiting_program(edit rng)
   for budget in [1_000_000, needed, needed + rng.below(needed)] {
-    exploration = explore(parsed, budget)
+    exploration = explore_within(parsed, budget)
     expect exploration.is_finished and exploration.spent == needed
     expect exploration.outcomes.map((outcome, end) => (outcome, exploration.best_moves_to(end)))
       == plain_tour(parsed, budget)

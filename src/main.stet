@@ -3,6 +3,7 @@ import cli
 import io
 import scan
 import system
+import ./budget { Budget }
 import ./executions { can_hang }
 import ./exploration { explore }
 import ./machine
@@ -47,12 +48,13 @@ fn run(options: Options) -> Status {
   source = input.utf8() else fail NotText {}
   written = parser.parse(source.trim_prefix("\u{feff}"))
   program = if options.no_marks { marks.without(written, marks.sites(written)) } else { written }
-  exploration = explore(program, options.budget)
+  var budget = Budget(options.budget)
+  exploration = explore(program, edit budget)
   verdicts = verdict.answer_all(program, exploration)
   advice: Advice = if options.suggest {
-    :suggestion(suggestion.suggest(program, exploration, options.budget))
+    :suggestion(suggestion.suggest(program, exploration, budget))
   } else {
-    :prevention(marks.prevention(program, exploration, options.budget))
+    :prevention(marks.prevention(program, exploration, budget))
   }
 
   io.with_stdout(print => {

@@ -1,6 +1,7 @@
 // Finds what a program's ordering marks prevent, by exploring it again without them.
 part marks_rules
 
+import ./budget { Budget }
 import ./executions { can_end_with, can_hang }
 import ./exploration { Exploration, explore }
 import ./machine { Fault, Outcome }
@@ -55,8 +56,7 @@ pub fn without(take program: Program, removed: [Site]) -> Program {
 
 // `marked` is the exploration of the program as it's written. The others share what it left of the
 // budget. Returns none if it didn't finish, or if there are no marks.
-pub fn prevention(program: Program, marked: Exploration, budget: Size) -> Prevention? {
-  require marked.spent <= budget
+pub fn prevention(program: Program, marked: Exploration, take budget: Budget) -> Prevention? {
   proved require marked.describes(program)
   claim (result is none) == (sites(program).is_empty() or not marked.is_finished)
   claim if result is some(found) { found.is_true_of(program) }
@@ -66,14 +66,14 @@ pub fn prevention(program: Program, marked: Exploration, budget: Size) -> Preven
 
   all_sites = sites(program)
   if all_sites.is_empty() or not marked.is_finished { return none }
-  var left = budget - marked.spent
-  unmarked = explore(without(program, all_sites), left) catch fault { return Prevention { fault } }
+  unmarked = explore(without(program, all_sites), edit budget) catch fault {
+    return Prevention { fault }
+  }
 
   outcomes = unmarked.sorted_outcomes().filter(outcome => not marked.outcomes.has(outcome))
   if not unmarked.is_finished { return Prevention { outcomes } }
   var hang: List<Site>? = if unmarked.found_hang() and not marked.found_hang() { [] } else { none }
   if outcomes.is_empty() and hang is none { return Prevention { is_complete: true } }
-  left -= unmarked.spent
 
   var needed = Map<Outcome, List<Site>>()
   for done, site in all_sites {
@@ -93,7 +93,7 @@ pub fn prevention(program: Program, marked: Exploration, budget: Size) -> Preven
       }
     }
 
-    weakened = explore(without(copy program, [site]), left) catch _ {
+    weakened = explore(without(copy program, [site]), edit budget) catch _ {
       panic("a program with some marks can do nothing that it can't do with none")
     }
 
@@ -101,7 +101,6 @@ pub fn prevention(program: Program, marked: Exploration, budget: Size) -> Preven
     if weakened.found_hang() and edit hang is some(listed) { listed.push(site) }
 
     if not weakened.is_finished { return Prevention { outcomes, needed, hang } }
-    left -= weakened.spent
   }
 
   Prevention { outcomes, needed, hang, is_complete: true }

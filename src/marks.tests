@@ -1,9 +1,12 @@
+import ./exploration { explore_within }
 import ./parser
 import ./programs { marked_message_passing }
 
-fn prevention_in(source: Str, budget: Size = 10_000) -> Prevention? {
+fn prevention_in(source: Str, units: Size = 10_000) -> Prevention? {
   parsed = parser.parse(source)
-  prevention(parsed, explore(parsed, budget), budget)
+  var budget = Budget(units)
+  exploration = explore(parsed, edit budget)
+  prevention(parsed, exploration, budget)
 }
 
 fn reader_ending_with(statement: Str) -> Text {
@@ -41,7 +44,7 @@ test "the explorations share one budget" {
   source = marked_message_passing
   parsed = parser.parse(source)
   removals: List<List<Site>> = [[], [release_site, acquire_site], [release_site], [acquire_site]]
-  costs = removals.map(removed => explore(without(parsed, removed), 1000).spent)
+  costs = removals.map(removed => explore_within(without(parsed, removed), 1000).spent)
   for budget in 0..=costs.sum() {
     found = prevention_in(source, budget)
     expect (found is none) == (budget < costs[0])
@@ -53,7 +56,7 @@ test "with any budget, a hang is listed under just the marks whose runs finished
   source = reader_ending_with(`while f and not d {}`)
   parsed = parser.parse(source)
   removals: List<List<Site>> = [[], [release_site, acquire_site], [release_site], [acquire_site]]
-  costs = removals.map(removed => explore(without(parsed, removed), 1000).spent)
+  costs = removals.map(removed => explore_within(without(parsed, removed), 1000).spent)
   for budget in costs[0]..=costs.sum() {
     finished = [1, 2, 3, 4].count(runs => costs[..runs].sum() <= budget)
     hang = if finished < 2 { none } else { some(removals[1][..finished - 2]) }

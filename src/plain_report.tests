@@ -3,7 +3,7 @@
 import random
 import server/scenarios { run_command }
 import ./axioms { Event }
-import ./exploration { explore }
+import ./exploration { explore_within }
 import ./machine { Outcome }
 import ./main { plain_lines, with_tool }
 import ./parser
@@ -82,7 +82,7 @@ fn check_report(sample: Sample, edit rng: random.Rng) {
   question = sample.assignments(asked, " == ", " and ")
 
   parsed = parser.parse(sample.source)
-  exploration = explore(parsed, 1_000_000)
+  exploration = explore_within(parsed, 1_000_000)
   count = sample.allowed.size.with_noun("outcome", "outcomes")
   var executions = List<Text>()
   var lines: List<Text> = [

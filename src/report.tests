@@ -1,4 +1,5 @@
-import ./exploration { explore }
+import ./budget { Budget }
+import ./exploration { explore, explore_within }
 import ./parser
 
 // A flag announces some fields. Each field doubles the number of outcomes.
@@ -16,7 +17,7 @@ fn with_fields(count: Int, fence: Str = "") -> Program {
 test "the table of outcomes isn't built all at once" {
   parsed = with_fields(6)
   var longest = 0
-  outcomes(parsed, explore(parsed, 10_000), piece => { longest = max(longest, piece.size) })
+  outcomes(parsed, explore_within(parsed, 10_000), piece => { longest = max(longest, piece.size) })
   expect longest < 200
 }
 
@@ -24,10 +25,11 @@ type FieldCount = Int where 1 <= it <= 7
 
 test "each list that grows with the outcomes is printed a line at a time" (count: FieldCount) {
   parsed = with_fields(count, each("", "fence(acq_rel)"))
-  exploration = explore(parsed, 100_000)
+  var budget = Budget(100_000)
+  exploration = explore(parsed, edit budget)
   var line_counts = List<Int>()
   outcomes(parsed, exploration, piece => line_counts.push(piece.trim().split('\n').count()))
-  if marks.prevention(parsed, exploration, 100_000) is some(found) {
+  if marks.prevention(parsed, exploration, budget) is some(found) {
     prevention(
       parsed,
       exploration,

@@ -1,7 +1,7 @@
 // Generates small programs, for the tests of several modules.
 import random
 import ./axioms { Event, Kind, Value }
-import ./exploration { explore }
+import ./exploration { explore_within }
 import ./parser
 import ./program { Program }
 import ./sketches { Block, Call, Sketch, Statement, differs, equals, number, plus }
@@ -178,7 +178,7 @@ pub fn random_waiting_program(edit rng: random.Rng) -> WaitingProgram {
   source = random_waiting_source(edit rng)
   trace(source)
   parsed = parser.parse(source)
-  WaitingProgram { source, parsed, needed: explore(parsed, 1_000_000).spent }
+  WaitingProgram { source, parsed, needed: explore_within(parsed, 1_000_000).spent }
 }
 
 // Each thread that reads certain values goes to sleep, and each that reads others wakes them. Those
@@ -267,7 +267,7 @@ pub fn random_troubled_source(edit rng: random.Rng) -> Text {
     random_waiting_source(edit rng).replace("; ", "\n").replace("\{ ", "\{\n").replace(" }", "\n}")
   if rng.below(2) == 0 { source = without_marks(source) }
   parsed = parser.parse(source)
-  exploration = explore(parsed, 1_000_000)
+  exploration = explore_within(parsed, 1_000_000)
   found = exploration.sorted_outcomes()
   stale = found.filter(outcome => exploration.is_stale(outcome))
   for kind in ["expect forbidden", "expect allowed", "ask", "expect forbidden"] {

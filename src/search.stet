@@ -3,11 +3,12 @@
 part search_coverage
 
 import bytes
+import ./budget { Budget, OutOfBudget, size_cost, term_cost }
 import ./executions {
   Steps, can_end_with, ends_with, is_reachable, is_reached_in, is_stale_move, leads_to, moves_to,
 }
 import ./machine { Move, Outcome, State }
-import ./program { Action, Program }
+import ./program { Program }
 import ./schedule { Schedule }
 import ./state_graph { Edge }
 import ./state_space {
@@ -15,19 +16,11 @@ import ./state_space {
 }
 import ./tour { Node, OutcomeNumber, report_tour }
 
-// Trying a move costs one unit of the budget for each this many bytes of the state, rounded up. A
-// loop can make a history grow without end, so counting states alone wouldn't limit time or memory.
-const bytes_per_unit = 256
-
-// It costs one more for each this many terms in its instruction, rounded down.
-const terms_per_unit = 256
-
 data Successor { state: Packed, outcome: Outcome?, move: Move, is_stale: Bool }
 
 // A state is *expanded* once all its moves have been made. The search is finished if they all are.
 pub data Search {
   is_finished: Bool = false,
-  spent: Size = 0,
   space: StateSpace = StateSpace {},
   outcomes: Map<Outcome, OutcomeNumber> = Map(),
 
@@ -37,8 +30,8 @@ pub data Search {
 }
 
 // The budget only decides where the search stops. The schedule decides which way it goes.
-pub fn run(program: Program, budget: Size) -> Search {
-  claim if succeeds { result.spent <= budget }
+pub fn run(program: Program, edit budget: Budget) -> Search {
+  claim budget.left <= (old budget).left
 
   // It has only the states and outcomes of executions, and all of them if it finished.
   claim if succeeds { result.is_sound(program) }
@@ -53,6 +46,7 @@ pub fn run(program: Program, budget: Size) -> Search {
   claim if succeeds { result.has_state(program, State(program)) }
   claim if succeeds and result.is_finished { result.is_closed(program) }
 
+  allowance = budget.left
   var search = Search {}
   start = State(program)
   _ = search.reach(bytes.encode(start), start.outcome(program))
@@ -74,14 +68,14 @@ pub fn run(program: Program, budget: Size) -> Search {
       if is_done { search.space.has_edges_from(program, index) }
     }
 
-    current = schedule.next_state(
-      search.nodes, search.space.edges, search.is_expanded, search.spent,
-    ) else break
-    if not search.pay_for(program, current, budget) { return search }
+    spent = allowance - budget.left
+    current =
+      schedule.next_state(search.nodes, search.space.edges, search.is_expanded, spent) else break
+    search.pay_for(program, current, edit budget) catch OutOfBudget(_) { return search }
 
     edge_count = search.space.edges.size
     search.expand(program, current) catch fault {
-      search.fail_if_earlier_fault(program, current, budget)
+      search.fail_if_earlier_fault(program, current, allowance, edit budget)
       fail fault
     }
 
@@ -114,15 +108,13 @@ spec fn Successor.is_for(self, program: Program, state: State) -> Bool {
     and state.outcome(program) == @outcome
 }
 
-// Returns false if what's left of the budget doesn't cover expanding that state.
-fn Search.pay_for(edit self, program: Program, index: Size, budget: Size) -> Bool {
-  claim if old @spent <= budget { @spent <= budget }
+// Pays for expanding that state.
+fn Search.pay_for(edit self, program: Program, index: Size, edit budget: Budget) {
+  claim budget.left <= (old budget).left
 
   cost = cost_to_expand(program, @space.states.key_at(index))
-  if cost > budget - @spent { return false }
-  @spent += cost
+  budget.spend(cost)
   @nodes[index].cost = cost
-  true
 }
 
 fn cost_to_expand(program: Program, packed: [u8]) -> Size {
@@ -132,10 +124,6 @@ fn cost_to_expand(program: Program, packed: [u8]) -> Size {
     size_cost(packed.size) + term_cost(instruction.action)
   })
 }
-
-pub fn size_cost(byte_count: Size) -> Size { byte_count.ceil_div(bytes_per_unit) }
-
-pub fn term_cost(action: Action) -> Size { action.term_count() / terms_per_unit }
 
 fn successors(program: Program, packed: [u8]) -> List<Successor> {
   claim if succeeds {
@@ -296,13 +284,19 @@ fn Search.reach(edit self, state: [u8], outcome: Outcome?) -> Size {
 
 // A dive can come to a state whose move fails, when the report should name another. So this looks
 // for one that's earlier on the report's tour, for as long as the budget lasts.
-fn Search.fail_if_earlier_fault(edit self, program: Program, faulty: Size, budget: Size) {
+fn Search.fail_if_earlier_fault(
+  edit self,
+  program: Program,
+  faulty: Size,
+  allowance: Size,
+  edit budget: Budget,
+) {
   proved require @is_expanded.size == @space.states.size
 
-  var tour = report_tour(@nodes, budget)
+  var tour = report_tour(@nodes, allowance)
   while tour.next_state(@nodes, @space.edges) is some(state) and state != faulty {
     if @is_expanded[state] { continue }
-    if not @pay_for(program, state, budget) { return }
+    @pay_for(program, state, edit budget) catch OutOfBudget(_) { return }
     @expand(program, state)
   }
 }

@@ -1,6 +1,7 @@
 import random
 import ./axioms
-import ./exploration { explore }
+import ./budget { bytes_per_unit }
+import ./exploration { explore_within }
 import ./marks
 import ./parser
 import ./programs { marked_message_passing, message_passing }
@@ -8,7 +9,7 @@ import ./samples { random_events, random_sketch, source_of }
 import ./sketches { Block, Call, Sketch, differs, equals, number, plus }
 
 fn outcomes_of(source: Str) -> List<List<Int>> {
-  exploration = explore(parser.parse(source), 100_000)
+  exploration = explore_within(parser.parse(source), 100_000)
   expect exploration.is_finished
   exploration.sorted_outcomes().map(outcome => outcome.values)
 }
@@ -36,9 +37,9 @@ test "a program with nothing to do has its initial values as its outcome" {
 
 test "exploration finishes exactly when the budget covers it" {
   parsed = parser.parse(message_passing)
-  needed = explore(parsed, 1000).spent
+  needed = explore_within(parsed, 1000).spent
   for budget in 0..needed + 2 {
-    exploration = explore(parsed, budget)
+    exploration = explore_within(parsed, budget)
     expect exploration.is_finished == (budget >= needed)
 
     // A state's moves are paid for together, and the most here is three: a store and two reads.
@@ -76,7 +77,8 @@ test "a loop that only waits is explored to the end" {
 
 test "a loop that writes or counts forever uses up the budget" {
   body = each("store(x, 1)", "add(x, 1)", "i = i + 1")
-  found = run(parser.parse("shared x thread a \{ i = 0 while 1 \{ {body} } }"), 2000)
+  var budget = Budget(2000)
+  found = run(parser.parse("shared x thread a \{ i = 0 while 1 \{ {body} } }"), edit budget)
   expect not found.is_finished
 
   // The budget limits memory, however long the history gets.
@@ -89,7 +91,7 @@ test "a program that's far too large still has some of its outcomes found" {
     source.add(" thread t{thread} \{ store(x, {thread}) r = load(y) store(y, {thread}) }")
   }
 
-  exploration = explore(parser.parse(source), 2000)
+  exploration = explore_within(parser.parse(source), 2000)
   expect not exploration.is_finished and exploration.outcomes.size > 0
 }
 
@@ -104,7 +106,7 @@ test "the outcomes are exactly those that the axioms allow" (seed: u64) {
 
     // With just enough budget, half of the tour goes depth first.
     parsed = parser.parse(source)
-    tight = explore(parsed, explore(parsed, 100_000).spent)
+    tight = explore_within(parsed, explore_within(parsed, 100_000).spent)
     expect tight.is_finished and tight.sorted_outcomes().map(outcome => outcome.values) == allowed
   }
 }
@@ -124,7 +126,7 @@ test "with branches and loops too, the outcomes are exactly those that the axiom
 
 test "a thread that spins without touching memory doesn't hide another's fault" {
   source = `shared x thread a { while 1 {} } thread b { r = load(x) q = 1 / r }`
-  expect explore(parser.parse(source), 1000) fails machine.Fault { .. }
+  expect explore_within(parser.parse(source), 1000) fails machine.Fault { .. }
 }
 
 const spinlock_source: Str = embed "../examples/spinlock.stale"
@@ -209,7 +211,7 @@ fn check_example(source: Str, written_marks: [Text], sketch: fn([Text]) -> Sketc
     }
   }
 
-  exploration = explore(marks.without(parsed, removed), 100_000)
+  exploration = explore_within(marks.without(parsed, removed), 100_000)
   expect exploration.is_finished
   expect exploration.sorted_outcomes().map(outcome => outcome.values)
     == sketch(kept).outcomes(parsed.registers)
@@ -230,7 +232,7 @@ test "the reference count has the outcomes that the axioms allow, with any of it
 
 test "a loop with a very long expression goes round fewer times on the same budget" {
   source = "thread a \{ i = 0 while 1 \{ i = i + 1 {"+ 0 ".repeat(5000)} } }"
-  expect explore(parser.parse(source), 3000).state_count() < 1000
+  expect explore_within(parser.parse(source), 3000).state_count() < 1000
 }
 
 // Each has an expression E, in one of the places where the language allows one.
@@ -254,7 +256,7 @@ test "the budget pays for every term that's evaluated, wherever it is" (
   zero = "0"
     + if is_nested { " * (1 + 0 + 0 + 0 + 0)".repeat(terms / 5) } else { " + 0".repeat(terms) }
   statement = uses_of_an_expression[each(0..uses_of_an_expression.size)].replace("E", zero)
-  exploration = explore(parser.parse("shared x thread a \{ {statement} }"), 1000)
+  exploration = explore_within(parser.parse("shared x thread a \{ {statement} }"), 1000)
   expect exploration.is_finished and exploration.spent * 256 >= terms
   expect exploration.spent <= 1 + (terms + 2) / 256  // So a short one costs nothing extra.
 }
@@ -262,7 +264,8 @@ test "the budget pays for every term that's evaluated, wherever it is" (
 test "a finished search has an edge for every move, and knows which states are ends" (seed: u64) {
   var rng = random.new(seed)
   parsed = parser.parse(random_sketch(edit rng).source())
-  found = run(parsed, 1_000_000)
+  var budget = Budget(1_000_000)
+  found = run(parsed, edit budget)
   var moves = Set<(Packed, Move, Packed, Bool)>(), ends = List<Size>()
   for index, packed in found.space.states.keys() {
     state = unpack(packed)
@@ -289,7 +292,7 @@ test "raising the budget never loses an outcome" (seed: u64) {
   parsed = parser.parse(source)
   var budget = 0, known = List<Outcome>()
   while budget < 3000 {
-    exploration = explore(parsed, budget)
+    exploration = explore_within(parsed, budget)
     lost = known.filter(outcome => not exploration.outcomes.has(outcome))
     expect (budget, lost) == (budget, [])
     expect exploration.spent <= budget
@@ -336,11 +339,11 @@ test "of several faults, the one that's named is the first on that tour" (seed: 
   parsed = parser.parse(source)
   var (expected, named) = (List<machine.Fault>(), List<machine.Fault>())
   _ = plain_tour(parsed, 1_000_000) catch fault { expected.push(fault) }
-  _ = explore(parsed, 1_000_000) catch fault { named.push(fault) }
+  _ = explore_within(parsed, 1_000_000) catch fault { named.push(fault) }
   expect named == expected
 }
 
 test "a fault that only a dive reaches is named, though the budget runs out before the tour does" {
   source = samples.swap_lock(5).replace("store(lock, 0)", "store(lock, 0) q = 1 / (n - 2)")
-  expect explore(parser.parse(source), 50_000) fails machine.Fault { .. }
+  expect explore_within(parser.parse(source), 50_000) fails machine.Fault { .. }
 }

@@ -41,8 +41,7 @@ type Seeker {
 
 // `original` is the exploration of the program, and this gets what that left of the budget. Returns
 // none if it didn't finish.
-pub fn suggest(program: Program, original: Exploration, budget: Size) -> Suggestion? {
-  require original.spent <= budget
+pub fn suggest(program: Program, original: Exploration, take budget: Budget) -> Suggestion? {
   proved require original.describes(program)
   claim if succeeds { (result is none) == not original.is_finished }
   claim if succeeds and result is some(found) { found.is_true_of(program) }
@@ -57,7 +56,7 @@ pub fn suggest(program: Program, original: Exploration, budget: Size) -> Suggest
     original,
     unwanted: outcomes_meeting(enforced, original),
     may_hang: has_incurable_hang,
-    budget: Budget(budget - original.spent),
+    budget,
   }
 
   var is_complete = true
@@ -193,12 +192,11 @@ fn Seeker.try_out(edit self, edit plan: Plan) {
 
   @budget.spend_on_bytes(@program.text_size())
   changed = plan.applied_to(@program)
-  exploration = explore(changed, @budget.left) catch _ {
+  exploration = explore(changed, edit @budget) catch _ {
     panic("a program can do nothing with more marks that it can't do with fewer")
   }
 
   if not exploration.is_finished { fail OutOfBudget {} }
-  @budget.spend(exploration.spent)
   if not @accepts(exploration) { return @learn(edit plan, changed, exploration) }
 
   also_forbidden = lost_expectations(@program, @original, changed, exploration)

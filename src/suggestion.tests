@@ -1,10 +1,13 @@
 import ./changes { Change, Place }
+import ./exploration { explore_within }
 import ./parser
 import ./programs { message_passing }
 
-fn suggestion_for(source: Str, budget: Size = 100_000) -> Suggestion? {
+fn suggestion_for(source: Str, units: Size = 100_000) -> Suggestion? {
   parsed = parser.parse(source)
-  suggest(parsed, explore(parsed, budget), budget)
+  var budget = Budget(units)
+  exploration = explore(parsed, edit budget)
+  suggest(parsed, exploration, budget)
 }
 
 const release_and_acquire = Plan {
@@ -58,7 +61,7 @@ test "many wrong outcomes with one cause aren't all replayed" {
     """
 
   // One wrong outcome would take twice the exploration, and all 255 about four times.
-  explored = explore(parser.parse(source), 100_000).spent
+  explored = explore_within(parser.parse(source), 100_000).spent
   expect suggestion_for(source, explored * 3)?.is_complete == true
 }
 
@@ -66,6 +69,6 @@ test "a long way to the wrong outcome costs little more than exploring it" {
   counts = `i = 0 do { load(data) i = i + 1 } while i < 200 store(data, 1)`
   source =
     message_passing.replace("store(data, 1)", counts) + "\nexpect forbidden reader.f > reader.d"
-  explored = explore(parser.parse(source), 100_000).spent
+  explored = explore_within(parser.parse(source), 100_000).spent
   expect suggestion_for(source, explored * 4)?.is_complete == true
 }

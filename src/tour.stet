@@ -49,13 +49,14 @@ pub fn Tour.new(nodes: [Node], depth_first_from: Size? = none) -> Tour {
 }
 
 // The order that a run within its budget reports things in. It decides which outcome answers a
-// question, which executions and hang are shown, and which fault is named.
+// question, which executions and hang are shown, and which fault is named. The allowance is what
+// the budget had left when the search began.
 //
 // The search itself once went in this order, and turned depth first at half of its budget so as to
 // reach some outcomes. Only the report still depends on that. A tour that never turned would show
 // shorter executions, but it would change which outcomes the answers name, so the turn stays.
-pub fn report_tour(nodes: [Node], budget: Size) -> Tour {
-  Tour(nodes, depth_first_from: budget / 2)
+pub fn report_tour(nodes: [Node], allowance: Size) -> Tour {
+  Tour(nodes, depth_first_from: allowance / 2)
 }
 
 // Leaves the current state by the edges that it has now, and goes on to the next.

@@ -1,4 +1,4 @@
-import ./exploration { explore }
+import ./exploration { explore_within }
 import ./parser
 
 test "with any budget, nothing reachable is called forbidden and nothing else is called allowed" {
@@ -10,9 +10,9 @@ test "with any budget, nothing reachable is called forbidden and nothing else is
     ask b.r > b.s
     `
   parsed = parser.parse(source)
-  needed = explore(parsed, 1000).spent
+  needed = explore_within(parsed, 1000).spent
   for budget in 0..=needed {
-    exploration = explore(parsed, budget)
+    exploration = explore_within(parsed, budget)
     reachable = answer(parsed.questions[0], exploration)
     expect reachable == :allowed(Outcome { values: [2, 2, 2] })
       or (reachable == :unknown and budget < needed)
@@ -24,7 +24,7 @@ test "with any budget, nothing reachable is called forbidden and nothing else is
 test "an outcome can be allowed though exploration can't finish" {
   source = `shared x thread a { do { r = add(x, 0) } while r == 0 } thread b { store(x, 1) } ask x`
   parsed = parser.parse(source)
-  exploration = explore(parsed, 500)
+  exploration = explore_within(parsed, 500)
   expect not exploration.is_finished
   expect answer(parsed.questions[0], exploration) is :allowed(_)
 }
@@ -34,5 +34,5 @@ test "a question that divides by zero in any outcome is a fault, even if another
   parsed = parser.parse(
     `shared x thread a { store(x, 1) } thread b { r = load(x) }` + "\nask 1 / {divisor}"
   )
-  expect answer(parsed.questions[0], explore(parsed, 100)) fails Fault { line: 2, .. }
+  expect answer(parsed.questions[0], explore_within(parsed, 100)) fails Fault { line: 2, .. }
 }

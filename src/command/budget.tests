@@ -1,6 +1,6 @@
 // What the command prints when its budget is tight or runs out.
 import server/scenarios { CommandResult, run_command }
-import ../exploration { explore }
+import ../exploration { explore_within }
 import ../main { with_tool }
 import ../parser
 import ../programs { message_passing, store_buffering }
@@ -19,7 +19,7 @@ test "running out of budget is reported" with scenarios {
 
 test "a finished exploration shows every execution, however tight its budget" with scenarios {
   with_tool(() => {
-    needed = explore(parser.parse(message_passing), 1000).spent
+    needed = explore_within(parser.parse(message_passing), 1000).spent
     result = run_command("mp --budget {needed}")
     expect result.exit_code == 0 and result.stdout.count("\nOutcome ") == 4
   })

@@ -1,6 +1,6 @@
 // How the command reports a hang, and the execution that it shows for one.
 import server/scenarios { CommandResult, run_command }
-import ../exploration { explore }
+import ../exploration { explore_within }
 import ../interleavings
 import ../machine
 import ../main { plain_lines, refusal, with_tool, with_waiting_programs }
@@ -182,7 +182,7 @@ test "the hang that's shown is real, and its threads can only repeat the lines n
       (_, shown) = run_command("- -b {budget}", input: source).stdout.cut_text("\n\nHang:\n")
       expect (shown is not none) == can_hang
       text = shown else continue
-      hang = explore(parsed, budget).hang(parsed) else panic("one was shown")
+      hang = explore_within(parsed, budget).hang(parsed) else panic("one was shown")
 
       var state = machine.State(parsed)
       for move in hang.moves { expect state.step(parsed, move) is not none }

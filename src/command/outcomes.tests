@@ -1,6 +1,6 @@
 // The table of outcomes, the word "stale" and the executions, as the command prints them.
 import server/scenarios { CommandResult, run_command }
-import ../exploration { explore }
+import ../exploration { explore_within }
 import ../interleavings
 import ../main { plain_lines, with_tool, with_waiting_programs }
 import ../programs { message_passing }
@@ -243,7 +243,8 @@ test "an outcome is stale exactly when every interleaving that reaches it has a 
   with_waiting_programs(seed, count: 5, (sample, _) => {
     WaitingProgram { source, parsed, needed } = sample
     fresh = interleavings.of(parsed).fresh_outcomes()
-    expected = explore(parsed, 1_000_000).sorted_outcomes().map(outcome => not fresh.has(outcome))
+    expected =
+      explore_within(parsed, 1_000_000).sorted_outcomes().map(outcome => not fresh.has(outcome))
     for budget in [1_000_000, needed] {
       output = run_command("- -b {budget}", input: source).stdout
       expect staleness_shown(output) == (expected, expected)

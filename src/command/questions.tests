@@ -1,6 +1,6 @@
 // How the command answers questions, about outcomes and about a hang, and how it then exits.
 import server/scenarios { CommandResult, run_command }
-import ../exploration { explore }
+import ../exploration { explore_within }
 import ../interleavings
 import ../main { refusal, with_tool, with_waiting_programs }
 import ../marks
@@ -169,7 +169,7 @@ test "a question about a hang is answered as the interleavings say, and only add
     parsed = if has_marks { written } else { marks.without(written, marks.sites(written)) }
     answer = if interleavings.of(parsed).can_hang() { "allowed" } else { "forbidden" }
     other = if answer == "allowed" { "forbidden" } else { "allowed" }
-    needed = explore(parsed, 1_000_000).spent
+    needed = explore_within(parsed, 1_000_000).spent
     cases: List<(Text, Int, Text, u8)> = [
       ("ask", needed, answer, 0),
       ("expect {answer}", needed, "{answer}, as expected", 0),

@@ -2,7 +2,7 @@
 import random
 import server/scenarios { CommandResult, run_command }
 import ../edits
-import ../exploration { explore }
+import ../exploration { explore_within }
 import ../main { suggested, with_tool }
 import ../parser
 import ../programs {
@@ -472,7 +472,7 @@ test "whatever is suggested when the budget runs out is true too" (seed: u64) wi
   source = random_troubled_source(edit rng)
   trace(source)
   left = edits.troubles_after(source, edits.strongest(source))
-  explored = explore(parser.parse(source), 1_000_000).spent
+  explored = explore_within(parser.parse(source), 1_000_000).spent
   with_tool(() => {
     complete = suggested(source)
     var spare = 0, reports = Set<Text>()
