@@ -1,12 +1,18 @@
 // The changes that may be suggested: where they can go, what they cost and what they do.
 import ./memory { Mark, covers }
-import ./program { Instruction, Program, Verb, accepts, new_fence }
+import ./program { Instruction, Program, Site, Verb, accepts, new_fence }
 
-// An instruction of the program without the changes, or the gap before it where a fence could go.
-// Places are ordered as the program is.
-pub data Place { thread: Size, index: Size, is_statement: Bool }
+// Where a change can go, in the program without the changes.
+pub data Place { site: Site, kind: PlaceKind }
 
-pub Place is Ordered
+pub type PlaceKind =
+  | gap  // Just before the instruction, where a new fence could go.
+  | statement
+
+// Places are ordered as the program is, with a gap ahead of its instruction.
+pub type PlaceOrder = (Site, Int)
+
+pub fn Place.order(self) -> PlaceOrder { (@site, Int(@kind)) }
 
 pub data Change { place: Place, mark: Mark, cost: Int }
 
@@ -19,8 +25,8 @@ pub fn marks_of(changes: [Change]) -> NewMarks {
 
 pub fn mark_at(program: Program, marks: NewMarks, place: Place) -> Mark {
   if marks.get(place) is some(mark) { return mark }
-  if not place.is_statement { return :relaxed }
-  program.threads[place.thread].code[place.index].mark()
+  if place.kind == :gap { return :relaxed }
+  program.instruction(place.site).mark()
 }
 
 table price(verb: Verb, mark: Mark) -> Int {
@@ -34,12 +40,12 @@ table price(verb: Verb, mark: Mark) -> Int {
 
 // The changes that can be made at a place. Each comes before any that's stronger.
 pub fn choices(program: Program, place: Place) -> List<Change> {
-  (verb, written) = match program.threads[place.thread].code[place.index].action {
-    :access(access) if place.is_statement => (access.operation.verb(), access.mark)
+  (verb, written) = match program.instruction(place.site).action {
+    :access(access) if place.kind == :statement => (access.operation.verb(), access.mark)
     :access(_) => (Verb.fence, Mark.relaxed)
 
     // A relaxed fence is one that --no-marks removed.
-    :fence(mark) if place.is_statement and mark != :relaxed => (Verb.fence, mark)
+    :fence(mark) if place.kind == :statement and mark != :relaxed => (Verb.fence, mark)
     :fence(_) | :set(_, _) | :jump_unless(_, _) => return []
   }
 
@@ -55,9 +61,10 @@ pub fn layout(program: Program, marks: NewMarks) -> Layout {
   List.filled_by(program.threads.size, thread => {
     var places = List<Place>()
     for index in 0..program.threads[thread].code.size {
-      gap = Place { thread, index, is_statement: false }
+      site = Site { thread, index }
+      gap = Place { site, kind: :gap }
       if marks.has(gap) { places.push(gap) }
-      places.push(Place { thread, index, is_statement: true })
+      places.push(Place { site, kind: :statement })
     }
 
     places
@@ -72,7 +79,7 @@ pub fn apply(program: Program, marks: NewMarks) -> Program {
 
       // A new fence is in its access's block, so a jump to that access now lands on the fence.
       if edit instruction.action is :jump_unless(_, target) {
-        target = places.partition_point(other => other.index < target)
+        target = places.partition_point(other => other.site.index < target)
       }
 
       instruction
@@ -84,9 +91,9 @@ pub fn apply(program: Program, marks: NewMarks) -> Program {
 
 // What's at a place once it has this mark, or as it's written if there's none.
 pub fn instruction_at(program: Program, place: Place, new_mark: Mark?) -> Instruction {
-  var instruction = copy program.threads[place.thread].code[place.index]
+  var instruction = copy program.instruction(place.site)
   mark = new_mark else return instruction
-  if not place.is_statement { return new_fence(instruction.line, instruction.column, mark) }
+  if place.kind == :gap { return new_fence(instruction.line, instruction.column, mark) }
   instruction.set_mark(mark)
   instruction
 }

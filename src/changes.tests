@@ -3,8 +3,8 @@ import ./parser
 
 fn parse_thread(body: Str) -> Program { parser.parse("shared x thread a \{ {body} }") }
 
-const gap = Place { thread: 0, index: 0, is_statement: false }
-const first = Place { thread: 0, index: 0, is_statement: true }
+const gap = Place { site: Site { thread: 0, index: 0 }, kind: :gap }
+const first = Place { ..gap, kind: :statement }
 
 fn menu(statement: Str, place: Place) -> Text {
   choices(parse_thread(statement), place).map(each => "{each.mark.name} {each.cost}").join(", ")
@@ -34,7 +34,7 @@ test "a fence that was removed can't be strengthened" {
 }
 
 fn shown(statement: Str, mark: Mark) -> Text {
-  place = Place { ..first, index: 1 }
+  place = Place { ..first, site: Site { thread: 0, index: 1 } }
   instruction_at(parse_thread("relaxed = 1 {statement}"), place, mark).text
 }
 
@@ -62,7 +62,10 @@ test "the changed program is the one that its user would write" (is_fenced: [Boo
   var new_marks = Map.of_pairs([(first, Mark.acquire)]), edited = copy source, count = 0
   for index, instruction in written.threads[0].code {
     if instruction.action is not :access(_) { continue }
-    if is_fenced[count] { new_marks[Place { ..gap, index }] = :full }
+    if is_fenced[count] {
+      new_marks[Place { ..gap, site: Site { thread: 0, index } }] = :full
+    }
+
     (before, after) = edited.cut('#')
     edited = before + (if is_fenced[count] { "fence(full) " } else { "" }) + (after else "")
     count += 1

@@ -57,10 +57,10 @@ pub fn record(
 fn with_all_fences(steps: [Step], thread_count: Size) -> List<Step> {
   var backward = List<Step>(), missing = List<Place?>.filled(thread_count, none)
   for _, step in reverse steps {
-    thread = step.place.thread
+    thread = step.place.site.thread
     if missing[thread] is some(place) and place != step.place { backward.push(Step { place }) }
     backward.push(step)
-    missing[thread] = step.location.map(_ => Place { ..step.place, is_statement: false })
+    missing[thread] = step.location.map(_ => Place { ..step.place, kind: :gap })
   }
 
   missing.filter_map(gap => gap.map(place => Step { place })) + backward.reversed()
@@ -76,7 +76,7 @@ pub fn Counterexample.survives(
   budget.spend((@steps.size / steps_per_unit + 1) * @step_cost)
   var memory = Memory(program.initial_values, program.threads.size)
   for step in @steps {
-    (thread, mark) = (step.place.thread, changes.mark_at(program, marks, step.place))
+    (thread, mark) = (step.place.site.thread, changes.mark_at(program, marks, step.place))
     location = step.location else {
       memory.fence(thread, mark)
       continue
@@ -106,7 +106,7 @@ pub fn Counterexample.need(
   take marks: NewMarks,
   edit budget: Budget,
 ) -> Need {
-  places = Set.of(@steps.map(step => step.place)).keys().sorted()
+  places = Set.of(@steps.map(step => step.place)).keys().sorted_by(place => place.order())
   all_changes = places.flat_map(place => changes.choices(program, place))
   @strengthen(program, edit marks, all_changes, edit budget)
   all_changes.filter(

@@ -15,8 +15,8 @@ fn example(parsed: Program, marks: NewMarks, outcome: Outcome) -> Counterexample
 
 fn describe(need: Need) -> List<Text> {
   need.map(change => {
-    Place { thread, index, is_statement } = change.place
-    "{thread}.{index} {if is_statement { "mark" } else { "fence" }} {change.mark.name}"
+    Place { site, kind } = change.place
+    "{site.thread}.{site.index} {if kind == :statement { "mark" } else { "fence" }} {change.mark.name}"
   })
 }
 
@@ -37,7 +37,7 @@ test "a stale message needs an acquire, and then a release" {
 fn random_marks(edit rng: random.Rng, parsed: Program) -> NewMarks {
   var marks = NewMarks()
   for statement in changes.layout(parsed, Map()).join([]) {
-    for place in [Place { ..statement, is_statement: false }, statement] {
+    for place in [Place { ..statement, kind: :gap }, statement] {
       choices = changes.choices(parsed, place)
       if choices.is_empty() or rng.below(3) != 0 { continue }
       marks[place] = samples.pick(edit rng, choices).mark

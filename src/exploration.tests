@@ -107,7 +107,7 @@ test "running local steps first hides no fault, even beside a thread that never 
 fn strongest(program: Program) -> Program {
   places = changes.layout(program, Map())
     .join([])
-    .flat_map(place => [changes.Place { ..place, is_statement: false }, place])
+    .flat_map(place => [changes.Place { ..place, kind: :gap }, place])
   all_changes = places.filter_map(place => changes.choices(program, place).last())
   changes.apply(program, changes.marks_of(all_changes))
 }

@@ -5,10 +5,7 @@ import ./budget { Budget }
 import ./executions { can_end_with, can_hang }
 import ./exploration { Exploration, explore }
 import ./machine { Fault, Outcome }
-import ./program { Access, Action, Program }
-
-// Where a marked instruction is.
-pub data Site { thread: Size, index: Size }
+import ./program { Access, Action, Program, Site }
 
 pub data Prevention {
   // The forbidden outcomes that the program has without its marks, in order.

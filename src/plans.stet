@@ -1,6 +1,6 @@
 // Finds the cheapest changes that meet a list of needs.
 import ./budget { Budget }
-import ./changes { Change, Place }
+import ./changes { Change, Place, PlaceOrder }
 import ./memory { covers }
 import ./program { Program }
 
@@ -19,8 +19,8 @@ pub fn Plan.applied_to(self, program: Program) -> Program {
 // The lower cost wins, then the fewer changes, and then the earlier place or mark.
 pub fn Plan.is_better_than(self, other: Plan) -> Bool { @rank() < other.rank() }
 
-fn Plan.rank(self) -> (Int, Int, List<(Place, Int)>) {
-  (@cost(), @changes.size, @changes.map(change => (change.place, Int(change.mark))))
+fn Plan.rank(self) -> (Int, Int, List<(PlaceOrder, Int)>) {
+  (@cost(), @changes.size, @changes.map(change => (change.place.order(), Int(change.mark))))
 }
 
 // Makes the change that meets the need for the least extra cost, and weakens nothing.
@@ -30,7 +30,8 @@ pub fn Plan.meet(edit self, need: Need) {
   chosen = stronger.min_by(change => change.cost - (made.get(change.place)?.cost else 0))
     else panic("a need has the strongest change at each of its places")
   @changes.retain(change => change.place != chosen.place)
-  @changes.insert(@changes.partition_point(change => change.place < chosen.place), chosen)
+  position = @changes.partition_point(change => change.place.order() < chosen.place.order())
+  @changes.insert(position, chosen)
 }
 
 // For each set of needs that's still unmet, the best plan so far that leaves just those.
@@ -51,7 +52,8 @@ pub fn cheapest(needs: [Need], edit budget: Budget) -> Plan? {
 
   var frontier: Frontier =
     Map.of_pairs([(List.filled_by(needs.size, index => Size(index)), Plan {})])
-  for choices in met_by.keys().sorted_by(change => change.place).chunks_by(change => change.place) {
+  all_changes = met_by.keys().sorted_by(change => change.place.order())
+  for choices in all_changes.chunks_by(change => change.place) {
     var next = Frontier()
     for unmet, plan in frontier {
       budget.spend_on_bytes(
@@ -79,4 +81,6 @@ fn keep_better(edit frontier: Frontier, unmet: [Size], take plan: Plan) {
   frontier[copy unmet] = plan
 }
 
-fn goes_past(need: Need, place: Place) -> Bool { need.last() is some(last) and last.place > place }
+fn goes_past(need: Need, place: Place) -> Bool {
+  need.last() is some(last) and last.place.order() > place.order()
+}

@@ -1,8 +1,10 @@
 import random
+import ./changes { PlaceKind }
 import ./memory { Mark }
+import ./program { Site }
 
-fn change(index: Size, mark: Mark, cost: Int, is_statement: Bool = true) -> Change {
-  Change { place: Place { thread: 0, index, is_statement }, mark, cost }
+fn change(index: Size, mark: Mark, cost: Int, kind: PlaceKind = :statement) -> Change {
+  Change { place: Place { site: Site { thread: 0, index }, kind }, mark, cost }
 }
 
 fn solve(needs: [Need], units: Size = 1_000_000) -> List<Change>? {
@@ -19,7 +21,7 @@ test "the lowest cost wins, and then the fewest changes" {
 
 test "a tie goes to the earlier place, with a fence ahead of its access, and then the earlier mark" {
   (acquire, release) = (change(1, :acquire, 2), change(1, :release, 2))
-  fence = change(1, :full, 2, is_statement: false)
+  fence = change(1, :full, 2, kind: :gap)
   expect solve([[release, change(2, :acquire, 2)]]) == [release]
   expect solve([[fence, acquire]]) == [fence]
   expect solve([[acquire, release]]) == [acquire]

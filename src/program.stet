@@ -31,6 +31,15 @@ pub type Expectation = allowed | forbidden
 
 pub data Thread { name: Text, code: List<Instruction> }
 
+// Where an instruction is. Sites are ordered as the program is.
+pub data Site { thread: Size, index: Size }
+
+pub Site is Ordered
+
+pub fn Program.instruction(self, site: Site) -> read Instruction {
+  @threads[site.thread].code[site.index]
+}
+
 pub data Instruction {
   line: Int,
   column: Int,

@@ -4,9 +4,9 @@ import unicode
 import ./changes { Change }
 import ./exploration { Exploration, Hang }
 import ./machine { Move, Outcome }
-import ./marks { Prevention, Site }
+import ./marks { Prevention }
 import ./narration { Narration }
-import ./program { Instruction, Program }
+import ./program { Instruction, Program, Site }
 import ./suggestion { Suggestion }
 import ./verdict { Verdict }
 
@@ -78,14 +78,14 @@ pub fn prevention(
     }
 
     for site in sites {
-      print("    allowed without {mark_at(program, twins, site)}\n")
+      print("    allowed without {describe_mark(program, twins, site)}\n")
     }
   }
 
   if found.hang is some(sites) {
     print("The marks prevent a hang:\n")
     for site in sites {
-      print("  possible without {mark_at(program, twins, site)}\n")
+      print("  possible without {describe_mark(program, twins, site)}\n")
     }
 
     if sites.is_empty() and found.is_complete {
@@ -121,8 +121,8 @@ fn Twins.locate(self, statement: Instruction) -> Text {
   if @counts[(line, text)] == 1 { "line {line}" } else { "line {line}, column {column}" }
 }
 
-fn mark_at(program: Program, twins: Twins, site: Site) -> Text {
-  instruction = program.threads[site.thread].code[site.index]
+fn describe_mark(program: Program, twins: Twins, site: Site) -> Text {
+  instruction = program.instruction(site)
   "the mark on {twins.locate(instruction)}: {instruction.text}"
 }
 
@@ -154,12 +154,11 @@ pub fn suggestion(program: Program, suggested: Suggestion?, print: fn([u8]) fail
 }
 
 fn describe_change(program: Program, twins: Twins, change: Change) -> Text {
-  written = program.threads[change.place.thread].code[change.place.index]
+  written = program.instruction(change.place.site)
   changed = changes.instruction_at(program, change.place, change.mark)
-  if change.place.is_statement {
-    "{twins.locate(written)}: {written.text} becomes {changed.text}"
-  } else {
-    "{twins.locate(written)}: add {changed.text} before {written.text}"
+  match change.place.kind {
+    :gap => "{twins.locate(written)}: add {changed.text} before {written.text}"
+    :statement => "{twins.locate(written)}: {written.text} becomes {changed.text}"
   }
 }
 

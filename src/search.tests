@@ -4,6 +4,7 @@ import ./budget { bytes_per_unit }
 import ./exploration { explore_within }
 import ./marks
 import ./parser
+import ./program { Site }
 import ./programs { marked_message_passing, message_passing }
 import ./samples { random_events, random_sketch, source_of }
 import ./sketches { Block, Call, Sketch, differs, equals, number, plus }
@@ -203,7 +204,7 @@ fn check_example(source: Str, written_marks: [Text], sketch: fn([Text]) -> Sketc
   parsed = parser.parse(source)
   sites = marks.sites(parsed)
   expect sites.size == written_marks.size
-  var kept = copy written_marks, removed = List<marks.Site>()
+  var kept = copy written_marks, removed = List<Site>()
   for index, site in sites {
     if each(false, true) {
       kept[index] = "relaxed"

@@ -1,6 +1,7 @@
 import ./changes { Change, Place }
 import ./exploration { explore_within }
 import ./parser
+import ./program { Site }
 import ./programs { message_passing }
 
 fn suggestion_for(source: Str, units: Size = 100_000) -> Suggestion? {
@@ -10,10 +11,14 @@ fn suggestion_for(source: Str, units: Size = 100_000) -> Suggestion? {
   suggest(parsed, exploration, budget)
 }
 
+fn statement(thread: Size, index: Size) -> Place {
+  Place { site: Site { thread, index }, kind: :statement }
+}
+
 const release_and_acquire = Plan {
   changes: [
-    Change { place: Place { thread: 0, index: 1, is_statement: true }, mark: :release, cost: 1 },
-    Change { place: Place { thread: 1, index: 0, is_statement: true }, mark: :acquire, cost: 1 },
+    Change { place: statement(0, 1), mark: :release, cost: 1 },
+    Change { place: statement(1, 0), mark: :acquire, cost: 1 },
   ],
 }
 

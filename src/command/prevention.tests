@@ -3,7 +3,7 @@ import server/scenarios { CommandResult, run_command, write_file }
 import ../interleavings
 import ../main { refusal, with_tool, with_waiting_programs }
 import ../marks
-import ../program { Program }
+import ../program { Program, Site }
 import ../programs { marked_message_passing, mended_wakeup, two_fields }
 import ../samples { WaitingProgram }
 
@@ -146,7 +146,7 @@ fn prevented_hang_lines(parsed: Program) -> List<Text> {
   if interleavings.of(parsed).can_hang() or not hangs_without(parsed, all_sites) { return [] }
   var lines: List<Text> = ["The marks prevent a hang:"]
   for site in all_sites {
-    instruction = parsed.threads[site.thread].code[site.index]
+    instruction = parsed.instruction(site)
     if hangs_without(parsed, [site]) {
       lines.push("  possible without the mark on line {instruction.line}: {instruction.text}")
     }
@@ -156,7 +156,7 @@ fn prevented_hang_lines(parsed: Program) -> List<Text> {
   lines
 }
 
-fn hangs_without(parsed: Program, removed: [marks.Site]) -> Bool {
+fn hangs_without(parsed: Program, removed: [Site]) -> Bool {
   weakened = marks.without(parsed, removed)
   interleavings.of(weakened).can_hang()
 }
