@@ -77,29 +77,16 @@ pub fn Operator.apply(self, left: Int, right: Int) -> Int {
   Int.of(exact) else fail ArithmeticError.overflow
 }
 
-// The variables that an expression may name, and the advice to give about any other name.
-pub data Scope {
-  variables: Map<Text, Size>,
-  advice: Str,
-  lone_word: Str? = none,  // Unless it's a variable, it can only be used in place of an expression.
-}
+// The index of each variable that an expression may name.
+pub type Scope = Map<Text, Size>
+
+// An expression has a name that isn't in its scope. What to advise is up to the caller.
+pub data UnknownName { name: Text, start: Size }
 
 // A name may have a dot, as `reader.flag` does.
 pub const name_bytes = ascii_set_where(c => c is 'a'..='z' | 'A'..='Z' | '0'..='9' | '_' | '.')
 
 pub fn parse(edit input: Scanner, scope: Scope) -> Expression { parse_level(edit input, scope, 1) }
-
-// Takes the scope's lone word, if that's next and isn't the start of an expression.
-pub fn eat_lone_word(edit input: Scanner, scope: Scope) -> Bool {
-  word = scope.lone_word else return false
-  var ahead = copy input
-  if scope.variables.has(word) or not ahead.eat_keyword(word, name_bytes) { return false }
-  for level in 1..=highest_level {
-    if eat_operator(edit ahead, level) is not none { return false }
-  }
-
-  input.eat_keyword(word, name_bytes)
-}
 
 // Parses an expression that has no operators below this level, outside parentheses.
 fn parse_level(edit input: Scanner, scope: Scope, level: Int) -> Expression {
@@ -148,6 +135,15 @@ fn eat_operator(edit input: Scanner, level: Int) -> Operator? {
   none
 }
 
+pub fn starts_operator(input: Scanner) -> Bool {
+  var ahead = copy input
+  for level in 1..=highest_level {
+    if eat_operator(edit ahead, level) is not none { return true }
+  }
+
+  false
+}
+
 fn starts_number(edit input: Scanner) -> Bool {
   _ = input.skip_to_token()
   input.rest.trim_prefix("-").get(0) is some(first) and first.is_digit()
@@ -167,10 +163,5 @@ fn parse_variable(edit input: Scanner, scope: Scope) -> Expression {
   start = input.offset()
   name = input.eat_word(name_bytes)
   if name.is_empty() { fail input.error("expected a value") }
-  if scope.variables.get(name) is some(index) { return :variable(index) }
-  if name == scope.lone_word {
-    fail input.error_at(start, "`{name}` has to stand alone, as the whole condition")
-  }
-
-  fail input.error_at(start, "`{name}` has no value here: {scope.advice}")
+  :variable(scope.get(name) else fail UnknownName { name, start })
 }

@@ -1,7 +1,7 @@
 // Evaluates with a = 7 and t.b = 0.
 fn value_of(text: Str) -> Int {
   var input = scan.new(text)
-  scope = Scope { variables: Map.of_pairs([("a", 0), ("t.b", 1)]), advice: "set it" }
+  scope: Scope = Map.of_pairs([("a", 0), ("t.b", 1)])
   expression = parse(edit input, scope)
   input.expect_end()
   expression.evaluate([7, 0])
@@ -40,7 +40,7 @@ test "arithmetic never wraps" {
 }
 
 test "a mistake is reported where it is" {
-  expect value_of("1 + c") fails scan.ParseError { column: 5, .. }
+  expect value_of("1 + c") fails UnknownName { name: "c", start: 4 }
   expect value_of("1 +") fails scan.ParseError { message: "expected a value", .. }
   expect value_of("9223372036854775808") fails scan.ParseError { column: 1, .. }
   expect value_of("0x10") fails scan.ParseError { column: 1, .. }

@@ -1,6 +1,6 @@
 // Turns source text into a Program. README.md describes the language.
 import scan { Scanner }
-import ./expression { Expression, Scope, name_bytes }
+import ./expression { Expression, Scope, UnknownName, name_bytes }
 import ./memory { Mark }
 import ./program {
   Access, Action, Condition, Expectation, Instruction, Operation, Program, Question, Thread, Verb,
@@ -10,6 +10,7 @@ import ./program {
 const keywords: List<Text> = ["shared", "thread", "if", "else", "while", "do", "and", "or", "not"]
 
 const register_advice = "use a register that's set above, as by `r = load(x)`"
+const question_advice = "name a location, or a register as `thread.register`"
 
 const always_jump = Expression.number(0)
 
@@ -22,7 +23,7 @@ type Parser {
 
   // These describe the thread that's being parsed.
   thread: Thread = Thread { name: "", code: [] },
-  registers: Scope = Scope { variables: Map(), advice: register_advice },
+  registers: Scope = Map(),
 }
 
 pub fn parse(written: Str) -> Program {
@@ -65,13 +66,8 @@ fn Parser.whole_program(edit self) {
 
   if @program.threads.is_empty() { fail @input.error("expected `shared` or `thread`") }
 
-  var scope = Scope {
-    variables: Map(),
-    advice: "name a location, or a register as `thread.register`",
-    lone_word: "hang",
-  }
-
-  for index, name in @program.variable_names() { scope.variables[name] = index }
+  var scope = Scope()
+  for index, name in @program.variable_names() { scope[name] = index }
   while @input.skip_to_token() is not none {
     @question(scope)
     @skip_semicolons()
@@ -97,14 +93,23 @@ fn Parser.question(edit self, scope: Scope) {
   }
 
   start = @token_start()
-  condition: Condition = if expression.eat_lone_word(edit @input, scope) {
-    :hang
-  } else {
-    :outcome(expression.parse(edit @input, scope))
-  }
-
+  condition: Condition = if @eat_hang() { :hang } else { :outcome(@outcome_condition(scope)) }
   line = @line_at(start)
   @program.questions.push(Question { line, text: @text_since(start), condition, expectation })
+}
+
+// Takes `hang`, unless that's a location's name or the start of a longer condition.
+fn Parser.eat_hang(edit self) -> Bool {
+  var ahead = copy @input
+  if @locations.has("hang") or not ahead.eat_keyword("hang", name_bytes) { return false }
+  not expression.starts_operator(ahead) and @eat("hang")
+}
+
+fn Parser.outcome_condition(edit self, scope: Scope) -> Expression {
+  expression.parse(edit @input, scope) catch UnknownName(unknown) {
+    if unknown.name != "hang" { fail @no_value_error(unknown, question_advice) }
+    fail @input.error_at(unknown.start, "`hang` has to stand alone, as the whole condition")
+  }
 }
 
 fn Parser.location_declaration(edit self) {
@@ -121,7 +126,7 @@ fn Parser.thread_declaration(edit self) {
   name = @name()
   if not @thread_names.add(name) { fail @input.error_at(start, "`{name}` is declared twice") }
   @thread = Thread { name, code: [] }
-  @registers.variables.clear()
+  @registers.clear()
   @block()
   @program.threads.push(@thread)
 }
@@ -263,9 +268,9 @@ fn Parser.location(edit self) -> Size {
 
 // Returns the index of the thread's register, which is created when it's first set.
 fn Parser.register(edit self, name: Str) -> Size {
-  if @registers.variables.get(name) is some(index) { return index }
+  if @registers.get(name) is some(index) { return index }
   index = @program.registers.size
-  @registers.variables[name] = index
+  @registers[name] = index
   @program.registers.push("{@thread.name}.{name}")
   index
 }
@@ -275,7 +280,15 @@ fn Parser.operand(edit self) -> Expression {
   @value()
 }
 
-fn Parser.value(edit self) -> Expression { expression.parse(edit @input, @registers) }
+fn Parser.value(edit self) -> Expression {
+  expression.parse(edit @input, @registers) catch UnknownName(unknown) {
+    fail @no_value_error(unknown, register_advice)
+  }
+}
+
+fn Parser.no_value_error(self, unknown: UnknownName, advice: Str) -> scan.ParseError {
+  @input.error_at(unknown.start, "`{unknown.name}` has no value here: {advice}")
+}
 
 fn Parser.name(edit self) -> Text {
   start = @token_start()
