@@ -1,15 +1,14 @@
 # stale
 
-Shows why a flag can become visible before the data that it announces. Write a few threads of loads,
-stores, atomic updates and ordering marks. `stale` lists their outcomes under a weak memory model,
-with an execution for each, and says what the marks prevent.
+`stale` shows why a flag can become visible before the data that it announces. It's for kernel
+maintainers and others who need a short demonstration of a mistake in memory ordering. You write a few
+threads of loads, stores, atomic updates and ordering marks. It lists their outcomes under a weak
+memory model, shows an execution for each, and says what the marks prevent.
 
-    stet release -o out/stale               # build it
-    out/stale examples/flag.stale           # see the stale read
-    out/stale examples/flag-marked.stale    # see a release and an acquire forbid it
+## A first run
+In examples/flag.stale, one thread writes some data and then sets a flag, and another reads both:
 
-The first example is this program:
-
+    // A flag can become visible before the data that it announces.
     shared data, flag
 
     thread writer {
@@ -24,7 +23,25 @@ The first example is this program:
 
     expect allowed reader.f == 1 and reader.d == 0
 
-It has four outcomes, and this is the third:
+Build the command with Stet, and run it on that file:
+
+    stet release -o out/stale
+    out/stale examples/flag.stale
+
+The report begins with the outcomes, and the answer to the question on the last line:
+
+    Exploration finished after 14 states, and found 4 outcomes.
+
+      outcome  reader.f  reader.d  data  flag
+            1         0         0    42     1
+            2         0        42    42     1
+            3         1         0    42     1  stale
+            4         1        42    42     1
+
+      line  question                         answer
+        14  reader.f == 1 and reader.d == 0  allowed (outcome 3), as expected
+
+An execution follows for each outcome. In the third, the reader sees the flag but not the data:
 
     Outcome 3: reader.f=1 reader.d=0 data=42 flag=1
       step  line  thread  statement        effect
@@ -40,26 +57,16 @@ outcomes says "stale" beside this one, because every execution that reaches it h
 other outcome is shown with an execution that has none. If the budget ran out, the word only
 describes the execution shown.
 
+examples/flag-marked.stale is the same program with a releasing store and an acquiring load of the
+flag. `out/stale examples/flag-marked.stale` finds only three outcomes, and says why:
+
+    The marks forbid 1 other outcome:
+      reader.f=1 reader.d=0 data=42 flag=1
+        allowed without the mark on line 6: store(flag, 1, release)
+        allowed without the mark on line 10: f = load(flag, acquire)
+
 examples/ also has a spinlock, a seqlock, a reference count, a lost wakeup and two readers who
 disagree.
-
-| Option | |
-|-|-|
-| `-b N`, `--budget N` | Try at most N steps, 1,000,000 by default. The search then takes a few seconds and up to about 300 MB, plus about 20 bytes for each value of each outcome |
-| `--no-marks` | Run the program without its marks and fences, to see how what they prevent would happen |
-| `--suggest` | Find the cheapest marks that make the program right, in place of saying what its marks prevent |
-| `-q`, `--quiet` | Leave out the executions |
-
-**The budget covers the search, and not the report.** A finished search prints every execution, which
-is 2.7 GB for a loop that counts up to 10,000 tries. Use `-q` to leave them out. Every question is
-still tried on every outcome, which takes half a minute for 10,000 clauses and 230,000 outcomes.
-
-**A search that runs out of budget may find nothing,** even where a failure is possible, and the order
-of the threads can matter to what it finds. A larger budget finds every outcome that a smaller one
-does, unless it stops with an overflow or a division by zero.
-
-The file may be `-`, for standard input. The exit code is 1 if an `expect` is contradicted, or else 3
-if the budget ran out, or else 0. It's 2 for bad input, and 4 if the output was lost.
 
 ## The language
 A program has its `shared` locations, then its threads, and then any questions. A location starts at
@@ -84,13 +91,27 @@ An outcome is the final value of every register and location. A question is `ask
 answer is *allowed* if an outcome meets it, *forbidden* if none does and exploration finished, and
 otherwise *unknown*. A question can also ask about a hang, as the next section shows.
 
+## The command
+Run `stale FILE`, with any of these options. The file may be `-`, for standard input.
+
+| Option | What it does |
+|-|-|
+| `-b N`, `--budget N` | Try at most N steps. The default is 1,000,000. |
+| `--no-marks` | Run the program without its marks and fences, to see how what they prevent would happen. |
+| `--suggest` | Find the cheapest marks that make the program right, in place of saying what its marks prevent. |
+| `-q`, `--quiet` | Leave out the executions. |
+
+The exit code is 1 if an `expect` is contradicted, or else 3 if the budget ran out, or else 0. It's 2
+for bad input, and 4 if the output was lost.
+
 ## Hangs
 A program can *hang* if some execution reaches a point from which no execution ends. A loop that could
 keep reading an old value, but can always still get out, isn't a hang. If exploration finished and
 the program can hang, the report's second line says so. If the budget ran out, it doesn't.
 
 One hanging execution is printed last. It goes on until every thread has ended or can only repeat a
-loop, and then names the threads that are stuck:
+loop, and then names the threads that are stuck. In this one, a sleeper waits for a wakeup that the
+waker never sends:
 
     Hang:
       step  line  thread   statement           effect
@@ -136,6 +157,8 @@ the problems that marks can cure. With `--no-marks`, it starts afresh, from the 
 and no fences:
 
     out/stale --suggest --no-marks -q examples/seqlock.stale
+
+After the table of outcomes, that prints:
 
     Suggested marks:
       line 7: add fence(release) before store(low, 7)
@@ -197,12 +220,29 @@ particular, a load never reads a store that hasn't run yet, so load buffering is
 though Arm and Power allow it. And **a failed acquiring `cas` still acquires here, but Linux's failed
 `cmpxchg` orders nothing,** so code that relies on that can pass here and be wrong in the kernel.
 
+## Limits
+- **A search that runs out of budget may find nothing,** even where a failure is possible, and the
+  order of the threads can matter to what it finds. A larger budget finds every outcome that a smaller
+  one does, unless it stops with an overflow or a division by zero.
+- At the default budget, the search takes a few seconds and a few hundred MB, plus about 20 bytes for
+  each value of each outcome. With `-q`, 3,000 threads that each run `r = load(x)` take 384 MB, and
+  4,000 take about 460 MB.
+- **The budget covers the search, and not the report.** A finished search prints every execution, which
+  is 2.7 GB for a loop that counts up to 10,000 tries. Use `-q` to leave them out. Every question is
+  still tried on every outcome, which takes half a minute for 10,000 clauses and 230,000 outcomes.
+- The report on marks can be very long, even with `-q`, since it lists every outcome that they forbid.
+- A finished search that took over half its budget can show needlessly long executions. A larger
+  budget shortens them.
+- An overflow or a division by zero gets no execution and no suggestion.
+- **If no execution ends, every `expect forbidden` about outcomes holds.** So a script that relies on
+  the exit code needs `expect forbidden hang` too.
+
 ## What's proved, and what's tested
 The proofs cover the work between reading a program and printing its report, in runs that don't stop
 with an error or a panic. Reading the program and the options, working out an expression's value and
 printing are only tested.
 
-Proved of the memory (src/memory_rules.stet and src/memory_runs.stet):
+These are proved of the memory (src/memory_rules.stet and src/memory_runs.stet):
 - A load, a store, an update and a fence each change the histories and views exactly as "The model"
   says. A thread sees and publishes no less than that, and no more.
 - A thread never reads a store older than one that it has seen, even if others go in before it.
@@ -211,7 +251,7 @@ Proved of the memory (src/memory_rules.stet and src/memory_runs.stet):
 - An update goes right after the store that it read, and nothing ever comes between them.
 - A thread always has a store that it may read, and a place where it may write.
 
-Proved of a step (src/machine_rules.stet):
+These are proved of a step (src/machine_rules.stet):
 - It runs its thread's next instruction, with that instruction's location and mark, and changes
   nothing else. It's refused only if it would come between an update and the store that it read.
 - Every thread is tried with every store that it may read or follow, unless some thread has a
@@ -221,7 +261,7 @@ Proved of a step (src/machine_rules.stet):
 The proofs below count only executions that run their local steps first. **That this loses nothing is
 only tested,** and "forbidden", "stale", hangs, the report on marks and suggestions all rest on it.
 
-Proved of the answers (src/executions.stet):
+These are proved of the answers (src/executions.stet and src/exploration_rules.stet):
 - Every outcome found can happen, and a finished exploration finds every one that can.
 - A question is "allowed" only if an execution meets it, and "forbidden" only if exploration
   finished and none does. It's "unknown" only if exploration didn't finish. For a question about a
@@ -242,7 +282,7 @@ Proved of the answers (src/executions.stet):
 - An exploration is never charged more than its budget. That it's charged for all its work is only
   tested.
 
-Proved of `--suggest`, once exploration has finished (src/suggestion_rules.stet):
+These are proved of `--suggest`, once exploration has finished (src/suggestion_rules.stet):
 - The changed program that it finds has no new outcome, and no problem but those that it says no marks
   can cure. That holds even if the search for marks ran out of budget. **That making the printed
   changes gives you that program is only tested.**
@@ -252,11 +292,11 @@ Proved of `--suggest`, once exploration has finished (src/suggestion_rules.stet)
 - The `expect allowed` lines that it names are exactly those that the changes would contradict, of
   those that hold now.
 
-Checked on every run: each execution that's printed is replayed. It has to end in its outcome, with a
-stale step just if that's marked "stale". For a hang, it has to stop in the state that's proved to
-have no way to end.
+Each execution that's printed is checked on every run, by replaying it. It has to end in its outcome,
+with a stale step just if that's marked "stale". For a hang, it has to stop in the state that's proved
+to have no way to end.
 
-Only tested:
+The rest is only tested:
 - **That running local steps first loses nothing.** On generated programs, a search of every
   interleaving has to find the same outcomes, the same ones stale, and no better way to a final state.
   It has to find a hang or an arithmetic failure in just the same programs.
@@ -270,7 +310,7 @@ Only tested:
 - **The printed text, including the store that's named for each load.** Every remark of generated
   executions is compared with a second account that has no positions (src/retelling.tests). For
   generated programs without branches, so is the whole report, with its outcomes and marks taken
-  from the axioms.
+  from the axioms (src/plain_report.tests).
 - **That no cheaper changes would do, and that no marks can cure what needs no stale step.** The
   source of generated programs is edited as a user would, and explored (src/edits.tests). The printed
   changes have to leave just the problems that the strongest marks do, and each of the 100 sets of
