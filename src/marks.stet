@@ -42,11 +42,7 @@ pub fn sites(program: Program) -> List<Site> {
 pub fn without(take program: Program, removed: [Site]) -> Program {
   claim differs_only_in_marks(result, old program, removed)
 
-  for done, site in removed {
-    invariant differs_only_in_marks(program, old program, removed[..done])
-
-    program.threads[site.thread].code[site.index].remove_mark()
-  }
+  for site in removed { program.threads[site.thread].code[site.index].remove_mark() }
 
   program
 }

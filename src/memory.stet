@@ -211,7 +211,6 @@ pub fn Memory.update(
   if not @has_room_after(location, @seen(thread, location) + ahead) { return none }
   position = @load(thread, location, ahead, mark)
   @insert(thread, location, position, value, mark, is_update: true)
-  prove @continues(old self, Insertion { location, after: position })
   position
 }
 

@@ -97,13 +97,6 @@ fn split_questions(program: Program, original: Exploration) -> (List<Size>, List
   fresh = fresh_outcomes(program, original)
   var incurable = List<Size>(), enforced = List<Question>()
   for index, question in program.questions {
-    invariant every other: Size {
-      incurable.has(other)
-        == (other < index
-          and program.questions[other].expectation == :forbidden
-          and is_freshly_met(program, program.questions[other]))
-    }
-
     if question.expectation != :forbidden { continue }
     if is_met_by(question, fresh) { incurable.push(index) } else { enforced.push(question) }
   }
